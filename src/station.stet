@@ -1,0 +1,136 @@
+// One station's readings, cut into stretches at every gap. The detector is only ever given one
+// stretch at a time, so no average can reach into a gap or across one.
+
+// Readings are exact, and count billionths of the recorder's unit. This range holds any count from
+// a 32-bit digitizer.
+pub const billionths = 1_000_000_000
+pub const max_reading = 4_300_000_000
+pub type Reading = Int where -max_reading * billionths <= it <= max_reading * billionths
+
+// How far a reading is from the station's resting level.
+pub type Motion = Int where -2 * max_reading * billionths <= it <= 2 * max_reading * billionths
+
+// Readings that are further apart than this can't show shaking, so they have a gap between them.
+const max_interval = 1s
+pub type Interval = Duration where 0s < it <= max_interval
+
+// The resting level follows the readings over about this long, which removes offset and drift.
+const resting_level_memory = 1s
+
+// Real ground is never perfectly still, so a value that repeats this much is filler or a fault.
+const stuck_time = 1s
+const stuck_readings = 10
+
+pub data Sample { time: Moment, motion: Motion }
+
+// Readings that arrived at a steady rate, with none missing.
+pub type Stretch { pub readonly interval: Interval, pub readonly samples: List<Sample> }
+  claim @samples.size > 0
+  claim every i in 1..@samples.size {
+    0s < @samples[i].time - @samples[i - 1].time <= @interval * 3 / 2
+  }
+
+pub fn Stretch.start(self) -> Moment { @samples[0].time }
+
+pub fn Stretch.last_time(self) -> Moment { @samples[@samples.size - 1].time }
+
+// The first moment at which it's known that the next reading is missing.
+pub fn Stretch.end(self) -> Moment { @last_time() + @interval * 3 / 2 + 1us }
+
+// How many samples have arrived by this time.
+pub fn Stretch.count_at(self, now: Moment) -> Size {
+  @samples.partition_point(sample => sample.time <= now)
+}
+
+// This allows for times that were rounded, but not for a reading that was skipped.
+fn is_on_beat(spacing: Duration, interval: Interval) -> Bool {
+  interval * 2 / 3 <= spacing <= interval * 3 / 2
+}
+
+// What the next reading can continue. The first reading after a gap only sets the resting level.
+type Link = nothing | first_reading | last_stretch
+
+type Latest { time: Moment, value: Reading, same_since: Moment, same_count: Int }
+
+fn Latest.is_stuck(self) -> Bool {
+  @time - @same_since >= stuck_time and @same_count >= stuck_readings
+}
+
+pub data OutOfOrder {}
+
+pub type Station {
+  pub readonly name: Text,
+  pub readonly stretches: List<Stretch> = [],
+  latest: Latest? = none,
+  link: Link = :nothing,
+  resting_level: Reading = 0,
+}
+
+pub fn Station.new(name: Str) -> Station { Station { name } }
+
+// Whether `after` is `before` with at most one more sample, which is at `time`.
+spec fn only_adds(before: [Stretch], after: [Stretch], time: Moment) -> Bool {
+  last = after.size - 1
+  if after == before { return true }
+  if last < 0 or after[last].samples.last()?.time != time { return false }
+  if last == before.size {
+    return after[..last] == before and after[last].samples.size == 1
+  }
+
+  after.size == before.size
+    and after[..last] == before[..last]
+    and after[last].interval == before[last].interval
+    and after[last].samples[..after[last].samples.size - 1] == before[last].samples
+}
+
+// Takes the station's next reading. To record a gap, leave its readings out.
+pub fn Station.add(edit self, time: Moment, value: Reading) {
+  // A reading never changes the past, and nothing is made up to fill a gap.
+  claim only_adds(old @stretches, @stretches, time)
+
+  var latest = Latest { time, value, same_since: time, same_count: 1 }, spacing = 0s
+  if @latest is some(previous) {
+    if time <= previous.time { fail OutOfOrder {} }
+    spacing = time - previous.time
+    if value == previous.value {
+      latest.same_since = previous.same_since
+      latest.same_count = previous.same_count + 1
+    }
+  }
+
+  @latest = latest
+  if latest.is_stuck() {
+    @link = :nothing
+    return
+  }
+
+  sample = Sample { time, motion: value - @resting_level }
+  if @link is :first_reading and Interval.of(spacing) is some(interval) {
+    @stretches.push(Stretch { interval, samples: [sample] })
+  } else if not (@link is :last_stretch and extend_last(edit @stretches, sample)) {
+    @link = :first_reading
+    @resting_level = value
+    return
+  }
+
+  @link = :last_stretch
+  stretch = @stretches[@stretches.size - 1]
+  memory = min(stretch.samples.size, resting_level_memory / stretch.interval) + 1
+  @resting_level += sample.motion / memory
+}
+
+// Returns false if the sample doesn't follow on from the last stretch.
+fn extend_last(edit stretches: List<Stretch>, sample: Sample) -> Bool {
+  edit stretch = stretches[stretches.size - 1]
+  spacing = sample.time - stretch.last_time()
+  if spacing <= 0s or not is_on_beat(spacing, stretch.interval) { return false }
+  stretch.samples.push(sample)
+  true
+}
+
+// The stretch that's being recorded at this time, or none in a gap.
+pub fn Station.stretch_at(self, now: Moment) -> read Stretch? {
+  started = @stretches.partition_point(stretch => stretch.start() <= now)
+  stretch = try @stretches.get(started - 1)
+  if now < stretch.end() { stretch } else { none }
+}
