@@ -1,0 +1,110 @@
+// Groups the stations' triggers into events. It's told of one trigger at a time, as each begins, so
+// it can't look ahead.
+import ./thresholds { Span, StationCount }
+
+// The start of a trigger. `station` is a position in the recording's list of stations.
+pub data Onset { time: Moment, station: Size }
+
+// The triggers from `first` until just before `end`. The one at `deciding` brought the number of
+// stations up to what's needed, and those after it joined before the window closed.
+pub data Group { first: Size, deciding: Size, end: Size }
+
+spec fn stations_of(onsets: [Onset]) -> SpecSet<Size> {
+  SpecSet.of(onsets.map(onset => onset.station))
+}
+
+proof fn later_part_has_no_more(onsets: [Onset], from: Int, later: Int) {
+  require 0 <= from <= later <= onsets.size
+  claim stations_of(onsets[later..]).size() <= stations_of(onsets[from..]).size()
+
+  pigeonhole(stations_of(onsets[later..]).keys(), key => key, stations_of(onsets[from..]).keys())
+}
+
+pub fn station_count(onsets: [Onset]) -> Size {
+  claim result == stations_of(onsets).size()
+
+  Set.of(onsets.map(onset => onset.station)).size
+}
+
+pub type Catalog {
+  pub readonly window: Span,
+  pub readonly needed: StationCount,
+  pub readonly onsets: List<Onset> = [],
+  pub readonly groups: List<Group> = [],
+  // The triggers before this one are in an event, or too old to start one.
+  waiting: Size = 0,
+}
+  claim @waiting <= @onsets.size
+  claim every i in 0..@onsets.size, j in i..@onsets.size { @onsets[i].time <= @onsets[j].time }
+  claim every group in @groups { group.first <= group.deciding < group.end <= @waiting }
+
+  // An event had enough different stations when it was declared, all within the window.
+  claim every group in @groups {
+    stations_of(@onsets[group.first..group.deciding + 1]).size() >= @needed
+      and @onsets[group.end - 1].time - @onsets[group.first].time <= @window
+  }
+
+  // Each trigger belongs to at most one event.
+  claim every a in 0..@groups.size, b in a + 1..@groups.size { @groups[a].end <= @groups[b].first }
+
+  // Whenever enough stations trigger within the window, an event has one of those triggers.
+  claim every i in 0..@onsets.size, j in i..@onsets.size {
+    if @onsets[j].time - @onsets[i].time <= @window
+        and stations_of(@onsets[i..j + 1]).size() >= @needed {
+      any group in @groups { group.first <= j and i < group.end }
+    }
+  }
+
+  // A trigger stops waiting only when it's used or its window has closed.
+  claim @waiting == 0
+    or (@groups.size > 0 and @groups[@groups.size - 1].end == @waiting)
+    or @onsets[@onsets.size - 1].time - @onsets[@waiting - 1].time > @window
+
+pub fn Catalog.new(window: Span, needed: StationCount) -> Catalog { Catalog { window, needed } }
+
+pub fn Catalog.add(edit self, onset: Onset) {
+  require @onsets.is_empty() or @onsets[@onsets.size - 1].time <= onset.time
+  claim @onsets == old @onsets + [onset] and @window == old @window and @needed == old @needed
+
+  // No event is moved or taken back, and a new one is declared at this trigger and not earlier.
+  claim @groups.size >= old @groups.size
+  claim every index, group in @groups {
+    if index < old @groups.size {
+      before = (old @groups)[index]
+      group.first == before.first and group.deciding == before.deciding and group.end >= before.end
+    } else {
+      group.deciding == old @onsets.size
+    }
+  }
+
+  newest = @onsets.size
+  @onsets.push(onset)
+  if @groups.last() is some(open) and onset.time - @onsets[open.first].time <= @window {
+    @groups[@groups.size - 1].end = newest + 1
+    @waiting = newest + 1
+    return
+  }
+
+  while onset.time - @onsets[@waiting].time > @window { @waiting += 1 }
+  prove every i in @waiting..@onsets.size {
+    stations_of(@onsets[i..]).size() <= stations_of(@onsets[@waiting..]).size()
+  } by {
+    later_part_has_no_more(@onsets, @waiting, i)
+  }
+
+  if station_count(@onsets[@waiting..]) >= @needed {
+    @groups.push(Group { first: @waiting, deciding: newest, end: newest + 1 })
+    @waiting = newest + 1
+  }
+}
+
+// How many triggers have begun by this time.
+pub fn Catalog.count_at(self, now: Moment) -> Size {
+  @onsets.partition_point(onset => onset.time <= now)
+}
+
+// The position of the event that this trigger ended up in.
+pub fn Catalog.group_of(self, trigger: Size) -> Size? {
+  index = @groups.partition_point(group => group.end <= trigger)
+  if (try @groups.get(index)).first <= trigger { index } else { none }
+}
