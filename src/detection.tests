@@ -1,0 +1,82 @@
+import ./made_up
+import ./scenes { Second, at, generated_rows, scene }
+
+const quick = Thresholds { short: 500ms, long: 2s, window: 2s, stations: 2 }
+
+test "the made-up minutes have four events at the usual thresholds" {
+  events = Detection.new(made_up.recording(), Thresholds {}).events
+  expect events.map(event => (event.start.seconds(), event.stations))
+    == [(25, 5), (110, 3), (150, 4), (156, 4)]
+}
+
+test "an event starts with its first trigger, and is declared at the deciding one" {
+  found = Detection.new(scene([".....4.....", "......4...."]), quick)
+
+  // The second station's ratio is about 100 / 62 at 7.1 s, and 70 / 70 at 7.2 s.
+  expect found.events == [Event { start: at(5.0), declared: at(6.0), end: at(7.2), stations: 2 }]
+}
+
+test "coming back from a gap or from filler isn't a trigger" {
+  row = each("....      ......", "....======......", "....      444444")
+  expect Detection.new(scene([row, row]), quick).triggers.is_empty()
+}
+
+test "a station has no averages in a gap, or until they've filled again" {
+  readings = scene(["....  ......"])
+  found = Detection.new(readings, quick)
+  expect found.status(readings, 0, at(3.9)) is :listening(_)
+  expect found.status(readings, 0, at(4.1)) is :no_data
+  expect found.status(readings, 0, at(8.4)) == :warming_up(100ms)
+  expect found.status(readings, 0, at(8.5)) is :listening(_)
+}
+
+test "a trigger that runs into a gap is cut, and not released" {
+  found = Detection.new(scene(["....4  ....", "....4......"]), quick)
+  expect found.triggers.map(trigger => trigger.is_cut) == [true, false]
+}
+
+test "the window fills, holds its event, and closes" {
+  found = Detection.new(scene([".....4.....", "......4...."]), quick)
+  expect found.agreement(at(4.9)) is none
+  expect found.agreement(at(5.9)) == Agreement { opened: at(5.0), stations: [0], event: none }
+  expect found.agreement(at(7.0)) == Agreement { opened: at(5.0), stations: [0, 1], event: 0 }
+  expect found.agreement(at(7.1)) is none
+}
+
+test "stopping the readings at any moment changes nothing up to then" (
+  seconds: List<(Second, Second, Second)>,
+  stop: u16,
+) {
+  rows = generated_rows(seconds)
+  now = Moment.from_ms(Int(stop) * 70 % (rows[0].size * 1000))
+  (whole, part) = (scene(rows), scene(rows, until: now))
+  (later, sooner) = (Detection.new(whole, quick), Detection.new(part, quick))
+
+  expect sooner.grouping.onsets == later.grouping.onsets.filter(onset => onset.time <= now)
+  expect sooner.events.map(event => (event.start, event.declared))
+    == later.events[..later.declared_by(now)].map(event => (event.start, event.declared))
+  expect sooner.agreement(now) == later.agreement(now)
+  for index in 0..3 {
+    expect sooner.status(part, index, now) == later.status(whole, index, now)
+  }
+}
+
+test "no trigger starts in a gap or while a gap is inside its averages" (
+  seconds: List<(Second, Second, Second)>,
+) {
+  rows = generated_rows(seconds)
+  for trigger in Detection.new(scene(rows), quick).triggers {
+    (from, to) = ((trigger.start - quick.short - quick.long).seconds(), trigger.start.seconds())
+    expect not rows[trigger.station][from..to + 1].contains(" ")
+  }
+}
+
+test "the open window has an event exactly when it has enough stations" (
+  seconds: List<(Second, Second, Second)>,
+) {
+  found = Detection.new(scene(generated_rows(seconds)), quick)
+  for trigger in found.triggers {
+    open = found.agreement(trigger.start) else panic("a trigger opens a window")
+    expect (open.event is not none) == (open.stations.size >= quick.stations)
+  }
+}
