@@ -1,0 +1,68 @@
+import ./detection { Detection }
+import ./made_up
+import ./scenes { Second, generated_rows, scene }
+import ./thresholds { Thresholds }
+
+fn span(from: Int, to: Int) -> Event {
+  start = Moment.from_seconds(from)
+  Event { start, declared: start, end: Moment.from_seconds(to), stations: 3 }
+}
+
+test "an event that only moves a little hasn't changed" {
+  expect between([span(10, 20)], [span(9, 23)]).is_empty()
+}
+
+test "events that merely touch are lost and gained" {
+  expect between([span(20, 30)], [span(10, 20)]) == [:gained(span(10, 20)), :lost(span(20, 30))]
+}
+
+test "a split one way is a merge the other way" {
+  (one, three) = ([span(10, 40)], [span(10, 15), span(20, 25), span(30, 35)])
+  expect between(one, three) == [:split(three[1], one[0]), :split(three[2], one[0])]
+  expect between(three, one) == [:merged(three[1], one[0]), :merged(three[2], one[0])]
+}
+
+test "neighbors that overlap a little are both kept" {
+  expect between([span(0, 10), span(10, 20)], [span(0, 5), span(9, 20)]).is_empty()
+}
+
+fn in_made_up(before: Thresholds, after: Thresholds) -> List<Text> {
+  readings = made_up.recording()
+  found = between(Detection.new(readings, before).events, Detection.new(readings, after).events)
+  found.map(change => {
+    kind = match change {
+      :gained(_) => "gained"
+      :lost(_) => "lost"
+      :split(_, _) => "split"
+      :merged(_, _) => "merged"
+    }
+
+    "{kind} {change.event().start.seconds()}"
+  })
+}
+
+test "the made-up minutes show each kind of change" {
+  expect in_made_up(Thresholds {}, Thresholds { trigger: 3.0 }) == ["gained 70"]
+  expect in_made_up(Thresholds {}, Thresholds { window: 4s }) == ["lost 110"]
+  expect in_made_up(Thresholds {}, Thresholds { window: 8s }) == ["merged 156"]
+  expect in_made_up(Thresholds { window: 8s }, Thresholds {}) == ["split 156"]
+}
+
+type Small = Int where 1 <= it <= 3
+
+test "the changes account for every event that came or went" (
+  seconds: List<(Second, Second, Second)>,
+  one: (Small, Small),
+  other: (Small, Small),
+) {
+  readings = scene(generated_rows(seconds))
+  events = [one, other].map(((window, stations)) => {
+    limits = Thresholds { short: 500ms, long: 1s, window: 1s * window * window, stations }
+    Detection.new(readings, limits).events
+  })
+
+  found = between(events[0], events[1])
+  came = found.count(change => change is :gained(_) | :split(_, _))
+  expect events[1].size == events[0].size + came - (found.size - came)
+  if one == other { expect found.is_empty() }
+}
