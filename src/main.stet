@@ -8,6 +8,7 @@ import terminal
 import extra/term_ui as ui
 import ./app { App }
 import ./made_up
+import ./thresholds { Thresholds }
 import ./view
 
 // Replays ground vibration readings through an earthquake detector.
@@ -31,7 +32,7 @@ fn run_on_screen(edit app: App) -> ui.Ending {
 
 fn main() -> u8 {
   _ = cli.read<Options>("tremor") catch e { return cli.report(e) }
-  var app = App.new(made_up.recording())
+  var app = App.new(made_up.recording(), Thresholds {})
   ending = run_on_screen(edit app) catch e {
     return io.report(1, "tremor: can't use the terminal: {e}")
   }

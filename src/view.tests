@@ -1,8 +1,66 @@
 // A Session runs the view with no terminal.
 import ./made_up
+import ./thresholds { Thresholds }
 
-test "the screen lists the stations" {
-  var app = App.new(made_up.recording()), session = ui.Session.new((80, 24))
-  frame = session.render((edit provider) => with ui.View = edit provider { show(edit app) })
-  expect frame.text().contains("SUMMIT") and frame.text().contains("VILLAGE")
+const left = "\x1b[D"
+const right = "\x1b[C"
+const home = "\x1b[H"
+const end = "\x1b[F"
+
+const sample = made_up.recording()
+
+fn sample_app() -> App { App.new(sample, Thresholds {}) }
+
+fn render(edit session: ui.Session, edit state: App) -> Text {
+  session.render((edit provider) => with ui.View = edit provider { show(edit state) }).text()
+}
+
+fn type_into(edit state: App, keys: Str, size: (Int, Int) = (80, 24)) -> Text {
+  var session = ui.Session.new(size)
+  session.send_keys(keys)
+  render(edit session, edit state)
+}
+
+fn screen_after(keys: Str, size: (Int, Int) = (80, 24)) -> Text {
+  var state = sample_app()
+  type_into(edit state, keys, size)
+}
+
+test "the keys step through the recording, and stop at its ends" {
+  expect screen_after("{home}>>.,.{right}{right}{left}").contains("00:00:21.10")
+  expect screen_after("{home}<").contains("00:00:00.00")
+  expect screen_after("{end}>").contains("00:05:00.00")
+}
+
+test "stepping from trigger to trigger fills the window" {
+  expect screen_after("{home}t").contains("1 of 3 agree   5s left")
+  expect screen_after("{home}tt").count("TRIGGERED") == 2
+  expect screen_after("{home}ttt").contains("3 of 3 agree    EVENT 1")
+  expect not screen_after("{home}tttT").contains("EVENT")
+}
+
+test "a station in a gap says so, and then warms up" {
+  expect screen_after("{home}>>>>>>>").count("NO DATA") == 1
+  expect screen_after("{home}>>>>>>>>>").count("warming up") == 1
+}
+
+test "playing moves on by itself, and stops at the end" {
+  var state = sample_app(), session = ui.Session.new((80, 24))
+  session.send_keys("{end}{left} ")
+  expect render(edit session, edit state).contains("playing")
+  for _ in 0..3 {
+    session.advance(frame_time)
+    _ = render(edit session, edit state)
+  }
+
+  expect state.now == sample.end and not state.is_playing
+}
+
+test "stations that don't fit can be scrolled to" {
+  expect not screen_after(home, (80, 10)).contains("VILLAGE")
+  expect screen_after("{home}]]]]]]", (80, 10)).contains("VILLAGE")
+}
+
+test "a screen of any size can be drawn" (columns: u8, rows: u8) {
+  _ = screen_after("{home}ttt", (Int(columns), Int(rows) / 4))
 }
