@@ -1,6 +1,6 @@
 // The short-term and long-term averages of a station's shaking. They're kept as exact sums, so a
 // ratio that's just at a threshold is decided the same way however long the recording is.
-import ./station { Interval, Sample, billionths }
+import ./station { Interval, Sample, Stretch, billionths }
 import ./thresholds { Ratio, Span, Thresholds }
 
 type Length = Size where it >= 1
@@ -86,6 +86,21 @@ pub fn Averages.is_ready(self) -> Bool { @count >= @lengths.warm_up() }
 
 pub fn Averages.is_above(self, ratio: Ratio) -> Bool {
   @short_total * @lengths.long * 10 > @long_total * @lengths.short * ratio.units
+}
+
+// Calls `visit` at each sample from `from` through `to` at which the averages are ready.
+pub fn each_during(
+  stretch: Stretch,
+  lengths: Lengths,
+  from: Moment,
+  to: Moment,
+  visit: fn(Moment, Averages),
+) {
+  var sums = Averages.after(stretch.samples[..stretch.count_at(from - 1us)], lengths)
+  for sample in stretch.during(from, to) {
+    sums.advance(stretch.samples)
+    if sums.is_ready() { visit(sample.time, sums) }
+  }
 }
 
 // These are for showing, in the recorder's units. No decision uses them.

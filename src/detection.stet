@@ -91,6 +91,22 @@ pub fn Detection.status(self, readings: Recording, index: Size, now: Moment) -> 
   if @triggers_during(index, now, now).is_empty() { :listening(sums) } else { :triggered(sums) }
 }
 
+// The worst state that a station's readings were in over some time.
+pub type Hearing = gap | warming_up | throughout
+
+pub fn Detection.hearing(
+  self,
+  readings: Recording,
+  index: Size,
+  from: Moment,
+  to: Moment,
+) -> Hearing {
+  stretch = readings.stations[index].stretch_at(from) else return :gap
+  if to >= stretch.end() { return :gap }
+  is_ready = stretch.count_at(from) >= Lengths.new(@limits, stretch.interval).warm_up()
+  if is_ready { :throughout } else { :warming_up }
+}
+
 // The window that's open at some moment: when it opened, the stations that have triggered in it so
 // far, and its event if they were enough.
 pub data Agreement { opened: Moment, stations: List<Size>, event: Size? }

@@ -1,7 +1,5 @@
 import ./made_up
-import ./scenes { Second, at, generated_rows, scene }
-
-const quick = Thresholds { short: 500ms, long: 2s, window: 2s, stations: 2 }
+import ./scenes { Second, at, generated_rows, quick, scene }
 
 test "the made-up minutes have four events at the usual thresholds" {
   events = Detection.new(made_up.recording(), Thresholds {}).events

@@ -42,6 +42,12 @@ pub fn Stretch.count_at(self, now: Moment) -> Size {
   @samples.partition_point(sample => sample.time <= now)
 }
 
+// The samples from `from` through `to`.
+pub fn Stretch.during(self, from: Moment, to: Moment) -> [Sample] {
+  heard = @samples[..@count_at(to)]
+  heard[heard.partition_point(sample => sample.time < from)..]
+}
+
 // This allows for times that were rounded, but not for a reading that was skipped.
 fn is_on_beat(spacing: Duration, interval: Interval) -> Bool {
   interval * 2 / 3 <= spacing <= interval * 3 / 2
@@ -133,4 +139,10 @@ pub fn Station.stretch_at(self, now: Moment) -> read Stretch? {
   started = @stretches.partition_point(stretch => stretch.start() <= now)
   stretch = try @stretches.get(started - 1)
   if now < stretch.end() { stretch } else { none }
+}
+
+// The stretches that are being recorded at any time from `from` through `to`.
+pub fn Station.stretches_during(self, from: Moment, to: Moment) -> [Stretch] {
+  started = @stretches[..@stretches.partition_point(stretch => stretch.start() <= to)]
+  started[started.partition_point(stretch => stretch.end() <= from)..]
 }

@@ -32,6 +32,9 @@ fn press(edit state: App, key: Key, mods: Mods) -> Bool {
     :char('t') => state.go_to_next_trigger()
     :char('T') => state.go_to_previous_trigger()
     :char(' ') => state.play_or_pause()
+    :char('z') => state.zoom_by(1)
+    :char('Z') => state.zoom_by(-1)
+    :char('v') => state.shows_motion = not state.shows_motion
     :char('q') => ui.quit()
     else => return false
   }
@@ -43,7 +46,10 @@ fn title_line(state: App) {
   ui.row(gap: 2, () => {
     ui.label("Why the Tremor Was Missed", style: Style { bold: true })
     ui.label(state.readings.title, style: Style { dim: true }, width: :fill)
-    ui.label(if state.is_playing { "playing" } else { "paused" }, style: Style { dim: true })
+    ui.label(if state.is_playing { "playing {state.speed()}×" } else { "paused" }, style: Style {
+      dim: true,
+    })
+
     ui.label(times.date_and_clock(state.now), style: Style { bold: true })
   })
 }

@@ -1,5 +1,7 @@
 // A Session runs the view with no terminal.
 import ./made_up
+import ./recording { Recording }
+import ./scenes { Second, generated_rows, quick, scene }
 import ./thresholds { Thresholds }
 
 const left = "\x1b[D"
@@ -33,9 +35,9 @@ test "the keys step through the recording, and stop at its ends" {
 }
 
 test "stepping from trigger to trigger fills the window" {
-  expect screen_after("{home}t").contains("1 of 3 agree   5s left")
+  expect screen_after("{home}t").contains("1 agree, need 3  5s left")
   expect screen_after("{home}tt").count("TRIGGERED") == 2
-  expect screen_after("{home}ttt").contains("3 of 3 agree    EVENT 1")
+  expect screen_after("{home}ttt").contains("3 agree, need 3  EVENT 1")
   expect not screen_after("{home}tttT").contains("EVENT")
 }
 
@@ -63,4 +65,33 @@ test "stations that don't fit can be scrolled to" {
 
 test "a screen of any size can be drawn" (columns: u8, rows: u8) {
   _ = screen_after("{home}ttt", (Int(columns), Int(rows) / 4))
+}
+
+test "the open window is drawn ahead of the present, and then holds its event" {
+  expect screen_after("{home}tt").contains("○○───────┤")
+  expect screen_after("{home}ttt..").contains("●●●━●●━━━┫")
+}
+
+test "a gap is filled in at every zoom, in both kinds of chart" {
+  screen = screen_after("{home}>>>>>>>>...{each("Z", "", "z", "zz")}{each("", "v")}")
+  expect screen.lines().any(line => line.starts_with("RIDGE") and line.contains("░"))
+}
+
+fn replay_text(readings: Recording, now: Moment, shows_motion: Bool) -> List<List<tui.Run>> {
+  var state = App.new(readings, quick), frame = tui.Frame.new((70, 8))
+  state.go_to(now)
+  state.shows_motion = shows_motion
+  replay.draw(edit frame, state)
+  frame.runs()
+}
+
+test "the replay looks the same if the later readings don't exist" (
+  seconds: List<(Second, Second, Second)>,
+  stop: u16,
+  shows_motion: Bool,
+) {
+  rows = generated_rows(seconds)
+  now = Moment.from_ms(Int(stop) * 700 % (rows[0].size * 1000))
+  expect replay_text(scene(rows), now, shows_motion)
+    == replay_text(scene(rows, until: now), now, shows_motion)
 }
