@@ -1,7 +1,8 @@
 // The state of the replay, and what the analyst can do to it. It knows nothing about the screen.
+import ./changes { Change }
 import ./detection { Detection }
 import ./recording { Recording }
-import ./thresholds { Thresholds }
+import ./thresholds { Direction, Knob, Thresholds }
 
 // How much time the charts cover.
 const zooms = [10s, 30s, 2m, 10m]
@@ -9,21 +10,37 @@ const zooms = [10s, 30s, 2m, 10m]
 // At any zoom, playing takes this long to cross the charts.
 const crossing_time = 10s
 
+pub table Tab | title: Str {
+  events      | "Events"
+  changes     | "Changes"
+}
+
 // The state is copied for every key, so anything large is Frozen.
 pub type App {
   pub readonly readings: Frozen<Recording>,
   pub readonly found: Frozen<Detection>,
+  // What the detector found with the thresholds that changes are measured from.
+  pub readonly baseline: Frozen<Detection>,
+  pub readonly differences: Frozen<List<Change>>,
   pub readonly now: Moment,
   pub readonly is_playing: Bool = false,
   zoom: Size = 1,
   pub shows_motion: Bool = false,
   pub first_station: Size = 0,
+  pub knob: Knob = :trigger,
+  pub readonly tab: Tab = :events,
+  pub readonly selected: Size = 0,
+  // A message that's shown until the next key.
+  pub notice: Text = "",
 }
   claim @readings.start <= @now <= @readings.end
+  // The list of changes is never out of date.
+  claim @differences.value == changes.between(@baseline.events, @found.events)
 
 pub fn App.new(take readings: Recording, limits: Thresholds) -> App {
-  found = Detection.new(readings, limits)
-  App { now: readings.start, readings: Frozen.of(readings), found: Frozen.of(found) }
+  found = Frozen.of(Detection.new(readings, limits))
+  differences = Frozen.of(changes.between(found.events, found.events))
+  App { now: readings.start, readings: Frozen.of(readings), found, baseline: found, differences }
 }
 
 // Pauses at this time, or at the nearest end of the recording.
@@ -57,4 +74,59 @@ pub fn App.play_or_pause(edit self) {
 pub fn App.play_for(edit self, elapsed: Duration) {
   @step(elapsed * @speed())
   @is_playing = @now < @readings.end
+}
+
+pub fn App.turn_knob(edit self, direction: Direction) {
+  limits = @found.limits.turned(@knob, direction) else {
+    @notice = "That's as far as it goes. The release can't be above the trigger, or anything at 0."
+    return
+  }
+
+  if limits.stations > @readings.stations.size {
+    @notice = "There are no more stations."
+    return
+  }
+
+  @compare(@baseline, Frozen.of(Detection.new(@readings.value, limits)))
+  @show_tab(:changes)
+}
+
+pub fn App.keep_thresholds(edit self) { @compare(@found, @found) }
+
+pub fn App.revert_thresholds(edit self) { @compare(@baseline, @baseline) }
+
+fn App.compare(edit self, take baseline: Frozen<Detection>, take found: Frozen<Detection>) {
+  @differences = Frozen.of(changes.between(baseline.events, found.events))
+  (@baseline, @found) = (baseline, found)
+  @show_tab(@tab)
+}
+
+pub fn App.count(self, tab: Tab) -> Size {
+  match tab {
+    :events => @found.events.size
+    :changes => @differences.value.size
+  }
+}
+
+// The moment at which the replay best shows an item of the current list.
+fn App.time_of(self, index: Size) -> Moment {
+  match @tab {
+    :events => @found.events[index].declared
+    :changes => @differences.value[index].event().declared
+  }
+}
+
+// Selects the item that's nearest to the replay's moment, and leaves the replay where it is.
+pub fn App.show_tab(edit self, tab: Tab) {
+  @tab = tab
+  distances = List.filled_by(@count(tab), index => (@time_of(index) - @now).abs())
+  @selected = distances.find_min_by(distance => distance) else 0
+}
+
+pub fn App.next_tab(edit self) { @show_tab(Tab.all[(Int(@tab) + 1) % Tab.all.size]) }
+
+pub fn App.select(edit self, index: Size) {
+  if index >= @count(@tab) { return }
+  @selected = index
+  @go_to(@time_of(index))
 }

@@ -17,6 +17,15 @@ pub fn Change.event(self) -> Event {
   }
 }
 
+pub fn Change.word(self) -> Str {
+  match self {
+    :gained(_) => "gained"
+    :lost(_) => "lost"
+    :split(_, _) => "split"
+    :merged(_, _) => "merged"
+  }
+}
+
 fn is_in_order(events: [Event]) -> Bool {
   events.all(event => event.start < event.end)
     and every i in 1..events.size { events[i - 1].end <= events[i].start }

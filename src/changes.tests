@@ -29,16 +29,7 @@ test "neighbors that overlap a little are both kept" {
 fn in_made_up(before: Thresholds, after: Thresholds) -> List<Text> {
   readings = made_up.recording()
   found = between(Detection.new(readings, before).events, Detection.new(readings, after).events)
-  found.map(change => {
-    kind = match change {
-      :gained(_) => "gained"
-      :lost(_) => "lost"
-      :split(_, _) => "split"
-      :merged(_, _) => "merged"
-    }
-
-    "{kind} {change.event().start.seconds()}"
-  })
+  found.map(change => "{change.word()} {change.event().start.seconds()}")
 }
 
 test "the made-up minutes show each kind of change" {

@@ -1,7 +1,10 @@
 // What the analyst can change about the detector.
+import ./times
+
+pub type Tenths = Decimal(1)
 
 // The short-term average as a multiple of the long-term one.
-pub type Ratio = Decimal(1) where 0.1 <= it <= 1000.0
+pub type Ratio = Tenths where 0.1 <= it <= 1000.0
 pub type Span = Duration where 100ms <= it <= 1h
 pub type StationCount = Int where it >= 1
 
@@ -16,3 +19,53 @@ pub data Thresholds {
   window: Span = 5s,
   stations: StationCount = 3,
 } where release <= trigger, "the release ratio can't be above the trigger ratio"
+
+pub table Knob | title: Str {
+  trigger      | "trigger"
+  release      | "release"
+  short        | "short"
+  long         | "long"
+  window       | "window"
+  stations     | "need"
+}
+
+pub fn Thresholds.text(self, knob: Knob) -> Text {
+  match knob {
+    :trigger => "{@trigger}×"
+    :release => "{@release}×"
+    :short => times.seconds(@short)
+    :long => times.seconds(@long)
+    :window => times.seconds(@window)
+    :stations => "{@stations}"
+  }
+}
+
+pub type Direction = up | down
+
+// Returns none if the threshold can't go any further that way.
+pub fn Thresholds.turned(self, knob: Knob, direction: Direction) -> Thresholds? {
+  sign = if direction is :up { 1 } else { -1 }
+  tenth: Tenths = 0.1
+  var Thresholds { trigger, release, short, long, window, stations } = self
+  match knob {
+    :trigger => trigger = try Ratio.of(trigger + tenth * sign)
+    :release => release = try Ratio.of(release + tenth * sign)
+    :short => short = try Span.of(short + 100ms * sign)
+    :long => long = try Span.of(long + 1s * sign)
+    :window => window = try Span.of(window + 500ms * sign)
+    :stations => stations = try StationCount.of(stations + sign)
+  }
+
+  if release > trigger { return none }
+  Thresholds { trigger, release, short, long, window, stations }
+}
+
+test "each knob turns its own threshold, and turns back" {
+  (knob, usual) = (each(Knob.all), Thresholds {})
+  raised = usual.turned(knob, :up) else panic("there's room")
+  expect Knob.all.filter(other => raised.text(other) != usual.text(other)) == [knob]
+  expect raised.turned(knob, :down) == usual
+}
+
+expect Thresholds { trigger: 1.5 }.turned(:trigger, :down) is none
+expect Thresholds { stations: 1 }.turned(:stations, :down) is none

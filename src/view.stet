@@ -1,8 +1,11 @@
 // What the screen shows, and what each key does.
 import extra/term_ui as ui
-import extra/tui { Key, Mods, Style }
+import extra/tui { Key, Mods, Run, Style }
 import ./app { App }
+import ./lists
+import ./palette
 import ./replay
+import ./thresholds { Knob }
 import ./times
 
 const frame_time = 50ms
@@ -13,13 +16,19 @@ pub fn show(edit state: App) {
   if state.is_playing and ui.every("play", frame_time) { state.play_for(frame_time) }
 
   title_line(state)
-  stations(edit state)
-  ui.label("←→ step  space play  t next trigger  q quit", style: Style { dim: true })
+  ui.with_size((_, rows) => {
+    stations(edit state)
+    lists.show(edit state, (rows / 3).clamp(3, 12))
+  })
+
+  knobs(state)
+  status_line(state)
 }
 
 // Returns false if the key means nothing.
 fn press(edit state: App, key: Key, mods: Mods) -> Bool {
   if mods.has_ctrl or mods.has_alt { return false }
+  state.notice.clear()
   match key {
     :left => state.step(if mods.has_shift { -1s } else { -100ms })
     :right => state.step(if mods.has_shift { 1s } else { 100ms })
@@ -35,6 +44,14 @@ fn press(edit state: App, key: Key, mods: Mods) -> Bool {
     :char('z') => state.zoom_by(1)
     :char('Z') => state.zoom_by(-1)
     :char('v') => state.shows_motion = not state.shows_motion
+    :char(digit) if digit.to_digit(10) is some(n) and 1 <= n <= Knob.all.size =>
+      state.knob = Knob.all[n - 1]
+    :char('+' | '=') => state.turn_knob(:up)
+    :char('-' | '_') => state.turn_knob(:down)
+    :char('k') => state.keep_thresholds()
+    :char('r') => state.revert_thresholds()
+    :tab => state.next_tab()
+    :enter => state.select(state.selected)
     :char('q') => ui.quit()
     else => return false
   }
@@ -44,13 +61,13 @@ fn press(edit state: App, key: Key, mods: Mods) -> Bool {
 
 fn title_line(state: App) {
   ui.row(gap: 2, () => {
-    ui.label("Why the Tremor Was Missed", style: Style { bold: true })
-    ui.label(state.readings.title, style: Style { dim: true }, width: :fill)
+    ui.label("Why the Tremor Was Missed", style: palette.strong)
+    ui.label(state.readings.title, style: palette.faint, width: :fill)
     ui.label(if state.is_playing { "playing {state.speed()}×" } else { "paused" }, style: Style {
       dim: true,
     })
 
-    ui.label(times.date_and_clock(state.now), style: Style { bold: true })
+    ui.label(times.date_and_clock(state.now), style: palette.strong)
   })
 }
 
@@ -62,4 +79,25 @@ fn stations(edit state: App) {
     if ui.is_pressed(:char('[')) { state.first_station = max(first - 1, 0) }
     if ui.is_pressed(:char(']')) { state.first_station = min(first + 1, hidden) }
   })
+}
+
+// A threshold that differs from the baseline is underlined.
+fn knobs(state: App) {
+  runs = Knob.all.flat_map(knob => {
+    value = state.found.limits.text(knob)
+    is_changed = value != state.baseline.limits.text(knob)
+    style = Style { reverse: knob == state.knob, underline: is_changed, bold: is_changed }
+    [
+      Run { text: "{Int(knob) + 1}:", style: palette.faint },
+      Run { text: "{knob.title} {value}", style },
+      Run { text: " " },
+    ]
+  })
+
+  ui.styled_text(runs, wraps: false)
+}
+
+fn status_line(state: App) {
+  if not state.notice.is_empty() { return ui.text(state.notice, style: palette.strong) }
+  ui.label("←→ step  space play  ↑↓ tab lists  1-6 +- thresholds  q quit", style: palette.faint)
 }

@@ -6,6 +6,7 @@ import ./thresholds { Thresholds }
 
 const left = "\x1b[D"
 const right = "\x1b[C"
+const down = "\x1b[B"
 const home = "\x1b[H"
 const end = "\x1b[F"
 
@@ -59,8 +60,8 @@ test "playing moves on by itself, and stops at the end" {
 }
 
 test "stations that don't fit can be scrolled to" {
-  expect not screen_after(home, (80, 10)).contains("VILLAGE")
-  expect screen_after("{home}]]]]]]", (80, 10)).contains("VILLAGE")
+  expect not screen_after(home, (80, 16)).contains("VILLAGE    ░")
+  expect screen_after("{home}]]]]]]", (80, 16)).contains("VILLAGE    ░")
 }
 
 test "a screen of any size can be drawn" (columns: u8, rows: u8) {
@@ -94,4 +95,30 @@ test "the replay looks the same if the later readings don't exist" (
   now = Moment.from_ms(Int(stop) * 700 % (rows[0].size * 1000))
   expect replay_text(scene(rows), now, shows_motion)
     == replay_text(scene(rows, until: now), now, shows_motion)
+}
+
+test "choosing an event goes to the moment it was declared, and lists its triggers" {
+  screen = screen_after("{home}{down}")
+  expect screen.contains("EVENT 2") and screen.contains("Event 2 was declared at 00:01:55")
+  expect screen.lines().any(line => line.contains("FARM    +4.") and line.contains("decided it"))
+}
+
+test "changing a threshold lists what became of the events" {
+  expect screen_after("-----").contains("With trigger 3.5× → 3.0×, this event is new.")
+  expect screen_after("5--").contains("With window 5s → 4s, this event is gone.")
+  expect screen_after("5++++++").contains("1 merged")
+  expect screen_after("5++++++k------").contains("1 split")
+  expect screen_after("5--1-----").contains("1 gained, 1 lost")
+  expect screen_after("2+").contains("no events changed")
+}
+
+test "r goes back to the thresholds that were kept" {
+  screen = screen_after("5--k++++r")
+  expect screen.contains("window 4s") and screen.contains("Events 3  Changes 0")
+}
+
+test "a threshold that can't go further says so" {
+  screen = screen_after("6+++")
+  expect screen.contains("6:need 5") and screen.contains("There are no more stations.")
+  expect screen_after("6---").contains("as far as it goes")
 }
