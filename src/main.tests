@@ -1,9 +1,10 @@
 // These tests run the real main on a fake terminal. Time is simulated, so waiting takes no time.
 import sockets { FakeSignals }
-import system { FakeEnv, FakeLog, FakeStdin, FakeStdout }
+import system { FakeDisk, FakeEnv, FakeLog, FakeStdin, FakeStdout }
 import unix { FakeTerminal }
 
 with Env = FakeEnv.new(),
+  Fs, Disk, FileInfo, FileControl = FakeDisk.new(),
   Log = FakeLog.new(),
   Signals = FakeSignals.new(),
   Stdin = FakeStdin { input: [], stays_open: true },
@@ -34,4 +35,42 @@ test "the terminal is put back after SIGTERM" {
 test "it says so if there's no terminal" {
   Terminal.attached = false
   expect main() == 1 and Log.lines.any(line => line.contains("can't use the terminal"))
+}
+
+// Twenty seconds at two stations, which both shake at 15 s. It's written as a spreadsheet would.
+fn write_readings() {
+  var text = "\u{feff}time,NORTH,EAST\r\n"
+  for step in 0..200 {
+    value = (if 150 <= step < 160 { 100 } else { 10 }) * (step % 2)
+    text.add("{step / 10}.{step % 10},{value},{value}\r\n")
+  }
+
+  Fs.files["post.csv"] = text.into_bytes()
+}
+
+test "readings come from a file, and thresholds from options" {
+  run_as_written()
+  write_readings()
+  Env.arguments = ["post.csv", "--trigger", "2.5", "--window", "1.5s"]
+  Stdin.after(1s, "q")
+  expect main() == 0
+  for text in ["NORTH", "trigger 2.5×", "window 1.5s", "need 2", "#1 2 stations"] {
+    expect Stdout.out.contains(text)
+  }
+}
+
+test "it says what's wrong with a file or an option" {
+  run_as_written()
+  write_readings()
+  Fs.files["bad.csv"] = copy "time,A\n0,x".bytes
+  (arguments, message) = each(
+    ("bad.csv", "bad.csv: line 2: A has 'x'"),
+    ("absent.csv", "no such file"),
+    ("post.csv --need 3", "--need is above the number of stations, 2"),
+    ("--trigger 1.2", "--release can't be above --trigger"),
+    ("--short 0s", "--short"),
+  )
+
+  Env.arguments = arguments.words().map(word => Text(word))
+  expect main() == 2 and Log.lines.any(line => line.contains(message))
 }

@@ -1,7 +1,7 @@
 // One station's readings, cut into stretches at every gap. The detector is only ever given one
 // stretch at a time, so no average can reach into a gap or across one.
 
-// Readings are exact, and count billionths of the recorder's unit. This range holds any count from
+// Readings are kept in billionths of the recorder's unit. This range holds any count from
 // a 32-bit digitizer.
 pub const billionths = 1_000_000_000
 pub const max_reading = 4_300_000_000

@@ -1,0 +1,109 @@
+// Reads CSV files of readings, a line at a time. The first column is the time, and each of the
+// others is a station.
+import csv
+import ./recording { Recording }
+import ./station { Reading, Station, billionths, max_reading }
+import ./times
+
+pub data BadReadings { message: Text }
+
+pub type Loader {
+  stations: List<Station> = [],
+  // The times of the earliest and the latest reading.
+  extent: (Moment, Moment)? = none,
+}
+
+pub fn Loader.new() -> Loader { Loader {} }
+
+// The file that's being read. `columns` has the position in `stations` of each of its stations.
+pub type Source { rows: csv.LineReader, columns: List<Size> = [] }
+
+pub fn Source.new() -> Source {
+  var rows = csv.line_reader(',')
+  rows.max_row_bytes = Size.largest()
+  Source { rows }
+}
+
+pub fn Loader.add_line(edit self, edit source: Source, line: [u8]) {
+  @take_result(edit source, source.rows.add_line(line))
+}
+
+pub fn Loader.end_file(edit self, edit source: Source) {
+  @take_result(edit source, source.rows.end())
+  if source.columns.is_empty() { fail BadReadings { message: "it's empty" } }
+}
+
+fn Loader.take_result(edit self, edit source: Source, result: csv.LineResult) {
+  {
+    match result {
+      :need_input => {}
+      :invalid(reason) => fail BadReadings { message: "{reason.message()}" }
+      :row if source.columns.is_empty() => source.columns = @add_header(source.rows.row)
+      :row => @add_row(source.columns, source.rows.row)
+    }
+  } catch e {
+    fail BadReadings { message: "line {source.rows.line}: {e.message}" }
+  }
+}
+
+// A station that an earlier file had carries on in this one.
+fn Loader.add_header(edit self, cells: [Text]) -> List<Size> {
+  if cells.size < 2 or times.parse(cells[0].trim()) is not none {
+    fail BadReadings { message: "expected a header with commas, such as time,NORTH,EAST" }
+  }
+
+  var columns = List<Size>()
+  for cell in cells[1..] {
+    name = cell.trim()
+    if name.is_empty() { fail BadReadings { message: "a station has no name" } }
+    index = @stations.find_where(known => known.name == name) else @stations.size
+    if columns.has(index) { fail BadReadings { message: "{name} has two columns" } }
+    if index == @stations.size { @stations.push(Station.new(name)) }
+    columns.push(index)
+  }
+
+  columns
+}
+
+fn Loader.add_row(edit self, columns: [Size], cells: [Text]) {
+  if cells.size != columns.size + 1 {
+    fail BadReadings { message: "expected {columns.size + 1} cells, and found {cells.size}" }
+  }
+
+  time = times.parse(cells[0].trim()) else fail BadReadings { message: times.complaint(cells[0]) }
+  for column, index in columns {
+    cell = cells[column + 1].trim()
+    if is_missing(cell) { continue }
+    edit target = @stations[index]
+    value = parse_reading(cell) else fail BadReadings {
+      message: "{target.name} has '{cell}', which isn't a number within ±{max_reading}",
+    }
+
+    target.add(time, value) catch _ {
+      fail BadReadings { message: "{target.name} already has a reading at or after this time" }
+    }
+
+    (first, last) = @extent else (time, time)
+    @extent = (min(first, time), max(last, time))
+  }
+}
+
+fn is_missing(cell: Str) -> Bool {
+  cell.is_empty() or cell.equals_no_case_ascii("nan") or cell == "NA"
+}
+
+fn parse_reading(cell: Str) -> Reading? {
+  if cell.to_int() is some(counts) { return Reading.of(try counts.checked_mul(billionths)) }
+  Reading.of(try ((try cell.to_float()) * F64(billionths)).round().to_int())
+}
+
+pub fn Loader.finish(take self, title: Str) -> Recording {
+  (start, end) = @extent else fail BadReadings { message: "there are no readings" }
+  if @stations.all(source => source.stretches.is_empty()) {
+    fail BadReadings {
+      message: "no station has two readings within a second. Times have to be in seconds",
+    }
+  }
+
+  Recording { title, stations: take @stations, start, end }
+}

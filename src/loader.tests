@@ -1,0 +1,64 @@
+fn load(files: [Str]) -> Recording {
+  var loader = Loader.new()
+  for file in files {
+    var source = Source.new()
+    for line in file.lines() { loader.add_line(edit source, line) }
+    loader.end_file(edit source)
+  }
+
+  loader.finish("test")
+}
+
+fn problem(files: [Str]) -> Text {
+  _ = load(files) catch e { return e.message }
+  "no problem"
+}
+
+// For each station, the times in milliseconds of each of its stretches.
+fn stretches(readings: Recording) -> List<List<List<Int>>> {
+  readings.stations.map(source => {
+    source.stretches.map(stretch => stretch.samples.map(sample => Int(sample.time.ms())))
+  })
+}
+
+test "a blank cell and a missing row are both gaps" {
+  missing = each("", " ", "NaN", "NA")
+  readings = load(["time,A,B\n0,1,1\n0.1,2,2\n0.2,{missing},3\n0.3,4,4\n0.4,5,5\n0.6,6,6\n0.7,7,7"])
+  expect stretches(readings) == [[[100], [400], [700]], [[100, 200, 300, 400], [700]]]
+  expect readings.start.ms() == 0 and readings.end.ms() == 700
+}
+
+test "stations can have their own files and rates, and carry on in a later file" {
+  readings = load(["t,A\n0,1\n0.5,2", "t,B\n0.2,1\n0.3,2\n0.4,1", "t,A\n1,3"])
+  expect readings.stations.map(source => source.name) == ["A", "B"]
+  expect stretches(readings) == [[[500, 1000]], [[300, 400]]]
+}
+
+test "times can be dates, and readings can be fractions" {
+  readings = load([`"time", A` + "\n2027-01-06T06:00:00Z, 1e-7\n\n2027-01-06 06:00:00.25, -2.5e-7"])
+  expect readings.stations[0].stretches[0].samples[0].motion == -350
+  expect "{readings.end}" == "2027-01-06T06:00:00.250Z"
+}
+
+test "a mistake is reported with its line" {
+  expect problem([""]) == "it's empty"
+  expect problem(["time,A"]) == "there are no readings"
+  expect problem([each("0,1\n1,2", "time;A")]).starts_with("line 1: expected a header")
+  expect problem(["time,A,A"]) == "line 1: A has two columns"
+  expect problem(["time,A,"]) == "line 1: a station has no name"
+  expect problem(["time,A\n0,1,2"]) == "line 2: expected 2 cells, and found 3"
+  expect problem(["time,A\n\nnoon,1"]).starts_with("line 3: 'noon' isn't a time")
+  expect problem(["time,A\n0,\"1"]).starts_with("line 2: ")
+  expect problem(["time,A\n1,1\n1,2"]) == "line 3: A already has a reading at or after this time"
+  expect problem(["time,A\n0,1\n10,2\n20,3"]).contains("Times have to be in seconds")
+}
+
+test "a reading that's out of range is refused, and not taken for a gap" {
+  cell = each("x", "inf", "1e20", "4300000001", "-9223372036854775808")
+  expect problem(["time,A\n0,{cell}"]).starts_with("line 2: A has '{cell}', which isn't a number")
+}
+
+test "no text crashes the loader" (header: Text, cells: List<(Text, Text)>) {
+  rows = cells.map(((time, value)) => "{time},{value}").join("\n")
+  _ = problem(["time,A\n{rows}", header])
+}
