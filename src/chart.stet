@@ -34,7 +34,7 @@ pub fn draw(edit frame: Frame, axis: Axis, top: Int, rows: Size, state: App, ind
     draw_motion(edit picture, axis, stretches, state.now)
   } else {
     curves = stretches.map(stretch => curve(axis, stretch, state, index))
-    draw_curves(edit picture, curves, F64(state.found.limits.trigger.units) / 10.0)
+    draw_curves(edit picture, curves, state.found.limits.trigger_as_float())
   }
 
   // A blank would look like calm, so the times when the station couldn't hear are filled in.

@@ -66,7 +66,7 @@ pub fn details(state: App) -> Text {
       report.event(readings, found, state.selected)
     }
     :changes => if state.differences.value.get(state.selected) is some(change) {
-      report.change(change, state.baseline.limits, found.limits)
+      report.change(readings, change, state.baseline.value, found)
     } else {
       report.no_changes(state.baseline.limits, found.limits)
     }

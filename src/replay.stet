@@ -75,7 +75,7 @@ fn describe(status: Status) -> (Str, Style) {
 
 // A gauge of the ratio, with the two averages below it.
 fn draw_averages(edit frame: Frame, top: Int, sums: Averages, limits: Thresholds, style: Style) {
-  share = sums.ratio() / (F64(limits.trigger.units) / 10.0)
+  share = sums.ratio() / limits.trigger_as_float()
   eighths = (share * F64(cells_to_trigger * 8)).to_int_clamped(0, gauge_cells * 8)
   bar = "█".repeat(eighths / 8) + ["", "▏", "▎", "▍", "▌", "▋", "▊", "▉"][eighths % 8]
   frame.put(gauge_column, top, "·".repeat(gauge_cells), palette.faint)

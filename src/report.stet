@@ -1,4 +1,5 @@
 // Puts what the detector did into words. Each report is a summary and then lines of detail.
+import ./causes { Finding }
 import ./changes { Change }
 import ./detection { Detection }
 import ./recording { Recording }
@@ -52,13 +53,50 @@ pub fn no_changes(before: Thresholds, after: Thresholds) -> Text {
     + "lost, split or merged."
 }
 
-pub fn change(it: Change, before: Thresholds, after: Thresholds) -> Text {
+pub fn change(readings: Recording, it: Change, before: Detection, after: Detection) -> Text {
+  (from, to) = (it.event().start - causes.slack, it.event().end - 1us)
   outcome = match it {
-    :gained(_) => "this event is new"
-    :lost(_) => "this event is gone"
-    :split(_, whole) => "this is split off the event that began at {times.clock(whole.start)}"
-    :merged(_, whole) => "this is merged into the event at {times.clock(whole.start)}"
+    :gained(_) => "this event is new. Before, {no_event(readings, before, from, to)}"
+    :lost(_) => "this event is gone: {no_event(readings, after, from, to)}"
+    :split(_, whole) => "this is split off the event that began at {times.clock(whole.start)}."
+    :merged(_, whole) => "this is merged into the event at {times.clock(whole.start)}."
   }
 
-  "With {changed_knobs(before, after)}, {outcome}."
+  "With {changed_knobs(before.limits, after.limits)}, {outcome}"
 }
+
+fn no_event(readings: Recording, found: Detection, from: Moment, to: Moment) -> Text {
+  limits = found.limits
+  var text = match causes.of_no_event(found, from, to) {
+    :joined(index) => "triggers here joined the event at {times.clock(found.events[index].start)}"
+    :too_far_apart(spread) => "{limits.stations} stations took {times.seconds(spread)} to trigger, "
+      + "over the {times.seconds(limits.window)} window"
+    :too_few(0) => "no station triggered"
+    :too_few(count) => "only {count} of the {limits.stations} stations needed triggered"
+  }
+
+  deaf = readings.stations.size - causes.listeners(readings, found, from, to)
+  text.add(if deaf > 0 { ", and {deaf} couldn't hear it all." } else { "." })
+  for index in 0..readings.stations.size {
+    finding = causes.at_station(readings, found, index, from, to)
+    text.add(station_line(readings, index, describe(finding, limits)))
+  }
+
+  text
+}
+
+fn describe(finding: Finding, limits: Thresholds) -> Text {
+  match finding {
+    :triggered(trigger) => "triggered at {times.clock(trigger.start)}"
+    :still_triggered(trigger) => "still triggered from {times.clock(trigger.start)}"
+    :deaf(hearing, heard) => {
+      reason = if hearing is :warming_up { "warming up" } else { "GAP in the readings" }
+      if heard is some(peak) { "{reason}, else peak {ratio(peak)}" } else { Text(reason) }
+    }
+    :too_slow(peak) => "peak {ratio(peak)}, long average rose with it"
+    :masked(peak) => "peak {ratio(peak)}, just after another trigger"
+    :too_weak(peak) => "peak {ratio(peak)}, not above {limits.text(:trigger)}"
+  }
+}
+
+fn ratio(value: F64) -> Text { "{value.to_fixed(2)}×" }

@@ -20,6 +20,9 @@ pub data Thresholds {
   stations: StationCount = 3,
 } where release <= trigger, "the release ratio can't be above the trigger ratio"
 
+// For drawing and explaining. The detector compares exactly.
+pub fn Thresholds.trigger_as_float(self) -> F64 { F64(@trigger.units) / 10.0 }
+
 pub table Knob | title: Str {
   trigger      | "trigger"
   release      | "release"

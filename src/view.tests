@@ -105,7 +105,7 @@ test "choosing an event goes to the moment it was declared, and lists its trigge
 
 test "changing a threshold lists what became of the events" {
   expect screen_after("-----").contains("With trigger 3.5× → 3.0×, this event is new.")
-  expect screen_after("5--").contains("With window 5s → 4s, this event is gone.")
+  expect screen_after("5--").contains("With window 5s → 4s, this event is gone:")
   expect screen_after("5++++++").contains("1 merged")
   expect screen_after("5++++++k------").contains("1 split")
   expect screen_after("5--1-----").contains("1 gained, 1 lost")
@@ -121,4 +121,20 @@ test "a threshold that can't go further says so" {
   screen = screen_after("6+++")
   expect screen.contains("6:need 5") and screen.contains("There are no more stations.")
   expect screen_after("6---").contains("as far as it goes")
+}
+
+fn details_after(keys: Str) -> List<Text> {
+  var state = sample_app()
+  _ = type_into(edit state, keys)
+  lists.details(state).lines().map(line => Text(line))
+}
+
+test "a lost event and a gained one say what stood in their way" {
+  expect details_after("5--")[0].ends_with("3 stations took 4.5s to trigger, over the 4s window.")
+  gained = details_after("-----")
+  expect gained[0].ends_with(
+    "only 2 of the 3 stations needed triggered, and 1 couldn't hear it all."
+  )
+  expect gained[2] == "RIDGE   GAP in the readings"
+  expect gained[4].starts_with("BRIDGE  peak 3.") and gained[4].ends_with("not above 3.5×")
 }

@@ -1,0 +1,104 @@
+// Works out why the detector did or didn't declare an event between two times.
+import ./averages { Lengths }
+import ./detection { Detection, Hearing, Trigger }
+import ./recording { Recording }
+
+// A time that's picked by eye, or with other thresholds, may be this much after a trigger.
+pub const slack = 2s
+
+// The first event whose stations were coming to agree at any time from `from` through `to`.
+pub fn event_during(found: Detection, from: Moment, to: Moment) -> Size? {
+  index = found.declared_by(from - 1us)
+  if (try found.events.get(index)).start <= to { index } else { none }
+}
+
+// How many stations could have triggered at every moment from `from` through `to`.
+pub fn listeners(readings: Recording, found: Detection, from: Moment, to: Moment) -> Size {
+  List
+    .filled_by(readings.stations.size, index => found.hearing(readings, index, from, to))
+    .count(hearing => hearing is :throughout)
+}
+
+pub type Cause =
+  | joined(event: Size)      // Triggers went to an event that had already been declared.
+  | too_far_apart(Duration)  // The shortest time in which enough stations triggered.
+  | too_few(stations: Size)
+
+// Why the triggers that began from `from` through `to` didn't make an event of their own.
+pub fn of_no_event(found: Detection, from: Moment, to: Moment) -> Cause {
+  var latest = Map<Size, Moment>(), shortest: Duration? = none
+  for index in found.grouping.count_at(from - 1us)..found.grouping.count_at(to) {
+    if found.grouping.group_of(index) is some(event) { return :joined(event) }
+    trigger = found.triggers[index]
+    latest[trigger.station] = trigger.start
+    if latest.values().sorted().get(latest.size - found.limits.stations) is some(earliest) {
+      shortest = min(shortest else forever, trigger.start - earliest)
+    }
+  }
+
+  if shortest is some(spread) { :too_far_apart(spread) } else { :too_few(latest.size) }
+}
+
+// What one station did. `peak` is its highest ratio. The last three cases say that the shaking
+// wasn't enough, so they're only for a station that could hear throughout.
+pub type Finding =
+  | triggered(Trigger)
+  | still_triggered(Trigger)
+  | deaf(Hearing, peak: F64?)
+  | too_slow(peak: F64)  // It would have triggered if the long-term average had stayed as it was.
+  | masked(peak: F64)    // An earlier trigger's shaking was in the long-term average.
+  | too_weak(peak: F64)
+
+// The long-term average has to grow this much for a miss to be put down to that.
+const slow_growth = 1.5
+
+pub fn at_station(
+  readings: Recording,
+  found: Detection,
+  index: Size,
+  from: Moment,
+  to: Moment,
+) -> Finding {
+  claim if result is :too_slow(_) | :masked(_) | :too_weak(_) {
+    found.hearing(readings, index, from, to) is :throughout
+  }
+
+  triggers = found.triggers_during(index, from, to)
+  if triggers.first_where(it => it.start >= from) is some(first) { return :triggered(first) }
+  if triggers.first() is some(earlier) { return :still_triggered(earlier) }
+
+  hearing = found.hearing(readings, index, from, to)
+  heard = levels(readings, found, index, from, to)
+  if hearing is not :throughout { return :deaf(hearing, heard?.peak) }
+
+  // A time that's short enough falls between two readings.
+  it = heard else return :deaf(:gap, none)
+  limits = found.limits
+  if it.long_at_loudest > it.first_long * slow_growth
+      and it.loudest > it.first_long * limits.trigger_as_float() {
+    return :too_slow(it.peak)
+  }
+
+  is_masked = not found.triggers_during(index, from - limits.long, from).is_empty()
+  if is_masked { :masked(it.peak) } else { :too_weak(it.peak) }
+}
+
+// `loudest` is the highest short-term average.
+data Levels { peak: F64, first_long: F64, loudest: F64, long_at_loudest: F64 }
+
+fn levels(readings: Recording, found: Detection, index: Size, from: Moment, to: Moment) -> Levels? {
+  var result: Levels? = none
+  for stretch in readings.stations[index].stretches_during(from, to) {
+    lengths = Lengths.new(found.limits, stretch.interval)
+    averages.each_during(stretch, lengths, from, to, (_, sums) => {
+      (short, long) = (sums.short(), sums.long())
+      var it = result
+        else Levels { peak: 0.0, first_long: long, loudest: 0.0, long_at_loudest: long }
+      it.peak = max(it.peak, sums.ratio())
+      if short > it.loudest { (it.loudest, it.long_at_loudest) = (short, long) }
+      result = it
+    })
+  }
+
+  result
+}

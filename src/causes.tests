@@ -1,0 +1,61 @@
+import ./scenes { Second, at, generated_rows, quick, scene }
+
+fn cause(rows: [Str], from: F64, to: F64) -> Cause {
+  of_no_event(Detection.new(scene(rows), quick), at(from), at(to))
+}
+
+fn finding(row: Str, from: F64, to: F64) -> Finding {
+  readings = scene([row])
+  at_station(readings, Detection.new(readings, quick), 0, at(from), at(to))
+}
+
+test "one station that triggers twice is too few" {
+  expect cause(["....4...4...", "............"], 3.0, 11.0) == :too_few(1)
+}
+
+test "stations that are too far apart are timed by their closest triggers" {
+  expect cause(["....4...4.....", "...........4.."], 3.0, 13.0) == :too_far_apart(3s)
+}
+
+test "a trigger that an earlier event took is put down to that event" {
+  expect cause(["....4....", "....4....", "......4.."], 5.5, 8.0) == :joined(0)
+}
+
+test "each reason for a station's silence is told apart" {
+  expect finding(".....4....", 4.0, 8.0) is :triggered(_)
+  expect finding(".....4....", 5.5, 8.0) is :still_triggered(_)
+  expect finding(".....1....", 4.0, 8.0) is :too_weak(peak) and 1.9 < peak < 2.1
+  expect finding("....1122334455", 3.5, 13.0) is :too_slow(_)
+  expect finding("....5.3...", 5.5, 8.0) is :masked(_)
+  expect finding("......  ..", 4.0, 9.0) is :deaf(:gap, some(_))
+  expect finding("...      .", 4.0, 8.0) == :deaf(:gap, none)
+  expect finding("...  4....", 5.5, 7.0) == :deaf(:warming_up, none)
+}
+
+test "the reason given for no event is true" (
+  seconds: List<(Second, Second, Second)>,
+  start: u8,
+  length: u8,
+) {
+  rows = generated_rows(seconds)
+  readings = scene(rows)
+  found = Detection.new(readings, quick)
+  first = Int(start) % rows[0].size
+  last = min(first + length % 8, rows[0].size - 1)
+  (from, to) = (at(F64(first)), at(F64(last) + 0.9))
+  if event_during(found, from, to) is not none { return }
+
+  match of_no_event(found, from, to) {
+    :joined(event) => expect found.events[event].declared < from
+    :too_far_apart(spread) => expect spread > quick.window
+    :too_few(stations) => expect stations < quick.stations
+  }
+
+  for index, row in rows {
+    if at_station(readings, found, index, from, to) is :too_weak(peak)
+        | :too_slow(peak)
+        | :masked(peak) {
+      expect peak < 3.5001 and not row[first..last + 1].contains(" ")
+    }
+  }
+}
