@@ -1,6 +1,7 @@
 // The state of the replay, and what the analyst can do to it. It knows nothing about the screen.
 import ./changes { Change }
 import ./detection { Detection }
+import ./marks { Mark }
 import ./recording { Recording }
 import ./thresholds { Direction, Knob, Thresholds }
 
@@ -11,6 +12,7 @@ const zooms = [10s, 30s, 2m, 10m]
 const crossing_time = 10s
 
 pub table Tab | title: Str {
+  marks       | "Marks"
   events      | "Events"
   changes     | "Changes"
 }
@@ -22,13 +24,15 @@ pub type App {
   // What the detector found with the thresholds that changes are measured from.
   pub readonly baseline: Frozen<Detection>,
   pub readonly differences: Frozen<List<Change>>,
+  // In order of their starts.
+  pub readonly marked: Frozen<List<Mark>>,
   pub readonly now: Moment,
   pub readonly is_playing: Bool = false,
   zoom: Size = 1,
   pub shows_motion: Bool = false,
   pub first_station: Size = 0,
   pub knob: Knob = :trigger,
-  pub readonly tab: Tab = :events,
+  pub readonly tab: Tab,
   pub readonly selected: Size = 0,
   // A message that's shown until the next key.
   pub notice: Text = "",
@@ -37,10 +41,24 @@ pub type App {
   // The list of changes is never out of date.
   claim @differences.value == changes.between(@baseline.events, @found.events)
 
-pub fn App.new(take readings: Recording, limits: Thresholds) -> App {
+// The replay opens on the first mark that the detector got wrong.
+pub fn App.new(take readings: Recording, marked: [Mark], limits: Thresholds) -> App {
   found = Frozen.of(Detection.new(readings, limits))
   differences = Frozen.of(changes.between(found.events, found.events))
-  App { now: readings.start, readings: Frozen.of(readings), found, baseline: found, differences }
+  in_order = marked.sorted_by(mark => mark.start)
+  first_wrong = in_order.find_where(mark => not mark.verdict(readings, found.value).is_right)
+  var state = App {
+    now: readings.start,
+    readings: Frozen.of(readings),
+    found,
+    baseline: found,
+    differences,
+    marked: Frozen.of(in_order),
+    tab: if marked.is_empty() { :events } else { :marks },
+  }
+
+  state.select(first_wrong else 0)
+  state
 }
 
 // Pauses at this time, or at the nearest end of the recording.
@@ -103,6 +121,7 @@ fn App.compare(edit self, take baseline: Frozen<Detection>, take found: Frozen<D
 
 pub fn App.count(self, tab: Tab) -> Size {
   match tab {
+    :marks => @marked.value.size
     :events => @found.events.size
     :changes => @differences.value.size
   }
@@ -111,6 +130,7 @@ pub fn App.count(self, tab: Tab) -> Size {
 // The moment at which the replay best shows an item of the current list.
 fn App.time_of(self, index: Size) -> Moment {
   match @tab {
+    :marks => @marked.value[index].end
     :events => @found.events[index].declared
     :changes => @differences.value[index].event().declared
   }

@@ -20,7 +20,7 @@ proof fn later_part_has_no_more(onsets: [Onset], from: Int, later: Int) {
   pigeonhole(stations_of(onsets[later..]).keys(), key => key, stations_of(onsets[from..]).keys())
 }
 
-pub fn station_count(onsets: [Onset]) -> Size {
+fn station_count(onsets: [Onset]) -> Size {
   claim result == stations_of(onsets).size()
 
   Set.of(onsets.map(onset => onset.station)).size

@@ -5,7 +5,7 @@ import ./thresholds { Thresholds }
 
 fn span(from: Int, to: Int) -> Event {
   start = Moment.from_seconds(from)
-  Event { start, declared: start, end: Moment.from_seconds(to), stations: 3 }
+  Event { start, declared: start, end: Moment.from_seconds(to) }
 }
 
 test "an event that only moves a little hasn't changed" {

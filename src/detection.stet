@@ -1,7 +1,7 @@
 // Runs the detector over a whole recording, and says what it knew at any moment.
 import ./averages { Averages, Lengths }
 import ./bursts
-import ./catalog { Catalog, Onset, station_count }
+import ./catalog { Catalog, Onset }
 import ./recording { Recording }
 import ./station { Station }
 import ./thresholds { Thresholds }
@@ -11,7 +11,7 @@ pub data Trigger { station: Size, start: Moment, end: Moment, is_cut: Bool }
 
 // An event starts with its first trigger, and is `declared` once enough stations have agreed. It
 // lasts until all of its triggers have ended, or the next event starts.
-pub data Event { start: Moment, declared: Moment, end: Moment, stations: Size }
+pub data Event { start: Moment, declared: Moment, end: Moment }
 
 // `triggers` lines up with the catalog's onsets, and `events` with its groups.
 pub type Detection {
@@ -59,12 +59,7 @@ fn event_at(grouping: Catalog, triggers: [Trigger], index: Size) -> Event {
   var end = triggers[group.first].end
   for trigger in triggers[group.first..group.end] { end = max(end, trigger.end) }
   if grouping.groups.get(index + 1) is some(next) { end = min(end, triggers[next.first].start) }
-  Event {
-    start: triggers[group.first].start,
-    declared: triggers[group.deciding].start,
-    end,
-    stations: station_count(grouping.onsets[group.first..group.end]),
-  }
+  Event { start: triggers[group.first].start, declared: triggers[group.deciding].start, end }
 }
 
 // A station's triggers that are on at any time from `from` through `to`.

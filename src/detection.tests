@@ -2,16 +2,16 @@ import ./made_up
 import ./scenes { Second, at, generated_rows, quick, scene }
 
 test "the made-up minutes have four events at the usual thresholds" {
-  events = Detection.new(made_up.recording(), Thresholds {}).events
-  expect events.map(event => (event.start.seconds(), event.stations))
-    == [(25, 5), (110, 3), (150, 4), (156, 4)]
+  found = Detection.new(made_up.recording(), Thresholds {})
+  expect found.events.map(event => event.start.seconds()) == [25, 110, 150, 156]
+  expect found.grouping.groups.map(group => group.end - group.first) == [5, 3, 4, 4]
 }
 
 test "an event starts with its first trigger, and is declared at the deciding one" {
   found = Detection.new(scene([".....4.....", "......4...."]), quick)
 
   // The second station's ratio is about 100 / 62 at 7.1 s, and 70 / 70 at 7.2 s.
-  expect found.events == [Event { start: at(5.0), declared: at(6.0), end: at(7.2), stations: 2 }]
+  expect found.events == [Event { start: at(5.0), declared: at(6.0), end: at(7.2) }]
 }
 
 test "coming back from a gap or from filler isn't a trigger" {

@@ -4,10 +4,13 @@ import extra/term_ui as ui
 import extra/tui { Run, Style }
 import ./app { App, Tab }
 import ./changes { Change }
+import ./detection { Event }
+import ./marks { Mark }
+import ./palette
 import ./report
 import ./times
 
-const list_columns = 32
+const list_columns = 30
 
 pub fn show(edit state: App, rows: Size) {
   ui.row(height: :fixed(1), gap: 1, () => {
@@ -43,23 +46,41 @@ fn change_summary(state: App) -> Text {
     .join(", ")
 }
 
+// The detector's mistakes stand out.
 fn item(state: App, index: Size) -> (Text, Style) {
   match state.tab {
+    :marks => {
+      mark = state.marked.value[index]
+      verdict = mark.verdict(state.readings.value, state.found.value)
+      text = "{times.whole_seconds(mark.start)} {verdict.word.pad_end(7)} {mark.title()}"
+      (text, if verdict.is_right { Style {} } else { palette.alarm })
+    }
     :events => {
       event = state.found.events[index]
-      stations = event.stations.with_noun("station", "stations")
-      ("{times.clock(event.start)} #{index + 1} {stations}", Style {})
+      mark = mark_on(state, event)
+      text = "{times.whole_seconds(event.start)} #{index + 1} {mark?.title() else "unmarked"}"
+      (text, if mark?.kind == :noise { palette.alarm } else { Style {} })
     }
     :changes => {
       change = state.differences.value[index]
-      ("{times.clock(change.event().start)} {change.word()}", Style {})
+      title = mark_on(state, change.event())?.title() else "unmarked"
+      ("{times.whole_seconds(change.event().start)} {change.word().pad_end(6)} {title}", Style {})
     }
   }
+}
+
+fn mark_on(state: App, event: Event) -> read Mark? {
+  state.marked.value.first_where(mark => mark.matches(event))
 }
 
 pub fn details(state: App) -> Text {
   (readings, found) = (state.readings.value, state.found.value)
   match state.tab {
+    :marks => if state.marked.value.get(state.selected) is some(mark) {
+      report.mark(readings, found, mark)
+    } else {
+      "There are no marks."
+    }
     :events => if found.events.is_empty() {
       "The detector found no events."
     } else {

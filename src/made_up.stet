@@ -1,6 +1,7 @@
 // Five made-up minutes at a volcano, with one of each thing that fools a detector.
 import math { tau }
 import random
+import ./marks { Kind, Mark }
 import ./recording { Recording }
 import ./station { Reading, Station, billionths }
 
@@ -112,6 +113,22 @@ pub fn recording() -> Recording {
     start: Moment.epoch(),
     end: Moment.epoch() + length,
   }
+}
+
+pub fn analyst_marks() -> List<Mark> {
+  [
+    mark(25, 35, :quake, "clear quake"),
+    mark(70, 78, :quake, "small quake"),
+    mark(110, 118, :noise, "truck"),
+    mark(150, 154, :quake, "first twin"),
+    mark(156, 164, :quake, "second twin"),
+    mark(195, 202, :noise, "rockfall"),
+    mark(225, 270, :quake, "slow tremor"),
+  ]
+}
+
+fn mark(start: Int, end: Int, kind: Kind, note: Str) -> Mark {
+  Mark { start: Moment.from_seconds(start), end: Moment.from_seconds(end), kind, note }
 }
 
 test "only RIDGE has a gap" {

@@ -60,7 +60,8 @@ fn start(options: Options) -> App {
   }
 
   Options { trigger, release, short, long, window, .. } = options
-  App.new(readings, Thresholds { trigger, release, short, long, window, stations })
+  marked = if options.files.is_empty() { made_up.analyst_marks() } else { [] }
+  App.new(readings, marked, Thresholds { trigger, release, short, long, window, stations })
 }
 
 // How long the program has to finish after a signal such as SIGTERM.

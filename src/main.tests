@@ -54,7 +54,7 @@ test "readings come from a file, and thresholds from options" {
   Env.arguments = ["post.csv", "--trigger", "2.5", "--window", "1.5s"]
   Stdin.after(1s, "q")
   expect main() == 0
-  for text in ["NORTH", "trigger 2.5×", "window 1.5s", "need 2", "#1 2 stations"] {
+  for text in ["NORTH", "trigger 2.5×", "window 1.5s", "need 2", "#1 unmarked"] {
     expect Stdout.out.contains(text)
   }
 }

@@ -12,3 +12,7 @@ pub const alarm = Style { color: :red, bold: true }
 
 // A station that can't hear.
 pub const deaf = Style { color: :magenta }
+
+// The analyst's marks.
+pub const quake = Style { color: :green, reverse: true }
+pub const noise = Style { color: :white, reverse: true }

@@ -9,7 +9,7 @@ import ./palette
 import ./thresholds { Thresholds }
 import ./times
 
-const chart_column = 27
+pub const chart_column = 27
 const gauge_column = 11
 const gauge_cells = 9
 
@@ -27,12 +27,15 @@ pub fn stations_shown(state: App, rows: Int) -> Int {
   min(max((rows - rows_below_stations) / min_station_rows, 1), state.readings.stations.size)
 }
 
+pub fn axis_for(columns: Int, state: App) -> Axis {
+  Axis.new(chart_column, max(columns - chart_column, 0), state.now, state.chart_width())
+}
+
 pub fn draw(edit frame: Frame, state: App) {
   shown = stations_shown(state, frame.rows)
   height = ((frame.rows - rows_below_stations) / shown).clamp(min_station_rows, max_station_rows)
   first = min(state.first_station, state.readings.stations.size - shown)
-  cells = max(frame.columns - chart_column, 0)
-  axis = Axis.new(chart_column, cells, state.now, state.chart_width())
+  axis = axis_for(frame.columns, state)
   for slot in 0..shown {
     draw_station(edit frame, slot * height, state, first + slot)
     chart.draw(edit frame, axis, slot * height, height, state, first + slot)

@@ -2,6 +2,7 @@
 import ./causes { Finding }
 import ./changes { Change }
 import ./detection { Detection }
+import ./marks { Mark }
 import ./recording { Recording }
 import ./thresholds { Knob, Thresholds }
 import ./times
@@ -12,7 +13,7 @@ fn station_line(readings: Recording, index: Size, text: Str) -> Text {
 
 pub fn event(readings: Recording, found: Detection, index: Size) -> Text {
   (it, group) = (found.events[index], found.grouping.groups[index])
-  var text = "Event {index + 1} was declared at {times.clock(it.declared)}: "
+  var text = "Event {index + 1} at {times.clock(it.declared)}: "
   text.add(agreement(found, index))
   for at in group.first..group.end {
     trigger = found.triggers[at]
@@ -35,6 +36,21 @@ fn agreement(found: Detection, index: Size) -> Text {
   if found.limits.stations == 1 { return "one station is enough." }
   "{found.limits.stations} stations triggered in {times.seconds(it.declared - it.start)}, "
     + "inside the {times.seconds(found.limits.window)} window."
+}
+
+pub fn mark(readings: Recording, found: Detection, it: Mark) -> Text {
+  opening = match it.verdict(readings, found) {
+    :caught => "Caught."
+    :counted => "Noise counted."
+    :missed => "Missed:"
+    :ignored => "Rightly ignored:"
+    :unheard => "Too little data:"
+  }
+
+  match causes.event_during(found, it.judged_from(), it.end) {
+    some(index) => "{opening} {event(readings, found, index)}"
+    none => "{opening} {no_event(readings, found, it.judged_from(), it.end)}"
+  }
 }
 
 fn changed_knobs(before: Thresholds, after: Thresholds) -> Text {
@@ -76,7 +92,7 @@ fn no_event(readings: Recording, found: Detection, from: Moment, to: Moment) -> 
   }
 
   deaf = readings.stations.size - causes.listeners(readings, found, from, to)
-  text.add(if deaf > 0 { ", and {deaf} couldn't hear it all." } else { "." })
+  text.add(if deaf > 0 { ", and {deaf} couldn't hear." } else { "." })
   for index in 0..readings.stations.size {
     finding = causes.at_station(readings, found, index, from, to)
     text.add(station_line(readings, index, describe(finding, limits)))

@@ -6,6 +6,7 @@ import ./lists
 import ./palette
 import ./replay
 import ./thresholds { Knob }
+import ./timeline
 import ./times
 
 const frame_time = 50ms
@@ -16,13 +17,19 @@ pub fn show(edit state: App) {
   if state.is_playing and ui.every("play", frame_time) { state.play_for(frame_time) }
 
   title_line(state)
+  ui.canvas(height: :fixed(1), (edit frame) => timeline.draw(edit frame, state))
   ui.with_size((_, rows) => {
     stations(edit state)
-    lists.show(edit state, (rows / 3).clamp(3, 12))
+    lists.show(edit state, list_rows(rows))
   })
 
   knobs(state)
   status_line(state)
+}
+
+// A small screen has just enough for a summary and five stations.
+fn list_rows(rows: Int) -> Size {
+  min(((rows + 1) / 3).clamp(3, 7) + max(rows - 30, 0) / 4, 12)
 }
 
 // Returns false if the key means nothing.

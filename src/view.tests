@@ -12,7 +12,7 @@ const end = "\x1b[F"
 
 const sample = made_up.recording()
 
-fn sample_app() -> App { App.new(sample, Thresholds {}) }
+fn sample_app() -> App { App.new(sample, made_up.analyst_marks(), Thresholds {}) }
 
 fn render(edit session: ui.Session, edit state: App) -> Text {
   session.render((edit provider) => with ui.View = edit provider { show(edit state) }).text()
@@ -79,7 +79,7 @@ test "a gap is filled in at every zoom, in both kinds of chart" {
 }
 
 fn replay_text(readings: Recording, now: Moment, shows_motion: Bool) -> List<List<tui.Run>> {
-  var state = App.new(readings, quick), frame = tui.Frame.new((70, 8))
+  var state = App.new(readings, [], quick), frame = tui.Frame.new((70, 8))
   state.go_to(now)
   state.shows_motion = shows_motion
   replay.draw(edit frame, state)
@@ -98,8 +98,8 @@ test "the replay looks the same if the later readings don't exist" (
 }
 
 test "choosing an event goes to the moment it was declared, and lists its triggers" {
-  screen = screen_after("{home}{down}")
-  expect screen.contains("EVENT 2") and screen.contains("Event 2 was declared at 00:01:55")
+  screen = screen_after("{home}\t{down}")
+  expect screen.contains("EVENT 2") and screen.contains("Event 2 at 00:01:55")
   expect screen.lines().any(line => line.contains("FARM    +4.") and line.contains("decided it"))
 }
 
@@ -132,9 +132,28 @@ fn details_after(keys: Str) -> List<Text> {
 test "a lost event and a gained one say what stood in their way" {
   expect details_after("5--")[0].ends_with("3 stations took 4.5s to trigger, over the 4s window.")
   gained = details_after("-----")
-  expect gained[0].ends_with(
-    "only 2 of the 3 stations needed triggered, and 1 couldn't hear it all."
-  )
+  expect gained[0].ends_with("only 2 of the 3 stations needed triggered, and 1 couldn't hear.")
   expect gained[2] == "RIDGE   GAP in the readings"
   expect gained[4].starts_with("BRIDGE  peak 3.") and gained[4].ends_with("not above 3.5×")
+}
+
+test "it opens on why the small quake was missed, with a line for every station" {
+  screen = screen_after("")
+  expect screen.contains("00:01:10 MISSED  small quake") and screen.contains("Missed: only 2 of")
+  expect screen.contains("RIDGE   GAP") and screen.contains("VILLAGE peak")
+  expect screen.lines()[1].contains("small quake")
+}
+
+test "it says why the truck was counted and the tremor wasn't" {
+  expect details_after(down)[0].ends_with("3 stations triggered in 4.5s, inside the 5s window.")
+  expect details_after(down.repeat(5))[1].ends_with("long average rose with it")
+}
+
+test "the verdicts follow the thresholds" {
+  screen = screen_after("-----5--\t")
+  expect screen.contains("caught  small quake") and screen.contains("ignored truck")
+}
+
+test "the overview shows the events and the gap" {
+  expect screen_after("").lines()[1].starts_with("──●──░░──●──●●───────────")
 }
