@@ -1,7 +1,7 @@
 // The state of the replay, and what the analyst can do to it. It knows nothing about the screen.
 import ./changes { Change }
 import ./detection { Detection }
-import ./marks { Mark }
+import ./marks { Kind, Mark }
 import ./recording { Recording }
 import ./thresholds { Direction, Knob, Thresholds }
 
@@ -10,6 +10,11 @@ const zooms = [10s, 30s, 2m, 10m]
 
 // At any zoom, playing takes this long to cross the charts.
 const crossing_time = 10s
+
+// A new mark reaches this far to each side of the replay's moment.
+const mark_reach = 5s
+
+pub type Dialog = new_mark(Kind) | delete_mark(Mark)
 
 pub table Tab | title: Str {
   marks       | "Marks"
@@ -34,6 +39,8 @@ pub type App {
   pub knob: Knob = :trigger,
   pub readonly tab: Tab,
   pub readonly selected: Size = 0,
+  pub dialog: Dialog? = none,
+  pub draft_note: Text = "",
   // A message that's shown until the next key.
   pub notice: Text = "",
 }
@@ -149,4 +156,64 @@ pub fn App.select(edit self, index: Size) {
   if index >= @count(@tab) { return }
   @selected = index
   @go_to(@time_of(index))
+}
+
+pub fn App.open(edit self, dialog: Dialog) {
+  (@dialog, @draft_note, @is_playing) = (dialog, "", false)
+}
+
+pub fn App.add_mark(edit self, kind: Kind) {
+  (start, end) = (max(@now - mark_reach, @readings.start), min(@now + mark_reach, @readings.end))
+  @put_mark(@marked.value, Mark { start, end, kind, note: @draft_note.trim() })
+  @dialog = none
+}
+
+// The selected mark. If there's none, it tells the analyst.
+fn App.mark_to_edit(edit self) -> Mark? {
+  if @tab is :marks and @marked.value.get(@selected) is some(mark) { return mark }
+  @notice = "Choose a mark in the list of marks first."
+  none
+}
+
+pub type Edge = start | end
+
+// Moves one edge of the selected mark to the replay's moment.
+pub fn App.move_mark(edit self, edge: Edge) {
+  mark = @mark_to_edit() else return
+  (start, end) = if edge is :start { (@now, mark.end) } else { (mark.start, @now) }
+  if start > end {
+    @notice = "A mark can't end before it starts."
+    return
+  }
+
+  @put_mark(@marked.value.filter(other => other != mark), Mark { ..mark, start, end })
+}
+
+pub fn App.ask_to_delete_mark(edit self) {
+  if @mark_to_edit() is some(mark) { @open(:delete_mark(mark)) }
+}
+
+pub fn App.delete_mark(edit self, mark: Mark) {
+  @set_marks(@marked.value.filter(other => other != mark))
+  @dialog = none
+}
+
+// Makes `mark` and `others` the marks, and selects `mark`.
+fn App.put_mark(edit self, take others: List<Mark>, mark: Mark) {
+  others.push_unique(mark)
+  @set_marks(others)
+  @tab = :marks
+  @selected = @marked.value.find(mark) else panic("it was just added")
+}
+
+// The selection stays on its mark if that's still there.
+pub fn App.set_marks(edit self, marked: [Mark]) {
+  chosen = @marked.value.get(@selected)
+  @marked = Frozen.of(marked.sorted_by(mark => mark.start))
+  if @tab is not :marks { return }
+  if chosen is some(mark) and @marked.value.find(mark) is some(index) {
+    @selected = index
+  } else {
+    @show_tab(:marks)
+  }
 }

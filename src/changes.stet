@@ -33,6 +33,10 @@ fn is_in_order(events: [Event]) -> Bool {
 
 spec fn overlap(a: Event, b: Event) -> Bool { a.start < b.end and b.start < a.end }
 
+spec fn is_alone(event: Event, others: [Event]) -> Bool {
+  every other in others { not overlap(event, other) }
+}
+
 spec fn are_apart(events: [Event]) -> Bool {
   (every event in events { event.start < event.end })
     and every i in 0..events.size, j in i + 1..events.size { events[i].end <= events[j].start }
@@ -40,7 +44,7 @@ spec fn are_apart(events: [Event]) -> Bool {
 
 fn counterpart(event: Event, others: [Event]) -> Event? {
   proved require event.start < event.end and are_apart(others)
-  claim (result is none) == every other in others { not overlap(event, other) }
+  claim (result is none) == is_alone(event, others)
   claim if result is some(found) { others.has(found) and overlap(event, found) }
 
   // Only the events on either side of this one's start can be the nearest.
@@ -61,12 +65,21 @@ pub fn between(before: [Event], after: [Event]) -> List<Change> {
   require is_in_order(before), is_in_order(after)
 
   // An event is lost or gained exactly when the other list has nothing at that time.
-  claim every event in before {
-    result.has(:lost(event)) == every other in after { not overlap(event, other) }
+  claim every event in before { result.has(:lost(event)) == is_alone(event, after) }
+  claim every event in after { result.has(:gained(event)) == is_alone(event, before) }
+
+  in_time_order(departures(before, after), arrivals(before, after))
+}
+
+fn departures(before: [Event], after: [Event]) -> List<Change> {
+  proved require are_apart(before) and are_apart(after)
+  claim every change in result { change is :lost(_) | :merged(_, _) }
+  claim every change in result {
+    if change is :lost(event) { is_alone(event, after) }
   }
 
-  claim every event in after {
-    result.has(:gained(event)) == every other in before { not overlap(event, other) }
+  claim every event in before {
+    if is_alone(event, after) { result.has(:lost(event)) }
   }
 
   var found = List<Change>()
@@ -77,6 +90,21 @@ pub fn between(before: [Event], after: [Event]) -> List<Change> {
     }
   }
 
+  found
+}
+
+fn arrivals(before: [Event], after: [Event]) -> List<Change> {
+  proved require are_apart(before) and are_apart(after)
+  claim every change in result { change is :gained(_) | :split(_, _) }
+  claim every change in result {
+    if change is :gained(event) { is_alone(event, before) }
+  }
+
+  claim every event in after {
+    if is_alone(event, before) { result.has(:gained(event)) }
+  }
+
+  var found = List<Change>()
   for event in after {
     match counterpart(event, before) {
       none => found.push(:gained(event))
@@ -84,6 +112,11 @@ pub fn between(before: [Event], after: [Event]) -> List<Change> {
     }
   }
 
-  found.sort_by(change => change.event().start)
   found
+}
+
+fn in_time_order(went: List<Change>, came: List<Change>) -> List<Change> {
+  claim every change: Change { result.has(change) == (went.has(change) or came.has(change)) }
+
+  (went + came).sorted_by(change => change.event().start)
 }

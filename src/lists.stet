@@ -79,7 +79,7 @@ pub fn details(state: App) -> Text {
     :marks => if state.marked.value.get(state.selected) is some(mark) {
       report.mark(readings, found, mark)
     } else {
-      "There are no marks."
+      "There are no marks. Press m to mark a quake here, or n for noise."
     }
     :events => if found.events.is_empty() {
       "The detector found no events."

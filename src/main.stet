@@ -1,4 +1,4 @@
-// tremor [FILE...]
+// tremor [FILE...] [--marks FILE]
 //
 // Replays ground vibration readings through an earthquake detector.
 import cli
@@ -8,8 +8,11 @@ import system
 import terminal
 import extra/term_ui as ui
 import ./app { App }
+import ./keeper
 import ./loader { BadReadings, Loader, Source }
 import ./made_up
+import ./marks { Mark }
+import ./marks_file
 import ./recording { Recording }
 import ./thresholds { Ratio, Span, StationCount, Thresholds }
 import ./view
@@ -18,6 +21,7 @@ import ./view
 // column and a column for each station. With no FILE, it uses made-up readings.
 data Options {
   files: List<cli.File>,
+  marks: cli.File?,                // the CSV that your marks are loaded from and saved in
   trigger: Ratio = usual.trigger,  // the ratio of the averages above which a station triggers
   release: Ratio = usual.release,  // the ratio at which its trigger ends
   short: Span = usual.short,       // how long the short-term average is
@@ -52,7 +56,14 @@ fn load_readings(files: [cli.File]) -> Recording {
   all_files.finish(title) catch e { fail Failure { message: "{title}: {e.message}" } }
 }
 
+fn load_marks(options: Options) -> List<Mark> {
+  file = options.marks
+    else return if options.files.is_empty() { made_up.analyst_marks() } else { [] }
+  keeper.load(file.path()) catch e { fail Failure { message: "{file.text()}: {e.message}" } }
+}
+
 fn start(options: Options) -> App {
+  marked = load_marks(options)
   readings = load_readings(options.files)
   stations = options.need else min(usual.stations, readings.stations.size)
   if stations > readings.stations.size {
@@ -60,18 +71,58 @@ fn start(options: Options) -> App {
   }
 
   Options { trigger, release, short, long, window, .. } = options
-  marked = if options.files.is_empty() { made_up.analyst_marks() } else { [] }
   App.new(readings, marked, Thresholds { trigger, release, short, long, window, stations })
+}
+
+// `saved` is the marks as they were when they were last loaded or saved.
+type State { shown: App, saved: Frozen<List<Mark>> }
+
+fn State.has_unsaved_marks(self) -> Bool { @shown.marked.value != @saved.value }
+
+fn State.save_marks(edit self, file: cli.File) {
+  @shown.set_marks(keeper.save(file.path(), @saved.value, @shown.marked.value))
+  @saved = @shown.marked
+}
+
+const save_interval = 250ms
+
+// After a failure the analyst can carry on, and the save is tried again.
+fn autosave(edit state: State, file: cli.File) {
+  if state.has_unsaved_marks() and ui.every("save", save_interval) {
+    state.shown.notice.clear()
+    state.save_marks(file) catch e {
+      state.shown.notice = "Marks not saved: {file.text()}: {e.message}"
+    }
+  }
+}
+
+// Marks that can't go in a file are printed, so that they aren't lost.
+fn keep_marks(edit state: State, marks_in: cli.File?) {
+  if not state.has_unsaved_marks() { return }
+  file = marks_in else {
+    Log.line("tremor: there's no --marks file, so here are your marks")
+    return print_marks(state)
+  }
+
+  state.save_marks(file) catch e {
+    print_marks(state)
+    fail Failure { message: "{file.text()}: {e.message}, so your marks are printed above" }
+  }
+}
+
+fn print_marks(state: State) {
+  Console.print(marks_file.format(state.shown.marked.value).trim_end())
 }
 
 // How long the program has to finish after a signal such as SIGTERM.
 const time_to_stop = 5s
 
 // Takes over the terminal, runs the view until it ends, and then puts the terminal back.
-fn run_on_screen(edit app: App) -> ui.Ending {
+fn run_on_screen(edit state: State, marks_in: cli.File?) -> ui.Ending {
   (ending, received) = terminal.full_screen(time_to_stop, screen => with ScreenIo = screen.io() {
-    ui.run(edit app, (edit draft, edit provider) => with ui.View = edit provider {
-      view.show(edit draft)
+    ui.run(edit state, (edit draft, edit provider) => with ui.View = edit provider {
+      view.show(edit draft.shown)
+      if marks_in is some(file) { autosave(edit draft, file) }
     })
   })
 
@@ -80,18 +131,21 @@ fn run_on_screen(edit app: App) -> ui.Ending {
   ending
 }
 
+fn complain(code: u8, message: Str) -> u8 {
+  io.report(code, "tremor: {system.unquoted_line(message)}")
+}
+
 fn main() -> u8 {
   options = cli.read<Options>("tremor") catch e { return cli.report(e) }
-  var app = start(options) catch e {
-    return io.report(2, "tremor: {system.unquoted_line(e.message)}")
-  }
-
-  ending = run_on_screen(edit app) catch e {
-    return io.report(1, "tremor: can't use the terminal: {e}")
-  }
-
-  match ending {
+  shown = start(options) catch e { return complain(2, e.message) }
+  var state = State { shown, saved: shown.marked }
+  code: u8 = match run_on_screen(edit state, options.marks) {
     :quit => 0
     :interrupted => 130  // as a shell reports Ctrl-C
+  } catch e {
+    complain(1, "can't use the terminal: {e}")
   }
+
+  keep_marks(edit state, options.marks) catch e { return complain(1, e.message) }
+  code
 }

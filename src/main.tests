@@ -1,6 +1,7 @@
 // These tests run the real main on a fake terminal. Time is simulated, so waiting takes no time.
 import sockets { FakeSignals }
 import system { FakeDisk, FakeEnv, FakeLog, FakeStdin, FakeStdout }
+import tasks
 import unix { FakeTerminal }
 
 with Env = FakeEnv.new(),
@@ -68,9 +69,53 @@ test "it says what's wrong with a file or an option" {
     ("absent.csv", "no such file"),
     ("post.csv --need 3", "--need is above the number of stations, 2"),
     ("--trigger 1.2", "--release can't be above --trigger"),
+    ("post.csv --marks post.csv", "post.csv: line 1: expected the header"),
     ("--short 0s", "--short"),
   )
 
   Env.arguments = arguments.words().map(word => Text(word))
   expect main() == 2 and Log.lines.any(line => line.contains(message))
+}
+
+test "marks are loaded, and saved however the program ends" {
+  run_as_written()
+  write_readings()
+  Fs.files["marks.csv"] = copy "start,end,note\n14,16,first".bytes
+  Env.arguments = ["post.csv", "--marks", "marks.csv"]
+  Stdin.after(1s, "<nbus\r")
+  match each("q", "\x03", "signal") {
+    "signal" => Signals.after(1010ms, :term)
+    key => Stdin.after(1010ms, key)
+  }
+
+  _ = main()
+  expect Stdout.out.contains("caught  first")
+  expect Fs.files["marks.csv"] == "start,end,kind,note\n1,11,noise,bus\n14,16,quake,first\n"
+}
+
+fn is_saved_after(delay: Duration) -> Bool {
+  _ = tasks.sleep(delay)
+  Fs.files.has("marks.csv")
+}
+
+test "a mark is saved while the program is still running" {
+  run_as_written()
+  Env.arguments = ["--marks", "marks.csv"]
+  Stdin.after(1s, "\x1b[Hmx\r")
+  Stdin.after(3s, "q")
+  (code, early) = tasks.all(() => main(), () => is_saved_after(2s))
+
+  expect code == 0 and early
+}
+
+test "marks that can't be saved are printed" {
+  run_as_written()
+  Fs.free_bytes = 0
+  has_file = each(true, false)
+  if has_file { Env.arguments = ["--marks", "marks.csv"] }
+  Stdin.after(1s, "\x1b[Hmx\r")
+  Stdin.after(3s, "q")
+  expect main() == if has_file { 1 } else { 0 }
+  expect Stdout.out.contains("0,5,quake,x")
+  expect Stdout.out.contains("Marks not saved") == has_file
 }

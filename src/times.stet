@@ -13,6 +13,14 @@ pub fn parse(text: Str) -> Moment? {
   time.parse(text) else time.parse("{text.replace(" ", "T")}Z")
 }
 
+type Seconds = Decimal(6)
+
+// As `parse` reads it. A time near 1970 came from a file that counts seconds, so it's written so.
+pub fn exact(moment: Moment) -> Text {
+  if (moment - Moment.epoch()).abs() > 24h * 365 { return time.format(moment) }
+  Seconds.units(moment.micros()).text().without_trailing_zeros()
+}
+
 pub fn complaint(text: Str) -> Text {
   "'{text}' isn't a time, such as 12.5 (in seconds) or 2027-01-06T06:00:12.5Z"
 }

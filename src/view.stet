@@ -2,6 +2,7 @@
 import extra/term_ui as ui
 import extra/tui { Key, Mods, Run, Style }
 import ./app { App }
+import ./dialogs
 import ./lists
 import ./palette
 import ./replay
@@ -13,7 +14,10 @@ const frame_time = 50ms
 
 // This runs again after every key or timer, so it changes the state only inside handlers.
 pub fn show(edit state: App) {
-  ui.intercept_keys(event => event is :key(key, mods) and press(edit state, key, mods))
+  ui.intercept_keys(event => {
+    state.dialog is none and event is :key(key, mods) and press(edit state, key, mods)
+  })
+
   if state.is_playing and ui.every("play", frame_time) { state.play_for(frame_time) }
 
   title_line(state)
@@ -25,6 +29,7 @@ pub fn show(edit state: App) {
 
   knobs(state)
   status_line(state)
+  dialogs.show(edit state)
 }
 
 // A small screen has just enough for a summary and five stations.
@@ -57,6 +62,11 @@ fn press(edit state: App, key: Key, mods: Mods) -> Bool {
     :char('-' | '_') => state.turn_knob(:down)
     :char('k') => state.keep_thresholds()
     :char('r') => state.revert_thresholds()
+    :char('m') => state.open(:new_mark(:quake))
+    :char('n') => state.open(:new_mark(:noise))
+    :char('b') => state.move_mark(:start)
+    :char('e') => state.move_mark(:end)
+    :char('d') => state.ask_to_delete_mark()
     :tab => state.next_tab()
     :enter => state.select(state.selected)
     :char('q') => ui.quit()

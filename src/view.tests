@@ -7,6 +7,7 @@ import ./thresholds { Thresholds }
 const left = "\x1b[D"
 const right = "\x1b[C"
 const down = "\x1b[B"
+const escape = "\x1b"
 const home = "\x1b[H"
 const end = "\x1b[F"
 
@@ -156,4 +157,41 @@ test "the verdicts follow the thresholds" {
 
 test "the overview shows the events and the gap" {
   expect screen_after("").lines()[1].starts_with("──●──░░──●──●●───────────")
+}
+
+// The marks as (start, end, note), with the times in seconds.
+fn marks_after(keys: Str) -> List<(Int, Int, Text)> {
+  var state = App.new(sample, [], Thresholds {})
+  _ = type_into(edit state, "{home}{keys}")
+  state.marked.value.map(mark => (mark.start.seconds(), mark.end.seconds(), mark.note))
+}
+
+test "a mark is made around the replay's moment, and typing its note sets nothing off" {
+  expect marks_after(">>mq + d\r<<n\r") == [(0, 5, ""), (15, 25, "q + d")]
+  expect marks_after("mno{escape}").is_empty()
+  expect screen_after("{home}>>>nbus\r").contains("00:00:25 COUNTED bus")
+}
+
+test "a mark's edges move to the replay's moment, but not past each other" {
+  expect marks_after(">>mx\r,b>e") == [(19, 29, "x")]
+  expect marks_after(">>mx\r>b") == [(15, 25, "x")]
+}
+
+test "a mark is deleted only after y, and only while it's shown as selected" {
+  expect marks_after("ma\r>>mb\rdy") == [(0, 5, "a")]
+  expect marks_after("ma\rd{escape}").size == 1
+  expect marks_after("ma\r\tdy").size == 1
+}
+
+test "no run of keys breaks the screen or moves the selection off its list" (choices: List<u8>) {
+  keys = [left, right, down, home, end, escape]
+    + ",.<>tT zZv123456+-kr\t\rmnbedy[]w?".char_list().map(key => "{key}")
+  readings = scene(["....4...4.  ....5..", "....4....3....=====", "  ......4.......4.."])
+  var state = App.new(readings, [], quick), session = ui.Session.new((60, 16))
+  for choice in choices {
+    session.send_keys(keys[choice % keys.size])
+    session.advance(frame_time)
+    _ = render(edit session, edit state)
+    expect state.selected < max(state.count(state.tab), 1)
+  }
 }

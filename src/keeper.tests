@@ -1,0 +1,29 @@
+import system { FakeDisk }
+import tasks
+
+with Fs, Disk, FileInfo, FileControl = FakeDisk.new()
+
+fn mark(second: Int) -> Mark {
+  time = Moment.from_seconds(second)
+  Mark { start: time, end: time, kind: :quake, note: "" }
+}
+
+test "runs that save at the same time keep each other's edits" {
+  run_as_written()
+  loaded = save("marks.csv", [], [mark(1), mark(2)])
+  edits: List<List<Mark>> = [[mark(2)], [mark(1), mark(2), mark(3)], [mark(1), mark(2), mark(4)]]
+  _ = tasks.map(edits, edits.size, mine => save("marks.csv", loaded, mine))
+  expect load("marks.csv") == [mark(2), mark(3), mark(4)]
+}
+
+test "a file that has been removed is written again in full" {
+  run_as_written()
+  expect save("marks.csv", [mark(1)], [mark(1), mark(2)]) == [mark(1), mark(2)]
+}
+
+test "a file that has been spoiled is left alone" {
+  run_as_written()
+  Fs.files["marks.csv"] = copy "start\nnoon".bytes
+  expect save("marks.csv", [], [mark(1)]) fails BadMarks { .. }
+  expect Fs.files["marks.csv"] == "start\nnoon"
+}
