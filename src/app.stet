@@ -14,7 +14,7 @@ const crossing_time = 10s
 // A new mark reaches this far to each side of the replay's moment.
 const mark_reach = 5s
 
-pub type Dialog = new_mark(Kind) | delete_mark(Mark)
+pub type Dialog = new_mark(Kind) | delete_mark(Mark) | details | help
 
 pub table Tab | title: Str {
   marks       | "Marks"

@@ -67,6 +67,8 @@ fn press(edit state: App, key: Key, mods: Mods) -> Bool {
     :char('b') => state.move_mark(:start)
     :char('e') => state.move_mark(:end)
     :char('d') => state.ask_to_delete_mark()
+    :char('w') => state.open(:details)
+    :char('?') => state.open(:help)
     :tab => state.next_tab()
     :enter => state.select(state.selected)
     :char('q') => ui.quit()
@@ -116,5 +118,8 @@ fn knobs(state: App) {
 
 fn status_line(state: App) {
   if not state.notice.is_empty() { return ui.text(state.notice, style: palette.strong) }
-  ui.label("←→ step  space play  ↑↓ tab lists  1-6 +- thresholds  q quit", style: palette.faint)
+  ui.label(
+    "←→ step  space play  ↑↓ tab lists  w why  1-6 +- thresholds  ? help  q quit",
+    style: palette.faint,
+  )
 }

@@ -195,3 +195,15 @@ test "no run of keys breaks the screen or moves the selection off its list" (cho
     expect state.selected < max(state.count(state.tab), 1)
   }
 }
+
+test "w shows an explanation that the screen had no room for" {
+  expect not screen_after("", (80, 16)).contains("VILLAGE peak")
+  expect screen_after("w", (80, 16)).contains("VILLAGE peak")
+  expect screen_after("w{escape}") == screen_after("")
+}
+
+test "the help scrolls to its end, and closes" {
+  expect screen_after("?").contains("next or previous trigger")
+  expect screen_after("?{end}").contains("warming up after one")
+  expect screen_after("?q") == screen_after("")
+}
