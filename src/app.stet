@@ -103,7 +103,11 @@ pub fn App.play_for(edit self, elapsed: Duration) {
 
 pub fn App.turn_knob(edit self, direction: Direction) {
   limits = @found.limits.turned(@knob, direction) else {
-    @notice = "That's as far as it goes. The release can't be above the trigger, or anything at 0."
+    @notice = "That's as far as it goes."
+    if @knob is :trigger | :release and @found.limits.trigger == @found.limits.release {
+      @notice.add(" The release can't be above the trigger.")
+    }
+
     return
   }
 

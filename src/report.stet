@@ -35,7 +35,7 @@ fn agreement(found: Detection, index: Size) -> Text {
   it = found.events[index]
   if found.limits.stations == 1 { return "one station is enough." }
   "{found.limits.stations} stations triggered in {times.seconds(it.declared - it.start)}, "
-    + "inside the {times.seconds(found.limits.window)} window."
+    + "inside the {found.limits.text(:window)} window."
 }
 
 pub fn mark(readings: Recording, found: Detection, it: Mark) -> Text {
@@ -86,7 +86,7 @@ fn no_event(readings: Recording, found: Detection, from: Moment, to: Moment) -> 
   var text = match causes.of_no_event(found, from, to) {
     :joined(index) => "triggers here joined the event at {times.clock(found.events[index].start)}"
     :too_far_apart(spread) => "{limits.stations} stations took {times.seconds(spread)} to trigger, "
-      + "over the {times.seconds(limits.window)} window"
+      + "over the {limits.text(:window)} window"
     :too_few(0) => "no station triggered"
     :too_few(count) => "only {count} of the {limits.stations} stations needed triggered"
   }

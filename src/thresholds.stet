@@ -1,5 +1,4 @@
 // What the analyst can change about the detector.
-import ./times
 
 pub type Tenths = Decimal(1)
 
@@ -36,9 +35,9 @@ pub fn Thresholds.text(self, knob: Knob) -> Text {
   match knob {
     :trigger => "{@trigger}×"
     :release => "{@release}×"
-    :short => times.seconds(@short)
-    :long => times.seconds(@long)
-    :window => times.seconds(@window)
+    :short => "{@short.float_seconds()}s"
+    :long => "{@long.float_seconds()}s"
+    :window => "{@window.float_seconds()}s"
     :stations => "{@stations}"
   }
 }
@@ -72,3 +71,4 @@ test "each knob turns its own threshold, and turns back" {
 
 expect Thresholds { trigger: 1.5 }.turned(:trigger, :down) is none
 expect Thresholds { stations: 1 }.turned(:stations, :down) is none
+expect Thresholds { short: 150ms }.text(:short) == "0.15s"

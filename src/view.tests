@@ -122,6 +122,7 @@ test "a threshold that can't go further says so" {
   screen = screen_after("6+++")
   expect screen.contains("6:need 5") and screen.contains("There are no more stations.")
   expect screen_after("6---").contains("as far as it goes")
+  expect screen_after("-".repeat(21)).contains("The release can't be above the trigger.")
 }
 
 fn details_after(keys: Str) -> List<Text> {
