@@ -1,3 +1,4 @@
+import sim
 import system { FakeDisk }
 import tasks
 
@@ -26,4 +27,14 @@ test "a file that has been spoiled is left alone" {
   Fs.files["marks.csv"] = copy "start\nnoon".bytes
   expect save("marks.csv", [], [mark(1)]) fails BadMarks { .. }
   expect Fs.files["marks.csv"] == "start\nnoon"
+}
+
+test "a crash or a failing disk leaves the old marks or the new ones" {
+  Fs.files["marks.csv"] = marks_file.format([mark(1)]).into_bytes()
+  simulate(() => sim.with_crashes(() => {
+    _ = save("marks.csv", [mark(1)], [mark(1), mark(2)]) catch _ { [] }
+  }))
+
+  kept = marks_file.parse(Fs.files["marks.csv"])
+  expect kept == [mark(1)] or kept == [mark(1), mark(2)]
 }
