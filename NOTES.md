@@ -1,7 +1,7 @@
 # Notes
 
 ## Open questions
-- **How long a dropout may be bridged?** The spec says a gap is never quiet ground, so none is. Even one missing reading makes a station fill both averages again before it can trigger.
+- **May a short dropout be bridged?** The spec says a gap is never quiet ground, so none is. Even one missing reading makes a station fill both averages again before it can trigger.
 - **Is a run of one repeated value a gap?** Some recorders fill gaps with zeros or the last value. Such a run counts as a gap once it has lasted a second and ten readings. That can't be known sooner without looking ahead, so its start is taken as real, and a jump to the fill value can trigger a station.
 
 ## Rules that must always hold
@@ -12,3 +12,20 @@
 5. A gap in the recording is never treated as quiet ground: not in an average, not on the screen, and not in an explanation.
 6. When I change a threshold, no event comes or goes without being listed.
 7. My marks aren't lost, and my readings are never written to.
+
+## Other rules
+- Shaking is a reading's distance from a resting level that follows the last second or so. There's no other filter.
+- The long-term average covers the time just before the short-term one, and keeps moving during a trigger.
+- Each column is a different station, so give one channel for each.
+- Readings are within ±4,300,000,000, and are kept to nine decimal places. Anything else is refused, with its line.
+- A station's readings must be in order of time. They have a gap if they're over a second apart, or their spacing leaves 2/3 to 3/2 of what it was at the start of the stretch. The first reading after a gap only sets the resting level.
+- Times are shown in UTC, and one with no zone is taken as UTC.
+- A trigger that runs into a gap still counts, and is reported as cut off.
+- Stations agree by when their triggers begin. The window opens at the earliest free trigger and includes its far edge, and later triggers join the event until it closes.
+- An event lasts until its last trigger ends or the next event starts. Old and new events are paired by overlap and nearest start. One that overlaps but has no pair is split or merged.
+- Changes are measured from the thresholds at the start, or those last kept with `k`. Thresholds aren't saved.
+- A mark matches an event if any of the time from that event's first trigger to its declaration is in the mark or the 2 s before it.
+- A mark with no event is NO DATA, and not missed or ignored, if fewer stations than needed could hear all of it.
+- The stations and the window show only what was known at the replay's moment. The top row, the lists and the explanations cover the whole recording.
+- A marks file with any other column is refused, since saving would drop it.
+- It exits with 2 for a bad option or file, 1 if there's no terminal or the marks can't be saved, and 130 after Ctrl-C.
