@@ -11,9 +11,9 @@ const escape = "\x1b"
 const home = "\x1b[H"
 const end = "\x1b[F"
 
-const sample = made_up.recording()
-
-fn sample_app() -> App { App.new(sample, made_up.analyst_marks(), Thresholds {}) }
+fn sample_app() -> App {
+  App.new(made_up.recording(), made_up.analyst_marks(), Thresholds {})
+}
 
 fn render(edit session: ui.Session, edit state: App) -> Text {
   session.render((edit provider) => with ui.View = edit provider { show(edit state) }).text()
@@ -57,7 +57,7 @@ test "playing moves on by itself, and stops at the end" {
     _ = render(edit session, edit state)
   }
 
-  expect state.now == sample.end and not state.is_playing
+  expect state.now == state.readings.end and not state.is_playing
 }
 
 test "stations that don't fit can be scrolled to" {
@@ -162,7 +162,7 @@ test "the overview shows the events and the gap" {
 
 // The marks as (start, end, note), with the times in seconds.
 fn marks_after(keys: Str) -> List<(Int, Int, Text)> {
-  var state = App.new(sample, [], Thresholds {})
+  var state = App.new(made_up.recording(), [], Thresholds {})
   _ = type_into(edit state, "{home}{keys}")
   state.marked.value.map(mark => (mark.start.seconds(), mark.end.seconds(), mark.note))
 }
