@@ -27,7 +27,7 @@ pub data Sample { time: Moment, motion: Motion }
 pub type Stretch { pub readonly interval: Interval, pub readonly samples: List<Sample> }
   claim @samples.size > 0
   claim every i in 1..@samples.size {
-    0s < @samples[i].time - @samples[i - 1].time <= @interval * 3 / 2
+    0s < @samples[i].time - @samples[i - 1].time <= min(@interval * 3 / 2, 1s)
   }
 
 pub fn Stretch.start(self) -> Moment { @samples[0].time }
@@ -35,7 +35,7 @@ pub fn Stretch.start(self) -> Moment { @samples[0].time }
 pub fn Stretch.last_time(self) -> Moment { @samples[@samples.size - 1].time }
 
 // The first moment at which it's known that the next reading is missing.
-pub fn Stretch.end(self) -> Moment { @last_time() + @interval * 3 / 2 + 1us }
+pub fn Stretch.end(self) -> Moment { @last_time() + longest_spacing(@interval) + 1us }
 
 // How many samples have arrived by this time.
 pub fn Stretch.count_at(self, now: Moment) -> Size {
@@ -50,8 +50,10 @@ pub fn Stretch.during(self, from: Moment, to: Moment) -> [Sample] {
 
 // This allows for times that were rounded, but not for a reading that was skipped.
 fn is_on_beat(spacing: Duration, interval: Interval) -> Bool {
-  interval * 2 / 3 <= spacing <= interval * 3 / 2
+  interval * 2 / 3 <= spacing <= longest_spacing(interval)
 }
+
+fn longest_spacing(interval: Interval) -> Duration { min(interval * 3 / 2, max_interval) }
 
 // What the next reading can continue. The first reading after a gap only sets the resting level.
 type Link = nothing | first_reading | last_stretch

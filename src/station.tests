@@ -31,6 +31,12 @@ test "lone readings with long gaps between them aren't a stretch" {
   expect times(heard_at([0, 30_000, 60_000, 90_000])).is_empty()
 }
 
+test "readings over a second apart have a gap between them, even at a slow rate" {
+  station = heard_at([0, 1000, 2000, 3001, 4001])
+  expect times(station) == [[1000, 2000], [4001]]
+  expect station.stretch_at(at(3000)) is not none and station.stretch_at(at(3001)) is none
+}
+
 test "a reading that isn't later than the last one is refused" {
   expect heard_at([0, 10, each(10, 5)]) fails OutOfOrder {}
 }
