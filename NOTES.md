@@ -19,6 +19,7 @@
 - Each column is a different station, so give one channel for each.
 - Readings are within ±4,300,000,000, and are kept to nine decimal places. Anything else is refused, with its line.
 - A station's readings must be in order of time. They have a gap if they're over a second apart, or their spacing leaves 2/3 to 3/2 of what it was at the start of the stretch. The first reading after a gap only sets the resting level.
+- A gap begins when a reading is overdue, or as soon as one arrives that's too early or is known to be filler.
 - Times are shown in UTC, and one with no zone is taken as UTC.
 - A trigger that runs into a gap still counts, and is reported as cut off.
 - Stations agree by when their triggers begin. The window opens at the earliest free trigger and includes its far edge, and later triggers join the event until it closes.

@@ -45,7 +45,7 @@ fn triggers_at(source: Station, index: Size, limits: Thresholds) -> List<Trigger
   for stretch in source.stretches {
     for burst in bursts.find(stretch.samples, Lengths.new(limits, stretch.interval), limits) {
       is_cut = burst.end == stretch.samples.size
-      end = if is_cut { stretch.end() } else { stretch.samples[burst.end].time }
+      end = if is_cut { stretch.end } else { stretch.samples[burst.end].time }
       start = stretch.samples[burst.first].time
       triggers.push(Trigger { station: index, start, end, is_cut })
     }
@@ -97,7 +97,7 @@ pub fn Detection.hearing(
   to: Moment,
 ) -> Hearing {
   stretch = readings.stations[index].stretch_at(from) else return :gap
-  if to >= stretch.end() { return :gap }
+  if to >= stretch.end { return :gap }
   is_ready = stretch.count_at(from) >= Lengths.new(@limits, stretch.interval).warm_up()
   if is_ready { :throughout } else { :warming_up }
 }

@@ -1,5 +1,6 @@
 import ./made_up
 import ./scenes { Second, at, generated_rows, quick, scene }
+import ./station { billionths }
 
 test "the made-up minutes have four events at the usual thresholds" {
   found = Detection.new(made_up.recording(), Thresholds {})
@@ -31,6 +32,27 @@ test "a station has no averages in a gap, or until they've filled again" {
 test "a trigger that runs into a gap is cut, and not released" {
   found = Detection.new(scene(["....4  ....", "....4......"]), quick)
   expect found.triggers.map(trigger => trigger.is_cut) == [true, false]
+}
+
+// A station at one reading a second is shaken at 5 s. It then sends calm readings at 100 a second
+// until 5.4 s, and stops.
+fn speeding_up() -> Recording {
+  var source = Station.new("A")
+  for second, counts in [0, 10, -10, 10, -10, 500] {
+    source.add(Moment.from_seconds(second), counts * billionths)
+  }
+
+  for step in 1..=40 { source.add(at(5.0) + 10ms * step, step % 2 * billionths) }
+  Recording { title: "", stations: [source], start: at(0.0), end: at(6.0) }
+}
+
+test "a change of rate ends a trigger, and doesn't hide the gap that follows" {
+  readings = speeding_up()
+  found = Detection.new(readings, Thresholds { short: 100ms, long: 100ms })
+  expect found.hearing(readings, 0, at(4.0), at(5.9)) is :gap
+  expect found.status(readings, 0, at(5.3)) is :listening(_)
+  expect found.triggers == [Trigger { station: 0, start: at(5.0), end: at(5.01), is_cut: true }]
+  expect readings.stations[0].stretches_during(at(5.5), at(6.0)).is_empty()
 }
 
 test "the window fills, holds its event, and closes" {

@@ -23,8 +23,13 @@ const stuck_readings = 10
 
 pub data Sample { time: Moment, motion: Motion }
 
-// Readings that arrived at a steady rate, with none missing.
-pub type Stretch { pub readonly interval: Interval, pub readonly samples: List<Sample> }
+// Readings that arrived at a steady rate, with none missing. `end` is the first moment at which
+// it's known to be over: its next reading is overdue, or one has come that doesn't continue it.
+pub type Stretch {
+  pub readonly interval: Interval,
+  pub readonly samples: List<Sample>,
+  pub readonly end: Moment,
+}
   claim @samples.size > 0
   claim every i in 1..@samples.size {
     0s < @samples[i].time - @samples[i - 1].time <= min(@interval * 3 / 2, 1s)
@@ -33,9 +38,6 @@ pub type Stretch { pub readonly interval: Interval, pub readonly samples: List<S
 pub fn Stretch.start(self) -> Moment { @samples[0].time }
 
 pub fn Stretch.last_time(self) -> Moment { @samples[@samples.size - 1].time }
-
-// The first moment at which it's known that the next reading is missing.
-pub fn Stretch.end(self) -> Moment { @last_time() + longest_spacing(@interval) + 1us }
 
 // How many samples have arrived by this time.
 pub fn Stretch.count_at(self, now: Moment) -> Size {
@@ -54,6 +56,9 @@ fn is_on_beat(spacing: Duration, interval: Interval) -> Bool {
 }
 
 fn longest_spacing(interval: Interval) -> Duration { min(interval * 3 / 2, max_interval) }
+
+// When the reading after one at `time` is known to be missing.
+fn overdue(time: Moment, interval: Interval) -> Moment { time + longest_spacing(interval) + 1us }
 
 // What the next reading can continue. The first reading after a gap only sets the resting level.
 type Link = nothing | first_reading | last_stretch
@@ -76,19 +81,24 @@ pub type Station {
 
 pub fn Station.new(name: Str) -> Station { Station { name } }
 
-// Whether `after` is `before` with at most one more sample, which is at `time`.
+// Whether `after` is `before` with one more sample at `time`, or ended at `time`, or unchanged.
 spec fn only_adds(before: [Stretch], after: [Stretch], time: Moment) -> Bool {
   last = after.size - 1
   if after == before { return true }
-  if last < 0 or after[last].samples.last()?.time != time { return false }
+  if last < 0 { return false }
+  samples = after[last].samples
   if last == before.size {
-    return after[..last] == before and after[last].samples.size == 1
+    return after[..last] == before and samples.size == 1 and samples[0].time == time
   }
 
   after.size == before.size
     and after[..last] == before[..last]
     and after[last].interval == before[last].interval
-    and after[last].samples[..after[last].samples.size - 1] == before[last].samples
+    and if samples == before[last].samples {
+      after[last].end == time and time < before[last].end
+    } else {
+      samples.last()?.time == time and samples[..samples.size - 1] == before[last].samples
+    }
 }
 
 // Takes the station's next reading. To record a gap, leave its readings out.
@@ -108,14 +118,16 @@ pub fn Station.add(edit self, time: Moment, value: Reading) {
 
   @latest = latest
   if latest.is_stuck() {
+    end_last(edit @stretches, time)
     @link = :nothing
     return
   }
 
   sample = Sample { time, motion: value - @resting_level }
   if @link is :first_reading and Interval.of(spacing) is some(interval) {
-    @stretches.push(Stretch { interval, samples: [sample] })
+    @stretches.push(Stretch { interval, samples: [sample], end: overdue(time, interval) })
   } else if not (@link is :last_stretch and extend_last(edit @stretches, sample)) {
+    end_last(edit @stretches, time)
     @link = :first_reading
     @resting_level = value
     return
@@ -133,18 +145,24 @@ fn extend_last(edit stretches: List<Stretch>, sample: Sample) -> Bool {
   spacing = sample.time - stretch.last_time()
   if spacing <= 0s or not is_on_beat(spacing, stretch.interval) { return false }
   stretch.samples.push(sample)
+  stretch.end = overdue(sample.time, stretch.interval)
   true
+}
+
+// Without this, a slow stretch would outlast the start of a faster one, and cover up its gaps.
+fn end_last(edit stretches: List<Stretch>, time: Moment) {
+  if edit stretches.last() is some(stretch) { stretch.end = min(stretch.end, time) }
 }
 
 // The stretch that's being recorded at this time, or none in a gap.
 pub fn Station.stretch_at(self, now: Moment) -> read Stretch? {
   started = @stretches.partition_point(stretch => stretch.start() <= now)
   stretch = try @stretches.get(started - 1)
-  if now < stretch.end() { stretch } else { none }
+  if now < stretch.end { stretch } else { none }
 }
 
 // The stretches that are being recorded at any time from `from` through `to`.
 pub fn Station.stretches_during(self, from: Moment, to: Moment) -> [Stretch] {
   started = @stretches[..@stretches.partition_point(stretch => stretch.start() <= to)]
-  started[started.partition_point(stretch => stretch.end() <= from)..]
+  started[started.partition_point(stretch => stretch.end <= from)..]
 }
