@@ -1,4 +1,6 @@
 import ./made_up
+import ./model
+import ./posts
 import ./scenes { Second, at, generated_rows, quick, scene }
 import ./station { billionths }
 
@@ -99,4 +101,46 @@ test "the open window has an event exactly when it has enough stations" (
     open = found.agreement(trigger.start) else panic("a trigger opens a window")
     expect (open.event is not none) == (open.stations.size >= quick.stations)
   }
+}
+
+test "untidy stations give the plain model's triggers and events" (seed: u64) {
+  post = posts.post(seed)
+  found = Detection.new(post.recording(), post.limits)
+  expect found.triggers == model.triggers(post)
+  expect found.events == model.events(found.triggers, post.limits)
+}
+
+test "an untidy station's status and hearing are the plain model's" (seed: u64) {
+  post = posts.post(seed)
+  readings = post.recording()
+  (found, triggers) = (Detection.new(readings, post.limits), model.triggers(post))
+  for index, log in post.logs {
+    runs = model.runs(log, post.limits)
+    for now in post.moments(seed, 30) {
+      is_on = triggers.any(it => it.station == index and it.start <= now < it.end)
+      run = model.run_at(runs, now)
+      expected = if run is some(it) { it.sums(it.count_at(now)) } else { none }
+      status = found.status(readings, index, now)
+      expect (status is :no_data) == (run is none) and (status is :triggered(_)) == is_on
+      match status {
+        :no_data | :warming_up(_) => expect expected is none
+        :listening(sums) | :triggered(sums) =>
+          expect (sums.short_total, sums.long_total) == expected
+      }
+
+      for to in [now, now + 300ms, now + 2s] {
+        expect found.hearing(readings, index, now, to) == model.hearing(runs, now, to)
+      }
+    }
+  }
+}
+
+// Without this, the generator could drift into making posts at which nothing happens.
+test "the untidy posts have events, cut triggers, gaps and changes of rate" {
+  all_posts = List.filled_by(20, seed => posts.post(u64(seed)))
+  found = all_posts.map(post => Detection.new(post.recording(), post.limits))
+  expect found.count(it => it.limits.stations > 1 and not it.events.is_empty()) >= 5
+  expect found.count(it => it.triggers.any(trigger => trigger.is_cut)) >= 5
+  sources = all_posts.flat_map(post => post.recording().stations)
+  expect sources.count(it => Set.of(it.stretches.map(stretch => stretch.interval)).size > 1) >= 10
 }

@@ -1,0 +1,130 @@
+// A slow, plain detector, written from the rules in NOTES.md. It starts from the recorder's own
+// readings and shares no code with the real one, so keep it that way.
+import ./detection { Event, Hearing, Trigger }
+import ./posts { Entry, Post }
+import ./thresholds { Thresholds }
+
+// The readings between two gaps, without the first. `end` is when the next gap became known.
+pub data Run { times: List<Moment>, motions: List<Int>, end: Moment, short: Int, long: Int }
+
+fn is_filler(log: [Entry]) -> Bool {
+  last = log[log.size - 1]
+  first = (log.find_last_where(entry => entry.counts != last.counts) else -1) + 1
+  log.size - first >= 10 and last.time - log[first].time >= 1s
+}
+
+fn can_follow(entries: [Entry], time: Moment) -> Bool {
+  spacing = time - entries[entries.size - 1].time
+  interval = if entries.size == 1 { spacing } else { entries[1].time - entries[0].time }
+  spacing <= 1s and interval * 2 / 3 <= spacing <= interval * 3 / 2
+}
+
+pub fn runs(log: [Entry], limits: Thresholds) -> List<Run> {
+  var found = List<Run>(), first = 0
+  while first < log.size {
+    var end = first + 1
+    if not is_filler(log[..end]) {
+      while end < log.size
+          and can_follow(log[first..end], log[end].time)
+          and not is_filler(log[..end + 1]) {
+        end += 1
+      }
+    }
+
+    if end - first > 1 {
+      found.push(run_of(log[first..end], log.get(end)?.time, limits))
+    }
+
+    first = end
+  }
+
+  found
+}
+
+fn run_of(entries: [Entry], next: Moment?, limits: Thresholds) -> Run {
+  interval = entries[1].time - entries[0].time
+  var motions = List<Int>(), level = entries[0].counts * 1_000_000_000
+  for entry in entries[1..] {
+    motion = entry.counts * 1_000_000_000 - level
+    motions.push(motion)
+    level += motion / (min(motions.size, 1s / interval) + 1)
+  }
+
+  overdue = entries[entries.size - 1].time + min(interval * 3 / 2, 1s) + 1us
+  Run {
+    times: entries[1..].map(entry => entry.time),
+    motions,
+    end: min(overdue, next else overdue),
+    short: (limits.short + interval - 1us) / interval,
+    long: (limits.long + interval - 1us) / interval,
+  }
+}
+
+// The sums behind the short-term and long-term averages after `count` readings, once they're full.
+pub fn Run.sums(self, count: Int) -> (i128, i128)? {
+  if count < @short + @long { return none }
+  var short: i128 = 0, long: i128 = 0
+  for motion in @motions[count - @short..count] { short += motion.abs() }
+  for motion in @motions[count - @short - @long..count - @short] { long += motion.abs() }
+  (short, long)
+}
+
+pub fn Run.count_at(self, now: Moment) -> Int { @times.count(time => time <= now) }
+
+pub fn run_at(all: [Run], now: Moment) -> read Run? {
+  all.first_where(run => run.times[0] <= now < run.end)
+}
+
+pub fn hearing(all: [Run], from: Moment, to: Moment) -> Hearing {
+  run = all.first_where(it => it.times[0] <= from and to < it.end) else return :gap
+  if run.sums(run.count_at(from)) is none { :warming_up } else { :throughout }
+}
+
+pub fn triggers(post: Post) -> List<Trigger> {
+  var found = List<Trigger>()
+  for station, log in post.logs {
+    for run in runs(log, post.limits) {
+      var since: Moment? = none
+      for index, time in run.times {
+        (short, long) = run.sums(index + 1) else continue
+        ratio = if since is none { post.limits.trigger } else { post.limits.release }
+        if short * run.long * 10 > long * run.short * ratio.units {
+          since = since else time
+        } else if since.take() is some(start) {
+          found.push(Trigger { station, start, end: time, is_cut: false })
+        }
+      }
+
+      if since is some(start) {
+        found.push(Trigger { station, start, end: run.end, is_cut: true })
+      }
+    }
+  }
+
+  found.sorted_by(trigger => (trigger.start, trigger.station))
+}
+
+// Opens a window at each free trigger in turn, and looks ahead to see who's in it.
+pub fn events(all: [Trigger], limits: Thresholds) -> List<Event> {
+  var found = List<Event>(), first = 0
+  while first < all.size {
+    start = all[first].start
+    inside = all[first..].filter(trigger => trigger.start <= start + limits.window)
+    var stations = List<Size>(), declared: Moment? = none, end = start
+    for trigger in inside {
+      stations.push_unique(trigger.station)
+      if stations.size >= limits.stations { declared = declared else trigger.start }
+      end = max(end, trigger.end)
+    }
+
+    if declared is some(time) {
+      if found.last() is some(last) { found[found.size - 1].end = min(last.end, start) }
+      found.push(Event { start, declared: time, end })
+      first += inside.size
+    } else {
+      first += 1
+    }
+  }
+
+  found
+}
