@@ -1,3 +1,5 @@
+import ./model
+import ./posts
 import ./scenes { Second, at, generated_rows, quick, scene }
 
 fn cause(rows: [Str], from: F64, to: F64) -> Cause {
@@ -56,6 +58,31 @@ test "the reason given for no event is true" (
         | :too_slow(peak)
         | :masked(peak) {
       expect peak < 3.5001 and not row[first..last + 1].contains(" ")
+    }
+  }
+}
+
+test "an untidy station is called weak only if it heard everything, and was weak" (seed: u64) {
+  post = posts.post(seed)
+  readings = post.recording()
+  (found, triggers) = (Detection.new(readings, post.limits), model.triggers(post))
+  runs = post.logs.map(log => model.runs(log, post.limits))
+  for from in post.moments(seed, 20) {
+    to = from + 2s
+    hearings = runs.map(own => model.hearing(own, from, to))
+    expect listeners(readings, found, from, to) == hearings.count(it => it is :throughout)
+    for index, hearing in hearings {
+      during = triggers.filter(it => it.station == index and it.start <= to and from < it.end)
+      match at_station(readings, found, index, from, to) {
+        :triggered(trigger) => expect during.first_where(it => it.start >= from) == trigger
+        :still_triggered(trigger) => expect during == [trigger] and trigger.start < from
+        :deaf(reason, _) =>
+          expect during.is_empty() and reason == hearing and hearing is not :throughout
+        :too_weak(peak) | :too_slow(peak) | :masked(peak) => {
+          expect during.is_empty() and hearing is :throughout
+          expect peak < post.limits.trigger_as_float() + 0.0001
+        }
+      }
     }
   }
 }

@@ -22,6 +22,27 @@ test "coming back from a gap or from filler isn't a trigger" {
   expect Detection.new(scene([row, row]), quick).triggers.is_empty()
 }
 
+// A calm station that rests at 5000 counts, with `filler` in place of its readings from 4 s to 8 s.
+// When it comes back, it rests at -3000.
+fn filled_with(filler: Int) -> Recording {
+  var source = Station.new("A")
+  for step in 0..140 {
+    calm = (if step < 40 { 5000 } else { -3000 }) + step % 2 * 20
+    source.add(at(0.0) + 100ms * step, (if 40 <= step < 80 { filler } else { calm }) * billionths)
+  }
+
+  Recording { title: "", stations: [source], start: at(0.0), end: at(13.9) }
+}
+
+test "filler far from the resting level is a gap too, and only the jump into it triggers" {
+  readings = filled_with(each(0, -2_147_483_648))
+  found = Detection.new(readings, quick)
+  expect found.triggers.map(trigger => trigger.start) == [at(4.0)]
+  expect found.status(readings, 0, at(5.0)) is :no_data
+  expect found.status(readings, 0, at(8.0)) is :no_data
+  expect found.status(readings, 0, at(10.5)) is :listening(sums) and sums.long() < 20.0
+}
+
 test "a station has no averages in a gap, or until they've filled again" {
   readings = scene(["....  ......"])
   found = Detection.new(readings, quick)
@@ -65,21 +86,31 @@ test "the window fills, holds its event, and closes" {
   expect found.agreement(at(7.1)) is none
 }
 
+fn expect_same_until(now: Moment, whole: Recording, part: Recording, limits: Thresholds) {
+  (later, sooner) = (Detection.new(whole, limits), Detection.new(part, limits))
+
+  expect sooner.grouping.onsets == later.grouping.onsets.filter(onset => onset.time <= now)
+  expect sooner.events.map(event => (event.start, event.declared))
+    == later.events[..later.declared_by(now)].map(event => (event.start, event.declared))
+  expect sooner.agreement(now) == later.agreement(now)
+  for index in 0..whole.stations.size {
+    expect sooner.status(part, index, now) == later.status(whole, index, now)
+  }
+}
+
 test "stopping the readings at any moment changes nothing up to then" (
   seconds: List<(Second, Second, Second)>,
   stop: u16,
 ) {
   rows = generated_rows(seconds)
   now = Moment.from_ms(Int(stop) * 70 % (rows[0].size * 1000))
-  (whole, part) = (scene(rows), scene(rows, until: now))
-  (later, sooner) = (Detection.new(whole, quick), Detection.new(part, quick))
+  expect_same_until(now, scene(rows), scene(rows, until: now), quick)
+}
 
-  expect sooner.grouping.onsets == later.grouping.onsets.filter(onset => onset.time <= now)
-  expect sooner.events.map(event => (event.start, event.declared))
-    == later.events[..later.declared_by(now)].map(event => (event.start, event.declared))
-  expect sooner.agreement(now) == later.agreement(now)
-  for index in 0..3 {
-    expect sooner.status(part, index, now) == later.status(whole, index, now)
+test "stopping untidy readings at any moment changes nothing up to then" (seed: u64) {
+  post = posts.post(seed)
+  for now in post.moments(seed, 5) {
+    expect_same_until(now, post.recording(), post.recording(until: now), post.limits)
   }
 }
 

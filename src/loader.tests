@@ -1,3 +1,5 @@
+import ./posts
+
 fn load(files: [Str]) -> Recording {
   var loader = Loader.new()
   for file in files {
@@ -32,6 +34,27 @@ test "stations can have their own files and rates, and carry on in a later file"
   readings = load(["t,A\n0,1\n0.5,2", "t,B\n0.2,1\n0.3,2\n0.4,1", "t,A\n1,3"])
   expect readings.stations.map(source => source.name) == ["A", "B"]
   expect stretches(readings) == [[[500, 1000]], [[300, 400]]]
+}
+
+test "untidy stations load the same from one file as from a file each" (seed: u64) {
+  post = posts.post(seed)
+  var rows = Map<Moment, List<Text>>(), files = List<Text>()
+  for index, log in post.logs {
+    var file = "time,S{index}\n"
+    for entry in log {
+      file.add("{times.exact(entry.time)},{entry.counts}\n")
+      rows.get_or_insert(entry.time, List.filled(post.logs.size, ""))[index] = "{entry.counts}"
+    }
+
+    files.push(file)
+  }
+
+  expected = post.recording().stations
+  var together = "time,{expected.map(source => source.name).join(",")}\n"
+  for time in rows.keys().sorted() { together.add("{times.exact(time)},{rows[time].join(",")}\n") }
+  for loaded in [load([together]), load(files.map(file => file[..]))] {
+    expect loaded.stations.map(it => it.stretches) == expected.map(it => it.stretches)
+  }
 }
 
 test "times can be dates, and readings can be fractions" {

@@ -1,5 +1,7 @@
 // A Session runs the view with no terminal.
 import ./made_up
+import ./model
+import ./posts
 import ./recording { Recording }
 import ./scenes { Second, generated_rows, quick, scene }
 import ./thresholds { Thresholds }
@@ -79,8 +81,14 @@ test "a gap is filled in at every zoom, in both kinds of chart" {
   expect screen.lines().any(line => line.starts_with("RIDGE") and line.contains("░"))
 }
 
-fn replay_text(readings: Recording, now: Moment, shows_motion: Bool) -> List<List<tui.Run>> {
-  var state = App.new(readings, [], quick), frame = tui.Frame.new((70, 8))
+fn replay_text(
+  readings: Recording,
+  now: Moment,
+  shows_motion: Bool,
+  limits: Thresholds = quick,
+) -> List<List<tui.Run>> {
+  var state = App.new(readings, [], limits)
+  var frame = tui.Frame.new((70, readings.stations.size * 2 + 2))
   state.go_to(now)
   state.shows_motion = shows_motion
   replay.draw(edit frame, state)
@@ -96,6 +104,48 @@ test "the replay looks the same if the later readings don't exist" (
   now = Moment.from_ms(Int(stop) * 700 % (rows[0].size * 1000))
   expect replay_text(scene(rows), now, shows_motion)
     == replay_text(scene(rows, until: now), now, shows_motion)
+}
+
+test "the replay of untidy stations looks the same without the later readings" (
+  seed: u64,
+  shows_motion: Bool,
+) {
+  post = posts.post(seed)
+  for now in post.moments(seed, 2) {
+    expect replay_text(post.recording(), now, shows_motion, post.limits)
+      == replay_text(post.recording(until: now), now, shows_motion, post.limits)
+  }
+}
+
+test "no gap in an untidy station's chart is left blank, and nothing else is filled in" (
+  seed: u64,
+  shows_motion: Bool,
+  zoom: i8,
+) {
+  post = posts.post(seed)
+  var state = App.new(post.recording(), [], post.limits)
+  var frame = tui.Frame.new((100, post.logs.size * 2 + 2))
+  state.go_to(post.moments(seed, 1)[0])
+  state.zoom_by(zoom % 3)
+  state.shows_motion = shows_motion
+  replay.draw(edit frame, state)
+  (axis, screen) = (replay.axis_for(frame.columns, state), frame.text())
+  for index, log in post.logs {
+    runs = model.runs(log, post.limits)
+    rows = [0, 1].map(row => screen.lines()[index * 2 + row].pad_end(frame.columns).char_list())
+    for cell in max(axis.cell_at(state.readings.start), 0)..=axis.cell_at(state.now) {
+      (from, to) = (axis.cell_start(cell), min(axis.cell_start(cell + 1) - 1us, state.now))
+      symbols = rows.map(row => row[axis.left + cell])
+      if model.hearing(runs, from, to) is not :gap {
+        expect not symbols.has('░')
+      } else if runs.any(run => run.times[0] <= to and from < run.end) {
+        // The curve of the part that was heard is drawn over the shading.
+        expect not symbols.has(' ')
+      } else {
+        expect symbols.all(symbol => symbol == '░')
+      }
+    }
+  }
 }
 
 test "choosing an event goes to the moment it was declared, and lists its triggers" {
