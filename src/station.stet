@@ -1,5 +1,6 @@
 // One station's readings, cut into stretches at every gap. The detector is only ever given one
 // stretch at a time, so no average can reach into a gap or across one.
+import ./gaps { Entry, repeats, since_gap }
 
 // Readings are kept in billionths of the recorder's unit. This range holds any count from
 // a 32-bit digitizer.
@@ -34,6 +35,8 @@ pub type Stretch {
   claim every i in 1..@samples.size {
     0s < @samples[i].time - @samples[i - 1].time <= min(@interval * 3 / 2, 1s)
   }
+
+  claim @end <= @samples[@samples.size - 1].time + min(@interval * 3 / 2, 1s) + 1us
 
 pub fn Stretch.start(self) -> Moment { @samples[0].time }
 
@@ -77,9 +80,44 @@ pub type Station {
   latest: Latest? = none,
   link: Link = :nothing,
   resting_level: Reading = 0,
+  pub readonly log: ProofOnly<List<Entry>> = proof_only([]),
+}
+  // The stretch that's being recorded is made from all of the readings since the gap, and no
+  // others.
+  claim if since_gap(@log).size >= 2 {
+    @stretches.size > 0 and is_made_from(@stretches[@stretches.size - 1], since_gap(@log))
+  }
+
+  // The other fields stand in for the log, which isn't stored.
+  claim if @latest is some(latest) { latest.describes(@log) } else { @log.size == 0 }
+  claim (@link is :nothing) == (since_gap(@log).size == 0)
+  claim (@link is :first_reading) == (since_gap(@log).size == 1)
+  claim @link is :nothing or @resting_level == gaps.resting_level(since_gap(@log))
+
+// Each reading but the first is a sample, measured from the resting level of those before it.
+spec fn is_made_from(stretch: Stretch, run: [Entry]) -> Bool {
+  stretch.samples.size == run.size - 1
+    and stretch.interval == run[1].time - run[0].time
+    and stretch.end == run[run.size - 1].time + min(stretch.interval * 3 / 2, 1s) + 1us
+    and every i, sample in stretch.samples {
+      sample.time == run[i + 1].time
+        and sample.motion == run[i + 1].value - gaps.resting_level(run[..i + 1])
+    }
 }
 
-pub fn Station.new(name: Str) -> Station { Station { name } }
+spec fn Latest.describes(self, log: [Entry]) -> Bool {
+  log.size > 0
+    and @time == log[log.size - 1].time
+    and @value == log[log.size - 1].value
+    and @same_count == repeats(log)
+    and @same_since == log[log.size - repeats(log)].time
+}
+
+pub fn Station.new(name: Str) -> Station {
+  claim result.log.size == 0 and result.stretches.size == 0
+
+  Station { name }
+}
 
 // Whether `after` is `before` with one more sample at `time`, or ended at `time`, or unchanged.
 spec fn only_adds(before: [Stretch], after: [Stretch], time: Moment) -> Bool {
@@ -106,6 +144,20 @@ pub fn Station.add(edit self, time: Moment, value: Reading) {
   // A reading never changes the past, and nothing is made up to fill a gap.
   claim only_adds(old @stretches, @stretches, time)
 
+  // Only a reading that's out of order is refused.
+  claim fails == ((old @log).last() is some(previous) and time <= previous.time)
+  claim if fails { identical(self, old self) } else { @log == old @log + [Entry { time, value }] }
+
+  // The second reading after a gap starts a stretch. Until then, the old stretch gets no more.
+  claim if succeeds {
+    @stretches.size == old @stretches.size + if since_gap(@log).size == 2 { 1 } else { 0 }
+  }
+
+  claim if succeeds and since_gap(@log).size < 2 and @stretches.last() is some(stretch) {
+    before = (old @stretches)[@stretches.size - 1]
+    stretch.samples == before.samples and stretch.end == min(before.end, time)
+  }
+
   var latest = Latest { time, value, same_since: time, same_count: 1 }, spacing = 0s
   if @latest is some(previous) {
     if time <= previous.time { fail OutOfOrder {} }
@@ -117,6 +169,7 @@ pub fn Station.add(edit self, time: Moment, value: Reading) {
   }
 
   @latest = latest
+  @log = proof_only(@log + [Entry { time, value }])
   if latest.is_stuck() {
     end_last(edit @stretches, time)
     @link = :nothing
