@@ -9,6 +9,10 @@ type Length = Size where it >= 1
 pub data Lengths { short: Length, long: Length }
 
 pub fn Lengths.new(limits: Thresholds, interval: Interval) -> Lengths {
+  // Each average has the fewest samples that cover its span.
+  claim interval * (result.short - 1) < limits.short <= interval * result.short
+  claim interval * (result.long - 1) < limits.long <= interval * result.long
+
   Lengths { short: samples_in(limits.short, interval), long: samples_in(limits.long, interval) }
 }
 

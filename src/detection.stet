@@ -76,6 +76,20 @@ pub fn Detection.declared_by(self, now: Moment) -> Size {
 pub type Status = no_data | warming_up(left: Duration) | listening(Averages) | triggered(Averages)
 
 pub fn Detection.status(self, readings: Recording, index: Size, now: Moment) -> Status {
+  claim (result is :no_data)
+    == every stretch in readings.stations[index].stretches { not stretch.is_on_during(now, now) }
+
+  // The averages that are shown are full, and are of the present stretch's readings up to now.
+  claim if result is :listening(sums) | :triggered(sums) {
+    any stretch in readings.stations[index].stretches {
+      stretch.is_on_during(now, now)
+        and sums.lengths == Lengths.new(@limits, stretch.interval)
+        and sums.count == stretch.count_at(now)
+        and sums.count >= sums.lengths.short + sums.lengths.long
+        and sums.describes(stretch.samples)
+    }
+  }
+
   stretch = readings.stations[index].stretch_at(now) else return :no_data
   lengths = Lengths.new(@limits, stretch.interval)
   sums = Averages.after(stretch.samples[..stretch.count_at(now)], lengths)
@@ -96,6 +110,20 @@ pub fn Detection.hearing(
   from: Moment,
   to: Moment,
 ) -> Hearing {
+  // There's no gap only if one stretch covers all of the time.
+  claim if from <= to {
+    (result is :gap) == every stretch in readings.stations[index].stretches {
+      from < stretch.start() or stretch.end <= to
+    }
+  }
+
+  claim if result is :throughout {
+    any stretch in readings.stations[index].stretches {
+      to < stretch.end
+        and stretch.count_at(from) >= Lengths.new(@limits, stretch.interval).warm_up()
+    }
+  }
+
   stretch = readings.stations[index].stretch_at(from) else return :gap
   if to >= stretch.end { return :gap }
   is_ready = stretch.count_at(from) >= Lengths.new(@limits, stretch.interval).warm_up()

@@ -36,14 +36,26 @@ pub type Stretch {
     0s < @samples[i].time - @samples[i - 1].time <= min(@interval * 3 / 2, 1s)
   }
 
-  claim @end <= @samples[@samples.size - 1].time + min(@interval * 3 / 2, 1s) + 1us
+  claim every i in 0..@samples.size, j in i + 1..@samples.size {
+    @samples[i].time < @samples[j].time
+  }
+  claim @samples[@samples.size - 1].time
+    < @end
+    <= @samples[@samples.size - 1].time + min(@interval * 3 / 2, 1s) + 1us
 
 pub fn Stretch.start(self) -> Moment { @samples[0].time }
 
 pub fn Stretch.last_time(self) -> Moment { @samples[@samples.size - 1].time }
 
+pub spec fn Stretch.is_on_during(self, from: Moment, to: Moment) -> Bool {
+  @start() <= to and from < @end
+}
+
 // How many samples have arrived by this time.
 pub fn Stretch.count_at(self, now: Moment) -> Size {
+  claim result <= @samples.size
+  claim every i, sample in @samples { (i < result) == (sample.time <= now) }
+
   @samples.partition_point(sample => sample.time <= now)
 }
 
@@ -86,6 +98,15 @@ pub type Station {
   // others.
   claim if since_gap(@log).size >= 2 {
     @stretches.size > 0 and is_made_from(@stretches[@stretches.size - 1], since_gap(@log))
+  }
+
+  // There's a gap between any two stretches.
+  claim every a in 0..@stretches.size, b in a + 1..@stretches.size {
+    @stretches[a].end < @stretches[b].start()
+  }
+
+  claim if since_gap(@log).size < 2 {
+    every stretch in @stretches { @log.size > 0 and stretch.end <= @log[@log.size - 1].time }
   }
 
   // The other fields stand in for the log, which isn't stored.
@@ -141,6 +162,9 @@ spec fn only_adds(before: [Stretch], after: [Stretch], time: Moment) -> Bool {
 
 // Takes the station's next reading. To record a gap, leave its readings out.
 pub fn Station.add(edit self, time: Moment, value: Reading) {
+  // A stretch ends after its last reading, so the clock mustn't have run out. No file's time has.
+  require time < time + 1us
+
   // A reading never changes the past, and nothing is made up to fill a gap.
   claim only_adds(old @stretches, @stretches, time)
 
@@ -194,6 +218,8 @@ pub fn Station.add(edit self, time: Moment, value: Reading) {
 
 // Returns false if the sample doesn't follow on from the last stretch.
 fn extend_last(edit stretches: List<Stretch>, sample: Sample) -> Bool {
+  proved require sample.time < sample.time + 1us
+
   edit stretch = stretches[stretches.size - 1]
   spacing = sample.time - stretch.last_time()
   if spacing <= 0s or not is_on_beat(spacing, stretch.interval) { return false }
@@ -204,11 +230,16 @@ fn extend_last(edit stretches: List<Stretch>, sample: Sample) -> Bool {
 
 // Without this, a slow stretch would outlast the start of a faster one, and cover up its gaps.
 fn end_last(edit stretches: List<Stretch>, time: Moment) {
+  proved require if stretches.last() is some(stretch) { stretch.last_time() < time }
+
   if edit stretches.last() is some(stretch) { stretch.end = min(stretch.end, time) }
 }
 
 // The stretch that's being recorded at this time, or none in a gap.
 pub fn Station.stretch_at(self, now: Moment) -> read Stretch? {
+  claim (result is none) == every stretch in @stretches { not stretch.is_on_during(now, now) }
+  claim if result is some(found) { @stretches.has(found) and found.is_on_during(now, now) }
+
   started = @stretches.partition_point(stretch => stretch.start() <= now)
   stretch = try @stretches.get(started - 1)
   if now < stretch.end { stretch } else { none }
@@ -216,6 +247,11 @@ pub fn Station.stretch_at(self, now: Moment) -> read Stretch? {
 
 // The stretches that are being recorded at any time from `from` through `to`.
 pub fn Station.stretches_during(self, from: Moment, to: Moment) -> [Stretch] {
+  claim every stretch in result { @stretches.has(stretch) and stretch.is_on_during(from, to) }
+  claim every stretch in @stretches {
+    if stretch.is_on_during(from, to) { result.has(stretch) }
+  }
+
   started = @stretches[..@stretches.partition_point(stretch => stretch.start() <= to)]
   started[started.partition_point(stretch => stretch.end <= from)..]
 }
