@@ -2,6 +2,8 @@
 // it can't look ahead.
 import ./thresholds { Span, StationCount }
 
+part proofs/catalog
+
 // The start of a trigger. `station` is a position in the recording's list of stations.
 pub data Onset { time: Moment, station: Size }
 
@@ -9,15 +11,8 @@ pub data Onset { time: Moment, station: Size }
 // stations up to what's needed, and those after it joined before the window closed.
 pub data Group { first: Size, deciding: Size, end: Size }
 
-spec fn stations_of(onsets: [Onset]) -> SpecSet<Size> {
+pub spec fn stations_of(onsets: [Onset]) -> SpecSet<Size> {
   SpecSet.of(onsets.map(onset => onset.station))
-}
-
-proof fn later_part_has_no_more(onsets: [Onset], from: Int, later: Int) {
-  require 0 <= from <= later <= onsets.size
-  claim stations_of(onsets[later..]).size() <= stations_of(onsets[from..]).size()
-
-  pigeonhole(stations_of(onsets[later..]).keys(), key => key, stations_of(onsets[from..]).keys())
 }
 
 fn station_count(onsets: [Onset]) -> Size {
@@ -44,16 +39,25 @@ pub type Catalog {
       and @onsets[group.end - 1].time - @onsets[group.first].time <= @window
   }
 
+  // It was declared as soon as it had enough, and took every trigger until its window closed.
+  claim every group in @groups {
+    stations_of(@onsets[group.first..group.deciding]).size() < @needed
+      and (group.end == @onsets.size
+        or @onsets[group.end].time - @onsets[group.first].time > @window)
+  }
+
   // Each trigger belongs to at most one event.
   claim every a in 0..@groups.size, b in a + 1..@groups.size { @groups[a].end <= @groups[b].first }
 
-  // Whenever enough stations trigger within the window, an event has one of those triggers.
+  // Whenever enough stations trigger within the window, an event has the first of those triggers.
   claim every i in 0..@onsets.size, j in i..@onsets.size {
     if @onsets[j].time - @onsets[i].time <= @window
         and stations_of(@onsets[i..j + 1]).size() >= @needed {
-      any group in @groups { group.first <= j and i < group.end }
+      any group in @groups { group.first <= i < group.end }
     }
   }
+
+  claim stations_of(@onsets[@waiting..]).size() < @needed
 
   // A trigger stops waiting only when it's used or its window has closed.
   claim @waiting == 0
@@ -80,6 +84,15 @@ pub fn Catalog.add(edit self, onset: Onset) {
   newest = @onsets.size
   @onsets.push(onset)
   if @groups.last() is some(open) and onset.time - @onsets[open.first].time <= @window {
+    // An earlier trigger that's still within the window was enough for an event already.
+    prove every i in 0..open.first {
+      if onset.time - @onsets[i].time <= @window {
+        any group in @groups { group.first <= i < group.end }
+      }
+    } by {
+      a_part_has_no_more(old @onsets, i, open.first, open.deciding + 1, open.deciding + 1)
+    }
+
     @groups[@groups.size - 1].end = newest + 1
     @waiting = newest + 1
     return
@@ -89,8 +102,10 @@ pub fn Catalog.add(edit self, onset: Onset) {
   prove every i in @waiting..@onsets.size {
     stations_of(@onsets[i..]).size() <= stations_of(@onsets[@waiting..]).size()
   } by {
-    later_part_has_no_more(@onsets, @waiting, i)
+    a_part_has_no_more(@onsets, @waiting, i, @onsets.size, @onsets.size)
   }
+
+  proof a_part_has_no_more(old @onsets, old @waiting, @waiting, newest, newest)
 
   if station_count(@onsets[@waiting..]) >= @needed {
     @groups.push(Group { first: @waiting, deciding: newest, end: newest + 1 })
@@ -107,4 +122,40 @@ pub fn Catalog.count_at(self, now: Moment) -> Size {
 pub fn Catalog.group_of(self, trigger: Size) -> Size? {
   index = @groups.partition_point(group => group.end <= trigger)
   if (try @groups.get(index)).first <= trigger { index } else { none }
+}
+
+// Whether the two catalogs have the same thresholds, and the same first `count` triggers.
+pub spec fn begin_alike(one: Catalog, other: Catalog, count: Int) -> Bool {
+  one.window == other.window
+    and one.needed == other.needed
+    and 0 <= count <= min(one.onsets.size, other.onsets.size)
+    and one.onsets[..count] == other.onsets[..count]
+}
+
+// Whether the event at `index`, if one of the first `count` triggers declared it, is in `other`
+// too.
+pub spec fn carries_over(one: Catalog, other: Catalog, count: Int, index: Int) -> Bool {
+  if 0 <= index < one.groups.size and one.groups[index].deciding < count {
+    index < other.groups.size
+      and other.groups[index].first == one.groups[index].first
+      and other.groups[index].deciding == one.groups[index].deciding
+  } else {
+    true
+  }
+}
+
+// Catalog's claims leave no choice: the triggers so far settle the events so far.
+pub proof fn later_triggers_change_nothing(one: Catalog, other: Catalog, count: Int, index: Int) {
+  require begin_alike(one, other, count)
+  decreases index
+  claim carries_over(one, other, count, index) and carries_over(other, one, count, index)
+
+  if index < 0 { return }
+  later_triggers_change_nothing(one, other, count, index - 1)
+  if index < one.groups.size and one.groups[index].deciding < count {
+    declares_no_later(one, other, count, index)
+    declares_no_later(other, one, count, index)
+  } else if index < other.groups.size and other.groups[index].deciding < count {
+    declares_no_later(other, one, count, index)
+  }
 }
