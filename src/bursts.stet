@@ -14,6 +14,12 @@ pub spec fn is_triggered(heard: [Sample], lengths: Lengths, limits: Thresholds) 
   short_sum(heard, lengths) * lengths.long * 10 > long_sum(heard, lengths) * lengths.short * tenths
 }
 
+// Whether a new trigger begins at the last sample.
+pub spec fn begins(heard: [Sample], lengths: Lengths, limits: Thresholds) -> Bool {
+  is_triggered(heard, lengths, limits)
+    and not is_triggered(heard[..heard.size - 1], lengths, limits)
+}
+
 spec fn covers(found: [Burst], index: Int) -> Bool {
   any burst in found { burst.first <= index < burst.end }
 }
@@ -21,7 +27,7 @@ spec fn covers(found: [Burst], index: Int) -> Bool {
 // Each burst has a sample, and the station is released between one burst and the next.
 spec fn are_apart(found: [Burst], size: Int) -> Bool {
   (every burst in found { burst.first < burst.end <= size })
-    and every i in 1..found.size { found[i - 1].end < found[i].first }
+    and every a in 0..found.size, b in a + 1..found.size { found[a].end < found[b].first }
 }
 
 pub fn find(samples: [Sample], lengths: Lengths, limits: Thresholds) -> List<Burst> {
@@ -30,6 +36,9 @@ pub fn find(samples: [Sample], lengths: Lengths, limits: Thresholds) -> List<Bur
   }
 
   claim are_apart(result, samples.size)
+  claim every i in 0..samples.size {
+    (any burst in result { burst.first == i }) == begins(samples[..i + 1], lengths, limits)
+  }
 
   // After a gap, a station can't trigger until real readings have filled both averages.
   claim every burst in result { burst.first + 1 >= lengths.short + lengths.long }

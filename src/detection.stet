@@ -3,7 +3,7 @@ import ./averages { Averages, Lengths }
 import ./bursts
 import ./catalog { Catalog, Onset }
 import ./recording { Recording }
-import ./station { Station }
+import ./station { Station, Stretch }
 import ./thresholds { Thresholds }
 
 // A trigger `is_cut` if the readings stopped before the ground calmed down.
@@ -13,7 +13,30 @@ pub data Trigger { station: Size, start: Moment, end: Moment, is_cut: Bool }
 // lasts until all of its triggers have ended, or the next event starts.
 pub data Event { start: Moment, declared: Moment, end: Moment }
 
-// `triggers` lines up with the catalog's onsets, and `events` with its groups.
+// Whether the rule for the two averages starts a trigger at this time.
+pub spec fn begins_in(stretch: Stretch, limits: Thresholds, time: Moment) -> Bool {
+  any i, sample in stretch.samples {
+    sample.time == time
+      and bursts.begins(stretch.samples[..i + 1], Lengths.new(limits, stretch.interval), limits)
+  }
+}
+
+pub spec fn begins_at(source: Station, limits: Thresholds, time: Moment) -> Bool {
+  any stretch in source.stretches { begins_in(stretch, limits, time) }
+}
+
+// Whether these are one station's triggers, one after another.
+spec fn are_apart(triggers: [Trigger], index: Int) -> Bool {
+  (every trigger in triggers { trigger.station == index and trigger.start < trigger.end })
+    and every a in 0..triggers.size, b in a + 1..triggers.size {
+      triggers[a].end <= triggers[b].start
+    }
+}
+
+spec fn precedes(a: Trigger, b: Trigger) -> Bool {
+  a.start < b.start or (a.start == b.start and a.station < b.station)
+}
+
 pub type Detection {
   pub readonly limits: Thresholds,
   pub readonly by_station: List<List<Trigger>>,
@@ -21,37 +44,123 @@ pub type Detection {
   pub readonly grouping: Catalog,
   pub readonly events: List<Event>,
 }
+  // The stations' triggers are all passed on to be grouped, once each, with the chosen thresholds.
+  claim every index, own in @by_station { are_apart(own, index) }
+  claim merges(@triggers, @by_station)
+  claim has_onsets(@grouping, @triggers)
+  claim @grouping.window == @limits.window and @grouping.needed == @limits.stations
+
+  // Each group is an event.
+  claim @events.size == @grouping.groups.size
+  claim every index, event in @events {
+    event.start == @grouping.onsets[@grouping.groups[index].first].time
+      and event.declared == @grouping.onsets[@grouping.groups[index].deciding].time
+  }
+
+  claim every event in @events { event.start <= event.declared < event.end }
+  claim every a in 0..@events.size, b in a + 1..@events.size { @events[a].end <= @events[b].start }
+
+spec fn merges(all: [Trigger], by_station: [List<Trigger>]) -> Bool {
+  (every trigger in all {
+    trigger.station < by_station.size and by_station[trigger.station].has(trigger)
+  })
+    and (every own in by_station, trigger in own { all.has(trigger) })
+    and every a in 0..all.size, b in a + 1..all.size { precedes(all[a], all[b]) }
+}
+
+spec fn has_onsets(grouping: Catalog, triggers: [Trigger]) -> Bool {
+  grouping.onsets.size == triggers.size and every i, trigger in triggers {
+    grouping.onsets[i].time == trigger.start and grouping.onsets[i].station == trigger.station
+  }
+}
+
+// Whether these triggers begin exactly when the station's readings say so.
+spec fn are_from(triggers: [Trigger], source: Station, limits: Thresholds) -> Bool {
+  every time: Moment {
+    (any it in triggers { it.start == time }) == begins_at(source, limits, time)
+  }
+}
+
+pub spec fn Detection.is_from(self, readings: Recording) -> Bool {
+  @by_station.size == readings.stations.size
+    and every index, source in readings.stations { are_from(@by_station[index], source, @limits) }
+}
 
 pub fn Detection.new(readings: Recording, limits: Thresholds) -> Detection {
-  var by_station = List<List<Trigger>>(), triggers = List<Trigger>()
-  for index, source in readings.stations {
-    found = triggers_at(source, index, limits)
-    triggers.extend(found)
-    by_station.push(found)
-  }
+  claim result.limits == limits and result.is_from(readings)
 
-  triggers.sort_by(trigger => trigger.start)
-  var grouping = Catalog.new(limits.window, limits.stations)
-  for trigger in triggers {
-    grouping.add(Onset { time: trigger.start, station: trigger.station })
-  }
-
+  var by_station = List<List<Trigger>>()
+  for index, source in readings.stations { by_station.push(triggers_at(source, index, limits)) }
+  triggers = in_order(by_station)
+  grouping = grouped(triggers, limits)
   events = List.filled_by(grouping.groups.size, index => event_at(grouping, triggers, index))
   Detection { limits, by_station, triggers, grouping, events }
 }
 
 fn triggers_at(source: Station, index: Size, limits: Thresholds) -> List<Trigger> {
+  claim are_apart(result, index) and are_from(result, source, limits)
+
   var triggers = List<Trigger>()
-  for stretch in source.stretches {
-    for burst in bursts.find(stretch.samples, Lengths.new(limits, stretch.interval), limits) {
-      is_cut = burst.end == stretch.samples.size
-      end = if is_cut { stretch.end } else { stretch.samples[burst.end].time }
-      start = stretch.samples[burst.first].time
-      triggers.push(Trigger { station: index, start, end, is_cut })
+  for at, stretch in source.stretches {
+    invariant are_apart(triggers, index)
+    invariant every it in triggers { at > 0 and it.end <= source.stretches[at - 1].end }
+    invariant every time: Moment {
+      (any it in triggers { it.start == time })
+        == any done in source.stretches[..at] { begins_in(done, limits, time) }
     }
+
+    triggers.extend(triggers_in(stretch, index, limits))
   }
 
   triggers
+}
+
+fn triggers_in(stretch: Stretch, index: Size, limits: Thresholds) -> List<Trigger> {
+  claim are_apart(result, index)
+  claim every it in result { stretch.start() <= it.start and it.end <= stretch.end }
+  claim every time: Moment {
+    (any it in result { it.start == time }) == begins_in(stretch, limits, time)
+  }
+
+  bursts.find(stretch.samples, Lengths.new(limits, stretch.interval), limits).map(burst => {
+    is_cut = burst.end == stretch.samples.size
+    end = if is_cut { stretch.end } else { stretch.samples[burst.end].time }
+    Trigger { station: index, start: stretch.samples[burst.first].time, end, is_cut }
+  })
+}
+
+fn in_order(by_station: [List<Trigger>]) -> List<Trigger> {
+  proved require every index, own in by_station { are_apart(own, index) }
+  claim merges(result, by_station)
+
+  var triggers = List<Trigger>()
+  for index, own in by_station {
+    invariant every it in triggers { it.station < index and by_station[it.station].has(it) }
+    invariant every done in by_station[..index], it in done { triggers.has(it) }
+    invariant every a in 0..triggers.size, b in a + 1..triggers.size {
+      triggers[a].station != triggers[b].station or triggers[a].start != triggers[b].start
+    }
+
+    triggers.extend(own)
+  }
+
+  triggers.sort_by(trigger => (trigger.start, trigger.station))
+  triggers
+}
+
+fn grouped(triggers: [Trigger], limits: Thresholds) -> Catalog {
+  claim has_onsets(result, triggers)
+  claim result.window == limits.window and result.needed == limits.stations
+
+  var grouping = Catalog.new(limits.window, limits.stations)
+  for at, trigger in triggers {
+    invariant has_onsets(grouping, triggers[..at])
+    invariant grouping.window == limits.window and grouping.needed == limits.stations
+
+    grouping.add(Onset { time: trigger.start, station: trigger.station })
+  }
+
+  grouping
 }
 
 fn event_at(grouping: Catalog, triggers: [Trigger], index: Size) -> Event {
