@@ -115,6 +115,9 @@ pub fn Catalog.add(edit self, onset: Onset) {
 
 // How many triggers have begun by this time.
 pub fn Catalog.count_at(self, now: Moment) -> Size {
+  claim result <= @onsets.size
+  claim every i, onset in @onsets { (i < result) == (onset.time <= now) }
+
   @onsets.partition_point(onset => onset.time <= now)
 }
 
@@ -122,6 +125,22 @@ pub fn Catalog.count_at(self, now: Moment) -> Size {
 pub fn Catalog.group_of(self, trigger: Size) -> Size? {
   index = @groups.partition_point(group => group.end <= trigger)
   if (try @groups.get(index)).first <= trigger { index } else { none }
+}
+
+// When enough stations trigger within the window, the event isn't kept waiting.
+pub proof fn declared_by_the_last(it: Catalog, first: Int, last: Int) {
+  require 0 <= first <= last < it.onsets.size
+  require it.onsets[last].time - it.onsets[first].time <= it.window
+  require stations_of(it.onsets[first..last + 1]).size() >= it.needed
+  claim any group in it.groups { group.first <= first < group.end and group.deciding <= last }
+
+  prove every group in it.groups {
+    if group.first <= first { group.deciding <= last }
+  } by {
+    if group.deciding > last {
+      a_part_has_no_more(it.onsets, group.first, first, last + 1, group.deciding)
+    }
+  }
 }
 
 // Whether the two catalogs have the same thresholds, and the same first `count` triggers.

@@ -160,6 +160,31 @@ spec fn only_adds(before: [Stretch], after: [Stretch], time: Moment) -> Bool {
     }
 }
 
+// Whether the two stations have the same samples up to `now`, in the same stretches.
+pub spec fn agree_until(one: Station, other: Station, now: Moment) -> Bool {
+  is_kept_in(one.stretches, other.stretches, now)
+    and is_kept_in(other.stretches, one.stretches, now)
+}
+
+spec fn is_kept_in(mine: [Stretch], theirs: [Stretch], now: Moment) -> Bool {
+  every at, stretch in mine {
+    every i, sample in stretch.samples {
+      if sample.time <= now {
+        at < theirs.size
+          and theirs[at].interval == stretch.interval
+          and i < theirs[at].samples.size
+          and theirs[at].samples[..i + 1] == stretch.samples[..i + 1]
+      }
+    }
+  }
+}
+
+// So what `Station.add` claims of one later reading is true of any number of them.
+pub proof fn agreement_carries_on(one: Station, next: Station, last: Station, now: Moment) {
+  require agree_until(one, next, now), agree_until(next, last, now)
+  claim agree_until(one, last, now)
+}
+
 // Takes the station's next reading. To record a gap, leave its readings out.
 pub fn Station.add(edit self, time: Moment, value: Reading) {
   // A stretch ends after its last reading, so the clock mustn't have run out. No file's time has.
@@ -167,6 +192,9 @@ pub fn Station.add(edit self, time: Moment, value: Reading) {
 
   // A reading never changes the past, and nothing is made up to fill a gap.
   claim only_adds(old @stretches, @stretches, time)
+  claim every now: Moment {
+    if now < time { agree_until(old self, self, now) }
+  }
 
   // Only a reading that's out of order is refused.
   claim fails == ((old @log).last() is some(previous) and time <= previous.time)

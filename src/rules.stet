@@ -1,0 +1,115 @@
+// The detector's rules from NOTES.md, proved from one end to the other. They speak only of the
+// stations' readings and of what `Detection.new` makes of them, which is what `is_from` says.
+import ./catalog { Onset, stations_of }
+import ./detection { Detection, begins_at }
+import ./recording { Recording }
+import ./station { Station }
+import ./thresholds { Thresholds }
+
+part proofs/rules
+
+// The stations at which a trigger begins at any time from `from` through `to`.
+pub spec fn triggering(
+  readings: Recording,
+  limits: Thresholds,
+  from: Moment,
+  to: Moment,
+) -> SpecSet<Int> {
+  SpecSet.of(range_list(0, readings.stations.size)).filter(index => {
+    0 <= index < readings.stations.size and any time: Moment {
+      from <= time <= to and begins_at(readings.stations[index], limits, time)
+    }
+  })
+}
+
+// Rule 1.
+pub proof fn an_event_needs_enough_stations(readings: Recording, found: Detection, index: Size) {
+  require found.is_from(readings), index < found.events.size
+
+  spec event = found.events[index]
+  claim event.declared - event.start <= found.limits.window
+  claim triggering(readings, found.limits, event.start, event.declared).size()
+    >= found.limits.stations
+
+  onsets_are_the_stations_own(readings, found)
+  group = found.grouping.groups[index]
+  agreed = stations_of(found.grouping.onsets[group.first..group.deciding + 1])
+  all = triggering(readings, found.limits, event.start, event.declared)
+  prove every onset in found.grouping.onsets[group.first..group.deciding + 1] {
+    all.has(onset.station)
+  } by {
+    is_triggering(readings, found.limits, event.start, event.declared, onset)
+  }
+
+  pigeonhole<Int, Int>(agreed.keys(), key => key, all.keys())
+}
+
+// Rule 2. The first of the triggers is in the window of an event, which may have opened earlier.
+pub proof fn enough_stations_make_an_event(
+  readings: Recording,
+  found: Detection,
+  from: Moment,
+  to: Moment,
+) {
+  require found.is_from(readings), to - from <= found.limits.window
+  require triggering(readings, found.limits, from, to).size() >= found.limits.stations
+  claim any event in found.events {
+    from - event.start <= found.limits.window and event.declared <= to
+  }
+
+  onsets_are_the_stations_own(readings, found)
+  onsets = found.grouping.onsets
+  first = onsets.partition_point(onset => onset.time < from)
+  end = onsets.partition_point(onset => onset.time <= to)
+  agreed = triggering(readings, found.limits, from, to)
+  prove every index in agreed.keys() {
+    any i in first..end { onsets[i].station == index }
+  }
+
+  prove first < end
+  pigeonhole<Int, Int>(agreed.keys(), key => key, stations_of(onsets[first..end]).keys())
+  catalog.declared_by_the_last(found.grouping, first, end - 1)
+}
+
+pub spec fn agree_until(one: Recording, other: Recording, now: Moment) -> Bool {
+  one.stations.size == other.stations.size and every index in 0..one.stations.size {
+    station.agree_until(one.stations[index], other.stations[index], now)
+  }
+}
+
+// Rule 4. `Station.add` claims that a reading leaves a station in agreement with its former self
+// until just before that reading. The two recordings can be swapped, so nothing is made either.
+pub proof fn later_readings_change_nothing(
+  one: Recording,
+  other: Recording,
+  mine: Detection,
+  theirs: Detection,
+  now: Moment,
+) {
+  require mine.is_from(one), theirs.is_from(other), mine.limits == theirs.limits
+  require agree_until(one, other, now)
+  claim mine.grouping.onsets[..mine.grouping.count_at(now)]
+    == theirs.grouping.onsets[..theirs.grouping.count_at(now)]
+  claim every index, event in mine.events {
+    if event.declared <= now {
+      index < theirs.events.size
+        and theirs.events[index].start == event.start
+        and theirs.events[index].declared == event.declared
+    }
+  }
+
+  keeps_onsets(one, other, mine, theirs, now)
+  keeps_onsets(other, one, theirs, mine, now)
+  count = mine.grouping.count_at(now)
+  same_members_sorted(
+    mine.grouping.onsets[..count],
+    theirs.grouping.onsets[..theirs.grouping.count_at(now)],
+    (a, b) => a.time < b.time or (a.time == b.time and a.station < b.station),
+  )
+
+  prove every index in 0..mine.events.size {
+    catalog.carries_over(mine.grouping, theirs.grouping, count, index)
+  } by {
+    catalog.later_triggers_change_nothing(mine.grouping, theirs.grouping, count, index)
+  }
+}
