@@ -45,11 +45,15 @@ pub type App {
   pub notice: Text = "",
 }
   claim @readings.start <= @now <= @readings.end
+  // What's shown was detected from these readings.
+  claim @found.is_from(@readings.value) and @baseline.is_from(@readings.value)
   // The list of changes is never out of date.
   claim @differences.value == changes.between(@baseline.events, @found.events)
 
 // The replay opens on the first mark that the detector got wrong.
 pub fn App.new(take readings: Recording, marked: [Mark], limits: Thresholds) -> App {
+  claim result.found.limits == limits and result.baseline.limits == limits
+
   found = Frozen.of(Detection.new(readings, limits))
   differences = Frozen.of(changes.between(found.events, found.events))
   in_order = marked.sorted_by(mark => mark.start)
@@ -102,6 +106,13 @@ pub fn App.play_for(edit self, elapsed: Duration) {
 }
 
 pub fn App.turn_knob(edit self, direction: Direction) {
+  // The changes go on being measured from the same events, so none drops off the list unseen.
+  claim identical(@baseline, old @baseline)
+  claim match (old @found).limits.turned(old @knob, direction) {
+    some(turned) if turned.stations <= @readings.stations.size => @found.limits == turned
+    else => identical(@found, old @found)
+  }
+
   limits = @found.limits.turned(@knob, direction) else {
     @notice = "That's as far as it goes."
     if @knob is :trigger | :release and @found.limits.trigger == @found.limits.release {
@@ -125,6 +136,8 @@ pub fn App.keep_thresholds(edit self) { @compare(@found, @found) }
 pub fn App.revert_thresholds(edit self) { @compare(@baseline, @baseline) }
 
 fn App.compare(edit self, take baseline: Frozen<Detection>, take found: Frozen<Detection>) {
+  proved require baseline.is_from(@readings.value) and found.is_from(@readings.value)
+
   @differences = Frozen.of(changes.between(baseline.events, found.events))
   (@baseline, @found) = (baseline, found)
   @show_tab(@tab)

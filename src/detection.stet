@@ -25,6 +25,21 @@ pub spec fn begins_at(source: Station, limits: Thresholds, time: Moment) -> Bool
   any stretch in source.stretches { begins_in(stretch, limits, time) }
 }
 
+// Whether the rule for the two averages has the station triggered at this time.
+spec fn is_on_in(stretch: Stretch, limits: Thresholds, time: Moment) -> Bool {
+  heard = stretch.samples[..stretch.count_at(time)]
+  stretch.is_on_during(time, time)
+    and bursts.is_triggered(heard, Lengths.new(limits, stretch.interval), limits)
+}
+
+spec fn is_on_at(source: Station, limits: Thresholds, time: Moment) -> Bool {
+  any stretch in source.stretches { is_on_in(stretch, limits, time) }
+}
+
+spec fn covers(triggers: [Trigger], time: Moment) -> Bool {
+  any it in triggers { it.start <= time < it.end }
+}
+
 // Whether these are one station's triggers, one after another.
 spec fn are_apart(triggers: [Trigger], index: Int) -> Bool {
   (every trigger in triggers { trigger.station == index and trigger.start < trigger.end })
@@ -74,10 +89,11 @@ spec fn has_onsets(grouping: Catalog, triggers: [Trigger]) -> Bool {
   }
 }
 
-// Whether these triggers begin exactly when the station's readings say so.
+// Whether these triggers begin and end exactly when the station's readings say so.
 spec fn are_from(triggers: [Trigger], source: Station, limits: Thresholds) -> Bool {
   every time: Moment {
     (any it in triggers { it.start == time }) == begins_at(source, limits, time)
+      and covers(triggers, time) == is_on_at(source, limits, time)
   }
 }
 
@@ -109,6 +125,10 @@ fn triggers_at(source: Station, index: Size, limits: Thresholds) -> List<Trigger
         == any done in source.stretches[..at] { begins_in(done, limits, time) }
     }
 
+    invariant every time: Moment {
+      covers(triggers, time) == any done in source.stretches[..at] { is_on_in(done, limits, time) }
+    }
+
     triggers.extend(triggers_in(stretch, index, limits))
   }
 
@@ -121,6 +141,8 @@ fn triggers_in(stretch: Stretch, index: Size, limits: Thresholds) -> List<Trigge
   claim every time: Moment {
     (any it in result { it.start == time }) == begins_in(stretch, limits, time)
   }
+
+  claim every time: Moment { covers(result, time) == is_on_in(stretch, limits, time) }
 
   bursts.find(stretch.samples, Lengths.new(limits, stretch.interval), limits).map(burst => {
     is_cut = burst.end == stretch.samples.size
@@ -173,6 +195,14 @@ fn event_at(grouping: Catalog, triggers: [Trigger], index: Size) -> Event {
 
 // A station's triggers that are on at any time from `from` through `to`.
 pub fn Detection.triggers_during(self, index: Size, from: Moment, to: Moment) -> [Trigger] {
+  claim every it in result {
+    @by_station[index].has(it) and it.start <= to and from < it.end
+  }
+
+  claim every it in @by_station[index] {
+    if it.start <= to and from < it.end { result.has(it) }
+  }
+
   later = @by_station[index][@by_station[index].partition_point(trigger => trigger.end <= from)..]
   later[..later.partition_point(trigger => trigger.start <= to)]
 }
@@ -187,6 +217,10 @@ pub type Status = no_data | warming_up(left: Duration) | listening(Averages) | t
 pub fn Detection.status(self, readings: Recording, index: Size, now: Moment) -> Status {
   claim (result is :no_data)
     == every stretch in readings.stations[index].stretches { not stretch.is_on_during(now, now) }
+
+  claim if @is_from(readings) {
+    (result is :triggered(_)) == is_on_at(readings.stations[index], @limits, now)
+  }
 
   // The averages that are shown are full, and are of the present stretch's readings up to now.
   claim if result is :listening(sums) | :triggered(sums) {
