@@ -4,6 +4,8 @@
 // to it. Two events that are each other's counterparts are the same event. All others are listed.
 import ./detection { Event }
 
+part proofs/changes
+
 pub type Change =
   | gained(Event)
   | lost(Event)
@@ -26,11 +28,6 @@ pub fn Change.word(self) -> Str {
   }
 }
 
-fn is_in_order(events: [Event]) -> Bool {
-  events.all(event => event.start < event.end)
-    and every i in 1..events.size { events[i - 1].end <= events[i].start }
-}
-
 spec fn overlap(a: Event, b: Event) -> Bool { a.start < b.end and b.start < a.end }
 
 spec fn is_alone(event: Event, others: [Event]) -> Bool {
@@ -42,10 +39,41 @@ spec fn are_apart(events: [Event]) -> Bool {
     and every i in 0..events.size, j in i + 1..events.size { events[i].end <= events[j].start }
 }
 
+// Whether `found` is the event's counterpart. Of two that start equally near, it's the earlier.
+spec fn is_counterpart(found: Event, event: Event, others: [Event]) -> Bool {
+  others.has(found) and overlap(event, found) and every other in others {
+    (near, far) = ((found.start - event.start).abs(), (other.start - event.start).abs())
+    not overlap(event, other) or near < far or (near == far and found.start <= other.start)
+  }
+}
+
+// Whether one of `own` is still there in `others`.
+spec fn is_paired(event: Event, own: [Event], others: [Event]) -> Bool {
+  any other in others {
+    is_counterpart(other, event, others) and is_counterpart(event, other, own)
+  }
+}
+
+// Whether `piece`, which is one of `own`, has a counterpart that belongs more to another of them.
+spec fn is_piece_of(piece: Event, whole: Event, own: [Event], others: [Event]) -> Bool {
+  own.has(piece) and is_counterpart(whole, piece, others) and not is_counterpart(piece, whole, own)
+}
+
+spec fn happened(change: Change, before: [Event], after: [Event]) -> Bool {
+  match change {
+    :lost(event) => before.has(event) and is_alone(event, after)
+    :gained(event) => after.has(event) and is_alone(event, before)
+    :merged(piece, whole) => is_piece_of(piece, whole, before, after)
+    :split(piece, whole) => is_piece_of(piece, whole, after, before)
+  }
+}
+
+spec fn went(change: Change) -> Bool { change is :lost(_) | :merged(_, _) }
+
 fn counterpart(event: Event, others: [Event]) -> Event? {
   proved require event.start < event.end and are_apart(others)
   claim (result is none) == is_alone(event, others)
-  claim if result is some(found) { others.has(found) and overlap(event, found) }
+  claim every found: Event { (result == found) == is_counterpart(found, event, others) }
 
   // Only the events on either side of this one's start can be the nearest.
   next = others.partition_point(other => other.start <= event.start)
@@ -62,28 +90,67 @@ fn counterpart(event: Event, others: [Event]) -> Event? {
 
 // Lists the changes in order of time.
 pub fn between(before: [Event], after: [Event]) -> List<Change> {
-  require is_in_order(before), is_in_order(after)
+  proved require are_apart(before) and are_apart(after)
+  claim every change: Change { result.has(change) == happened(change, before, after) }
 
   // An event is lost or gained exactly when the other list has nothing at that time.
   claim every event in before { result.has(:lost(event)) == is_alone(event, after) }
   claim every event in after { result.has(:gained(event)) == is_alone(event, before) }
 
-  in_time_order(departures(before, after), arrivals(before, after))
+  // Nothing is listed twice, and the numbers add up.
+  claim result.count(it => went(it)) == before.count(event => not is_paired(event, before, after))
+  claim before.size - result.count(it => went(it)) == after.size - result.count(it => not went(it))
+
+  gone = departures(before, after)
+  came = arrivals(before, after)
+  proof as_many_are_paired(before, after)
+  proof as_many_are_paired(after, before)
+  prove gone.count(it => went(it)) == gone.size and gone.count(it => not went(it)) == 0
+  prove came.count(it => not went(it)) == came.size and came.count(it => went(it)) == 0
+  in_time_order(gone, came)
+}
+
+// Rule 6. An event is listed exactly when it has no pair on the other side.
+pub proof fn no_event_comes_or_goes_unlisted(before: [Event], after: [Event], event: Event) {
+  require are_apart(before), are_apart(after)
+
+  spec listed = between(before, after)
+  claim if before.has(event) {
+    is_paired(event, before, after) != any it in listed { went(it) and it.event() == event }
+  }
+
+  claim if after.has(event) {
+    is_paired(event, after, before) != any it in listed { not went(it) and it.event() == event }
+  }
+
+  has_one_fate(event, before, after)
+  has_one_fate(event, after, before)
+  prove happened(:lost(event), before, after) == listed.has(:lost(event))
+  prove happened(:gained(event), before, after) == listed.has(:gained(event))
+  (newer, older) = (partner(event, after), partner(event, before))
+  prove happened(:merged(event, newer), before, after) == listed.has(:merged(event, newer))
+  prove happened(:split(event, older), before, after) == listed.has(:split(event, older))
+}
+
+// A merge takes two old events that share time with one new one, and a split is the reverse.
+pub proof fn a_split_or_merge_takes_two(piece: Event, whole: Event, own: [Event], others: [Event]) {
+  require is_piece_of(piece, whole, own, others)
+  claim others.has(whole) and overlap(piece, whole)
+  claim any other in own { other != piece and overlap(other, whole) }
 }
 
 fn departures(before: [Event], after: [Event]) -> List<Change> {
   proved require are_apart(before) and are_apart(after)
-  claim every change in result { change is :lost(_) | :merged(_, _) }
-  claim every change in result {
-    if change is :lost(event) { is_alone(event, after) }
-  }
-
-  claim every event in before {
-    if is_alone(event, after) { result.has(:lost(event)) }
-  }
+  claim every it: Change { result.has(it) == (went(it) and happened(it, before, after)) }
+  claim result.size == before.count(event => not is_paired(event, before, after))
 
   var found = List<Change>()
-  for event in before {
+  for at, event in before {
+    invariant found.size == before[..at].count(it => not is_paired(it, before, after))
+    invariant every it: Change {
+      found.has(it) == (went(it) and happened(it, before, after) and before[..at].has(it.event()))
+    }
+
     match counterpart(event, after) {
       none => found.push(:lost(event))
       some(whole) => if counterpart(whole, before) != event { found.push(:merged(event, whole)) }
@@ -95,17 +162,20 @@ fn departures(before: [Event], after: [Event]) -> List<Change> {
 
 fn arrivals(before: [Event], after: [Event]) -> List<Change> {
   proved require are_apart(before) and are_apart(after)
-  claim every change in result { change is :gained(_) | :split(_, _) }
-  claim every change in result {
-    if change is :gained(event) { is_alone(event, before) }
+  claim every it: Change {
+    result.has(it) == (not went(it) and happened(it, before, after))
   }
 
-  claim every event in after {
-    if is_alone(event, before) { result.has(:gained(event)) }
-  }
+  claim result.size == after.count(event => not is_paired(event, after, before))
 
   var found = List<Change>()
-  for event in after {
+  for at, event in after {
+    invariant found.size == after[..at].count(it => not is_paired(it, after, before))
+    invariant every it: Change {
+      found.has(it)
+        == (not went(it) and happened(it, before, after) and after[..at].has(it.event()))
+    }
+
     match counterpart(event, before) {
       none => found.push(:gained(event))
       some(whole) => if counterpart(whole, after) != event { found.push(:split(event, whole)) }
@@ -115,8 +185,9 @@ fn arrivals(before: [Event], after: [Event]) -> List<Change> {
   found
 }
 
-fn in_time_order(went: List<Change>, came: List<Change>) -> List<Change> {
-  claim every change: Change { result.has(change) == (went.has(change) or came.has(change)) }
+fn in_time_order(gone: List<Change>, came: List<Change>) -> List<Change> {
+  claim every change: Change { result.has(change) == (gone.has(change) or came.has(change)) }
+  claim is_permutation(result, gone + came)
 
-  (went + came).sorted_by(change => change.event().start)
+  (gone + came).sorted_by(change => change.event().start)
 }
