@@ -62,8 +62,22 @@ fn load_marks(options: Options) -> List<Mark> {
   keeper.load(file.path()) catch e { fail Failure { message: "{file.text()}: {e.message}" } }
 }
 
+// A file of readings can have a header that passes for one of marks, and saving would replace it.
+fn refuse_readings_as_marks(marks_in: cli.File, files: [cli.File]) {
+  for file in files {
+    is_same = io.is_same_file(marks_in.path(), file.path()) catch e {
+      fail Failure { message: "{e.unquoted()}" }
+    }
+
+    if is_same {
+      fail Failure { message: "{marks_in.text()} is also a file of readings" }
+    }
+  }
+}
+
 fn start(options: Options) -> App {
   marked = load_marks(options)
+  if options.marks is some(file) { refuse_readings_as_marks(file, options.files) }
   readings = load_readings(options.files)
   stations = options.need else min(usual.stations, readings.stations.size)
   if stations > readings.stations.size {

@@ -77,6 +77,18 @@ test "it says what's wrong with a file or an option" {
   expect main() == 2 and Log.lines.any(line => line.contains(message))
 }
 
+test "readings that would pass for marks are never saved over" {
+  run_as_written()
+  readings = "start,note\n0,5\n0.1,7\n"
+  Fs.files["post.csv"] = copy readings.bytes
+  Env.arguments = ["post.csv", "--marks", each("post.csv", "./post.csv")]
+  Stdin.after(1s, "mx\r")
+  Stdin.after(3s, "q")
+  code = main()
+  expect Fs.files["post.csv"] == readings
+  expect code == 2 and Log.lines.any(line => line.contains("is also a file of readings"))
+}
+
 test "marks are loaded, and saved however the program ends" {
   run_as_written()
   write_readings()

@@ -18,7 +18,7 @@ pub fn parse(bytes: [u8]) -> List<Mark> {
     var rows = csv.named_reader(text, ',')
     rows.rename_columns(name => name.trim().lower_ascii())
 
-    // Saving would drop any other column. This also keeps a file of readings from being replaced.
+    // Saving would drop any other column.
     if not rows.names.has("start") or not rows.names.all(name => columns.has(name)) {
       fail BadMarks { message: "line 1: expected the header {columns.join(",")}" }
     }
