@@ -53,6 +53,7 @@ pub type App {
 // The replay opens on the first mark that the detector got wrong.
 pub fn App.new(take readings: Recording, marked: [Mark], limits: Thresholds) -> App {
   claim result.found.limits == limits and result.baseline.limits == limits
+  claim is_permutation(result.marked.value, marked)
 
   found = Frozen.of(Detection.new(readings, limits))
   differences = Frozen.of(changes.between(found.events, found.events))
@@ -180,6 +181,9 @@ pub fn App.open(edit self, dialog: Dialog) {
 }
 
 pub fn App.add_mark(edit self, kind: Kind) {
+  claim every mark in (old @marked).value { @marked.value.has(mark) }
+  claim any mark in @marked.value { mark.kind == kind and mark.start <= @now <= mark.end }
+
   (start, end) = (max(@now - mark_reach, @readings.start), min(@now + mark_reach, @readings.end))
   @put_mark(@marked.value, Mark { start, end, kind, note: @draft_note.trim() })
   @dialog = none
@@ -196,6 +200,17 @@ pub type Edge = start | end
 
 // Moves one edge of the selected mark to the replay's moment.
 pub fn App.move_mark(edit self, edge: Edge) {
+  // Only the selected mark changes, and it keeps its kind, its note and its other edge.
+  claim every mark in (old @marked).value {
+    @marked.value.has(mark)
+      or ((old @marked).value.get(old @selected) == mark and any moved in @marked.value {
+        moved.kind == mark.kind
+          and moved.note == mark.note
+          and (moved.start, moved.end)
+            == if edge is :start { (@now, mark.end) } else { (mark.start, @now) }
+      })
+  }
+
   mark = @mark_to_edit() else return
   (start, end) = if edge is :start { (@now, mark.end) } else { (mark.start, @now) }
   if start > end {
@@ -211,6 +226,10 @@ pub fn App.ask_to_delete_mark(edit self) {
 }
 
 pub fn App.delete_mark(edit self, mark: Mark) {
+  claim every other: Mark {
+    @marked.value.has(other) == ((old @marked).value.has(other) and other != mark)
+  }
+
   @set_marks(@marked.value.filter(other => other != mark))
   @dialog = none
 }
@@ -225,6 +244,8 @@ fn App.put_mark(edit self, take others: List<Mark>, mark: Mark) {
 
 // The selection stays on its mark if that's still there.
 pub fn App.set_marks(edit self, marked: [Mark]) {
+  claim is_permutation(@marked.value, marked)
+
   chosen = @marked.value.get(@selected)
   @marked = Frozen.of(marked.sorted_by(mark => mark.start))
   if @tab is not :marks { return }

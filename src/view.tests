@@ -1,9 +1,10 @@
 // A Session runs the view with no terminal.
 import ./made_up
+import ./marks { Mark }
 import ./model
 import ./posts
 import ./recording { Recording }
-import ./scenes { Second, generated_rows, quick, scene }
+import ./scenes { Second, at, generated_rows, quick, scene }
 import ./thresholds { Thresholds }
 
 const left = "\x1b[D"
@@ -244,6 +245,21 @@ test "no run of keys breaks the screen or moves the selection off its list" (cho
     session.advance(frame_time)
     _ = render(edit session, edit state)
     expect state.selected < max(state.count(state.tab), 1)
+  }
+}
+
+test "keys that aren't for editing marks leave them alone" (choices: List<u8>) {
+  keys = [left, right, down, home, end, escape]
+    + ",.<>tT zZv123456+-kr\tmnd[]w?".char_list().map(key => "{key}")
+  marked =
+    [4.0, 9.0].map(second => Mark { start: at(second), end: at(9.5), kind: :quake, note: "" })
+  var state = App.new(scene(["....4...4.  ..", "....4....3...."]), marked, quick)
+  var session = ui.Session.new((60, 16))
+  for choice in choices {
+    session.send_keys(keys[choice % keys.size])
+    session.advance(frame_time)
+    _ = render(edit session, edit state)
+    expect state.marked.value == marked
   }
 }
 
