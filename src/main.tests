@@ -60,6 +60,18 @@ test "readings come from a file, and thresholds from options" {
   }
 }
 
+test "each option sets its own threshold" {
+  run_as_written()
+  write_readings()
+  options = "post.csv --trigger 4 --release 2 --short 0.3s --long 7s --window 9s --need 1"
+  Env.arguments = options.words().map(word => Text(word))
+  Stdin.after(1s, "q")
+  expect main() == 0
+  for text in ["trigger 4.0×", "release 2.0×", "short 0.3s", "long 7s", "window 9s", "need 1"] {
+    expect Stdout.out.contains(text)
+  }
+}
+
 test "it says what's wrong with a file or an option" {
   run_as_written()
   write_readings()

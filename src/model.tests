@@ -4,8 +4,16 @@ import ./detection { Event, Hearing, Trigger }
 import ./posts { Entry, Post }
 import ./thresholds { Thresholds }
 
-// The readings between two gaps, without the first. `end` is when the next gap became known.
-pub data Run { times: List<Moment>, motions: List<Int>, end: Moment, short: Int, long: Int }
+// The readings between two gaps, without the first, which was at `began`. `end` is when the next
+// gap became known.
+pub data Run {
+  began: Moment,
+  times: List<Moment>,
+  motions: List<Int>,
+  end: Moment,
+  short: Int,
+  long: Int,
+}
 
 fn is_filler(log: [Entry]) -> Bool {
   last = log[log.size - 1]
@@ -52,6 +60,7 @@ fn run_of(entries: [Entry], next: Moment?, limits: Thresholds) -> Run {
 
   overdue = entries[entries.size - 1].time + min(interval * 3 / 2, 1s) + 1us
   Run {
+    began: entries[0].time,
     times: entries[1..].map(entry => entry.time),
     motions,
     end: min(overdue, next else overdue),

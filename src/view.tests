@@ -211,6 +211,21 @@ test "the overview shows the events and the gap" {
   expect screen_after("").lines()[1].starts_with("──●──░░──●──●●───────────")
 }
 
+test "the overview of untidy stations is plain only where none has a gap" (seed: u64) {
+  post = posts.post(seed)
+  var frame = tui.Frame.new((80, 1))
+  timeline.draw(edit frame, App.new(post.recording(), [], post.limits))
+  runs = post.logs.map(log => model.runs(log, post.limits))
+  part = posts.length / 25 + 1us
+  for cell, symbol in frame.text().char_list()[..25] {
+    if symbol == '●' { continue }
+    from = Moment.epoch() + part * cell
+    to = min(from + part - 1us, Moment.epoch() + posts.length)
+    is_unbroken = runs.all(own => model.run_at(own, to) is some(run) and run.began <= from)
+    expect symbol == if is_unbroken { '─' } else { '░' }
+  }
+}
+
 // The marks as (start, end, note), with the times in seconds.
 fn marks_after(keys: Str) -> List<(Int, Int, Text)> {
   var state = App.new(made_up.recording(), [], Thresholds {})

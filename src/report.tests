@@ -1,0 +1,25 @@
+import ./scenes { at, quick, scene }
+
+fn why_not(rows: [Str], from: F64, to: F64) -> Text {
+  readings = scene(rows)
+  no_event(readings, Detection.new(readings, quick), at(from), at(to))
+}
+
+test "a gap, and the warming up after one, are put as such and not as weak shaking" {
+  expect why_not(["...      .", "...  4....", ".........."], 5.5, 7.0) == """
+    no station triggered, and 2 couldn't hear.
+    S0      GAP in the readings
+    S1      warming up
+    S2      peak 1.00×, not above 3.5×
+    """
+}
+
+test "a trigger that a gap cut off isn't said to have ended, and a repeat is pointed out" {
+  readings = scene(["....46  ....", ".....4......"])
+  expect event(readings, Detection.new(readings, quick), 0).contains("S0      +0s, readings stop")
+
+  twice = scene(["....4...6...", "........4..."])
+  found = Detection.new(twice, Thresholds { ..quick, window: 5s })
+  expect event(twice, found, 0).lines().map(line => line.ends_with(", a repeat"))
+    == [false, false, true, false]
+}
