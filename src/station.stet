@@ -30,7 +30,10 @@ pub type Stretch {
   pub readonly interval: Interval,
   pub readonly samples: List<Sample>,
   pub readonly end: Moment,
+  // How many samples the resting level follows. It's kept to save a division at every reading.
+  memory: Size,
 }
+  claim @memory == resting_level_memory / @interval
   claim @samples.size > 0
   claim every i in 1..@samples.size {
     0s < @samples[i].time - @samples[i - 1].time <= min(@interval * 3 / 2, 1s)
@@ -65,15 +68,11 @@ pub fn Stretch.during(self, from: Moment, to: Moment) -> [Sample] {
   heard[heard.partition_point(sample => sample.time < from)..]
 }
 
-// This allows for times that were rounded, but not for a reading that was skipped.
-fn is_on_beat(spacing: Duration, interval: Interval) -> Bool {
-  interval * 2 / 3 <= spacing <= longest_spacing(interval)
+// When the reading after one at `time` is known to be missing. This allows for times that were
+// rounded, but not for a reading that was skipped.
+fn overdue(time: Moment, interval: Interval) -> Moment {
+  time + min(interval * 3 / 2, max_interval) + 1us
 }
-
-fn longest_spacing(interval: Interval) -> Duration { min(interval * 3 / 2, max_interval) }
-
-// When the reading after one at `time` is known to be missing.
-fn overdue(time: Moment, interval: Interval) -> Moment { time + longest_spacing(interval) + 1us }
 
 // What the next reading can continue. The first reading after a gap only sets the resting level.
 type Link = nothing | first_reading | last_stretch
@@ -230,8 +229,9 @@ pub fn Station.add(edit self, time: Moment, value: Reading) {
 
   sample = Sample { time, motion: value - @resting_level }
   if @link is :first_reading and Interval.of(spacing) is some(interval) {
-    @stretches.push(Stretch { interval, samples: [sample], end: overdue(time, interval) })
-  } else if not (@link is :last_stretch and extend_last(edit @stretches, sample)) {
+    (end, memory) = (overdue(time, interval), resting_level_memory / interval)
+    @stretches.push(Stretch { interval, samples: [sample], end, memory })
+  } else if not (@link is :last_stretch and extend_last(edit @stretches, sample, spacing)) {
     end_last(edit @stretches, time)
     @link = :first_reading
     @resting_level = value
@@ -240,17 +240,17 @@ pub fn Station.add(edit self, time: Moment, value: Reading) {
 
   @link = :last_stretch
   stretch = @stretches[@stretches.size - 1]
-  memory = min(stretch.samples.size, resting_level_memory / stretch.interval) + 1
-  @resting_level += sample.motion / memory
+  @resting_level += sample.motion / (min(stretch.samples.size, stretch.memory) + 1)
 }
 
 // Returns false if the sample doesn't follow on from the last stretch.
-fn extend_last(edit stretches: List<Stretch>, sample: Sample) -> Bool {
+fn extend_last(edit stretches: List<Stretch>, sample: Sample, spacing: Duration) -> Bool {
   proved require sample.time < sample.time + 1us
+  proved require stretches.last() is some(last) and spacing == sample.time - last.last_time()
+  proved require spacing > 0s
 
   edit stretch = stretches[stretches.size - 1]
-  spacing = sample.time - stretch.last_time()
-  if spacing <= 0s or not is_on_beat(spacing, stretch.interval) { return false }
+  if spacing < stretch.interval * 2 / 3 or sample.time >= stretch.end { return false }
   stretch.samples.push(sample)
   stretch.end = overdue(sample.time, stretch.interval)
   true
