@@ -105,6 +105,8 @@ pub fn between(before: [Event], after: [Event]) -> List<Change> {
   came = arrivals(before, after)
   proof as_many_are_paired(before, after)
   proof as_many_are_paired(after, before)
+
+  // Each half has only its own kinds of change.
   prove gone.count(it => went(it)) == gone.size and gone.count(it => not went(it)) == 0
   prove came.count(it => not went(it)) == came.size and came.count(it => went(it)) == 0
   in_time_order(gone, came)
@@ -125,9 +127,11 @@ pub proof fn no_event_comes_or_goes_unlisted(before: [Event], after: [Event], ev
 
   has_one_fate(event, before, after)
   has_one_fate(event, after, before)
+  (newer, older) = (partner(event, after), partner(event, before))
+
+  // These are the only four ways in which the event can be listed.
   prove happened(:lost(event), before, after) == listed.has(:lost(event))
   prove happened(:gained(event), before, after) == listed.has(:gained(event))
-  (newer, older) = (partner(event, after), partner(event, before))
   prove happened(:merged(event, newer), before, after) == listed.has(:merged(event, newer))
   prove happened(:split(event, older), before, after) == listed.has(:split(event, older))
 }

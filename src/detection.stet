@@ -118,7 +118,6 @@ fn triggers_at(source: Station, index: Size, limits: Thresholds) -> List<Trigger
 
   var triggers = List<Trigger>()
   for at, stretch in source.stretches {
-    invariant are_apart(triggers, index)
     invariant every it in triggers { at > 0 and it.end <= source.stretches[at - 1].end }
     invariant every time: Moment {
       (any it in triggers { it.start == time })
@@ -175,10 +174,7 @@ fn grouped(triggers: [Trigger], limits: Thresholds) -> Catalog {
   claim result.window == limits.window and result.needed == limits.stations
 
   var grouping = Catalog.new(limits.window, limits.stations)
-  for at, trigger in triggers {
-    invariant has_onsets(grouping, triggers[..at])
-    invariant grouping.window == limits.window and grouping.needed == limits.stations
-
+  for trigger in triggers {
     grouping.add(Onset { time: trigger.start, station: trigger.station })
   }
 

@@ -3,9 +3,6 @@ part of catalog
 proof fn a_part_has_no_more(onsets: [Onset], from: Int, part_from: Int, part_end: Int, end: Int) {
   require 0 <= from <= part_from <= part_end <= end <= onsets.size
   claim stations_of(onsets[part_from..part_end]).size() <= stations_of(onsets[from..end]).size()
-
-  inner = stations_of(onsets[part_from..part_end])
-  pigeonhole(inner.keys(), key => key, stations_of(onsets[from..end]).keys())
 }
 
 // The triggers that made `one`'s event are free in `other` too, so they're enough there as well.
@@ -17,11 +14,8 @@ proof fn declares_no_later(one: Catalog, other: Catalog, count: Int, index: Int)
     and other.groups[index].deciding <= one.groups[index].deciding
 
   group = one.groups[index]
-  prove other.onsets[group.first..group.deciding + 1] == one.onsets[group.first..group.deciding + 1]
   prove other.onsets[group.deciding].time - other.onsets[group.first].time <= other.window
   prove any it in other.groups { it.first <= group.first < it.end }
-  prove if index > 0 { other.groups[index - 1].end <= group.first }
-  prove index < other.groups.size and other.groups[index].first <= group.first
   theirs = other.groups[index]
   if theirs.deciding > group.deciding {
     a_part_has_no_more(other.onsets, theirs.first, group.first, group.deciding + 1, theirs.deciding)

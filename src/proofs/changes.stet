@@ -21,11 +21,6 @@ proof fn has_one_fate(event: Event, own: [Event], others: [Event]) {
   claim every whole: Event {
     if is_piece_of(event, whole, own, others) { whole == partner(event, others) }
   }
-
-  has_one_counterpart(event, others)
-  if own.has(event) and counterpart(event, others) is some(found) {
-    prove is_counterpart(found, event, others)
-  }
 }
 
 // No two events are paired with the same one.
