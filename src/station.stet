@@ -46,7 +46,11 @@ pub type Stretch {
     < @end
     <= @samples[@samples.size - 1].time + min(@interval * 3 / 2, 1s) + 1us
 
-pub fn Stretch.start(self) -> Moment { @samples[0].time }
+pub fn Stretch.start(self) -> Moment {
+  claim @samples.any(it => it.time == result) and @samples.all(it => result <= it.time)
+
+  @samples[0].time
+}
 
 pub fn Stretch.last_time(self) -> Moment { @samples[@samples.size - 1].time }
 
