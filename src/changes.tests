@@ -1,6 +1,6 @@
 import ./detection { Detection }
 import ./made_up
-import ./scenes { Second, generated_rows, scene }
+import ./scenes { Second, generated_rows, quick, scene }
 import ./thresholds { Thresholds }
 
 fn span(from: Int, to: Int) -> Event {
@@ -24,6 +24,17 @@ test "a split one way is a merge the other way" {
 
 test "neighbors that overlap a little are both kept" {
   expect between([span(0, 10), span(10, 20)], [span(0, 5), span(9, 20)]).is_empty()
+}
+
+// A truck draws near from 4 s, and keeps both stations triggered through a quake at 8 s.
+test "a truck that's lost and the quake that it hid are both listed" {
+  readings = scene(["....23459....", "....23459...."])
+  (low, high) = (quick, Thresholds { ..quick, trigger: 6.0 })
+  [truck] = Detection.new(readings, low).events else panic("there's one event")
+  [quake] = Detection.new(readings, high).events else panic("there's one event")
+  expect truck.declared.seconds() == 4 and quake.declared.seconds() == 8
+  expect between([truck], [quake]) == [:lost(truck), :gained(quake)]
+  expect between([quake], [truck]) == [:gained(truck), :lost(quake)]
 }
 
 fn in_made_up(before: Thresholds, after: Thresholds) -> List<Text> {
