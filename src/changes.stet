@@ -35,7 +35,7 @@ spec fn is_alone(event: Event, others: [Event]) -> Bool {
 }
 
 spec fn are_apart(events: [Event]) -> Bool {
-  (every event in events { event.start < event.end })
+  (every event in events { event.start <= event.declared < event.end })
     and every i in 0..events.size, j in i + 1..events.size { events[i].end <= events[j].start }
 }
 
@@ -134,6 +134,22 @@ pub proof fn no_event_comes_or_goes_unlisted(before: [Event], after: [Event], ev
   prove happened(:gained(event), before, after) == listed.has(:gained(event))
   prove happened(:merged(event, newer), before, after) == listed.has(:merged(event, newer))
   prove happened(:split(event, older), before, after) == listed.has(:split(event, older))
+}
+
+// Whether stations were coming to agree on one of `events` within 2 s of when they did on `event`.
+spec fn is_detected_in(events: [Event], event: Event) -> Bool {
+  any it in events {
+    event.start - it.declared <= 2s and it.start - event.declared <= 2s
+  }
+}
+
+// Rule 6, however events are paired. What isn't listed is detected with both sets of thresholds.
+pub proof fn an_unlisted_event_is_still_there(before: [Event], after: [Event], event: Event) {
+  require are_apart(before), are_apart(after), before.has(event) or after.has(event)
+  require every change in between(before, after) { change.event() != event }
+  claim if before.has(event) { is_detected_in(after, event) } else { is_detected_in(before, event) }
+
+  no_event_comes_or_goes_unlisted(before, after, event)
 }
 
 // A merge takes two old events that share time with one new one, and a split is the reverse.
