@@ -23,7 +23,9 @@
 - Times are shown in UTC, and one with no zone is taken as UTC.
 - A trigger that runs into a gap still counts, and is reported as cut off.
 - Stations agree by when their triggers begin. The window opens at the earliest free trigger and includes its far edge, and later triggers join the event until it closes.
-- An event lasts until its last trigger ends or the next event starts. Old and new events are paired by overlap and nearest start. One that overlaps but has no pair is split or merged.
+- An event lasts until its last trigger ends or the next event starts. An event with nothing on the other side that overlaps it is lost or gained.
+- An old and a new event coincide unless one starts over 2 s after the other was declared. Of the events that overlap one, the nearest is one that coincides, if any does, and then the one with the closest start.
+- Two events that are each other's nearest are the same event if they coincide, and otherwise one is lost and the other gained. Any other that overlaps is split from, or merged into, its nearest.
 - Changes are measured from the thresholds at the start, or those last kept with `k`. Thresholds aren't saved.
 - A mark matches an event if any of the time from that event's first trigger to its declaration is in the mark or the 2 s before it.
 - A mark with no event is NO DATA, and not missed or ignored, if fewer stations than needed could hear all of it.

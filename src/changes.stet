@@ -1,7 +1,8 @@
 // What became of the events when the thresholds changed.
 //
-// An event's counterpart in the other list is the one that overlaps it in time and starts nearest
-// to it. Two events that are each other's counterparts are the same event. All others are listed.
+// An event's counterpart in the other list is the nearest one that overlaps it in time. Two events
+// that are each other's counterparts are the same event if they coincide. All others are listed.
+import ./causes { slack }
 import ./detection { Event }
 
 part proofs/changes
@@ -39,10 +40,21 @@ spec fn are_apart(events: [Event]) -> Bool {
     and every i in 0..events.size, j in i + 1..events.size { events[i].end <= events[j].start }
 }
 
-// Whether `found` is the event's counterpart. Of two that start equally near, it's the earlier.
+// Whether they were detected at about the same time. Overlap doesn't show that, since a truck can
+// keep the stations triggered through a later quake.
+fn coincide(a: Event, b: Event) -> Bool {
+  max(a.start, b.start) - min(a.declared, b.declared) <= slack
+}
+
+// Events that coincide are nearer than any that don't.
+fn distance(a: Event, b: Event) -> (Bool, Duration) {
+  (not coincide(a, b), (a.start - b.start).abs())
+}
+
+// Whether `found` is the event's counterpart. Of two that are equally near, it's the earlier.
 spec fn is_counterpart(found: Event, event: Event, others: [Event]) -> Bool {
   others.has(found) and overlap(event, found) and every other in others {
-    (near, far) = ((found.start - event.start).abs(), (other.start - event.start).abs())
+    (near, far) = (distance(event, found), distance(event, other))
     not overlap(event, other) or near < far or (near == far and found.start <= other.start)
   }
 }
@@ -50,7 +62,18 @@ spec fn is_counterpart(found: Event, event: Event, others: [Event]) -> Bool {
 // Whether one of `own` is still there in `others`.
 spec fn is_paired(event: Event, own: [Event], others: [Event]) -> Bool {
   any other in others {
-    is_counterpart(other, event, others) and is_counterpart(event, other, own)
+    is_counterpart(other, event, others)
+      and is_counterpart(event, other, own)
+      and coincide(event, other)
+  }
+}
+
+// Whether one of `own` has nothing in its place in `others`, or has a different event there.
+spec fn is_absent(event: Event, own: [Event], others: [Event]) -> Bool {
+  is_alone(event, others) or any other in others {
+    is_counterpart(other, event, others)
+      and is_counterpart(event, other, own)
+      and not coincide(event, other)
   }
 }
 
@@ -61,8 +84,8 @@ spec fn is_piece_of(piece: Event, whole: Event, own: [Event], others: [Event]) -
 
 spec fn happened(change: Change, before: [Event], after: [Event]) -> Bool {
   match change {
-    :lost(event) => before.has(event) and is_alone(event, after)
-    :gained(event) => after.has(event) and is_alone(event, before)
+    :lost(event) => before.has(event) and is_absent(event, before, after)
+    :gained(event) => after.has(event) and is_absent(event, after, before)
     :merged(piece, whole) => is_piece_of(piece, whole, before, after)
     :split(piece, whole) => is_piece_of(piece, whole, after, before)
   }
@@ -71,7 +94,7 @@ spec fn happened(change: Change, before: [Event], after: [Event]) -> Bool {
 spec fn went(change: Change) -> Bool { change is :lost(_) | :merged(_, _) }
 
 fn counterpart(event: Event, others: [Event]) -> Event? {
-  proved require event.start < event.end and are_apart(others)
+  proved require event.start <= event.declared < event.end and are_apart(others)
   claim (result is none) == is_alone(event, others)
   claim every found: Event { (result == found) == is_counterpart(found, event, others) }
 
@@ -81,7 +104,7 @@ fn counterpart(event: Event, others: [Event]) -> Event? {
   if next > 0 and others[next - 1].end > event.start { nearest = others[next - 1] }
   if next < others.size and others[next].start < event.end {
     is_further =
-      nearest is some(earlier) and others[next].start - event.start >= event.start - earlier.start
+      nearest is some(earlier) and distance(event, others[next]) >= distance(event, earlier)
     if not is_further { nearest = others[next] }
   }
 
@@ -93,9 +116,11 @@ pub fn between(before: [Event], after: [Event]) -> List<Change> {
   proved require are_apart(before) and are_apart(after)
   claim every change: Change { result.has(change) == happened(change, before, after) }
 
-  // An event is lost or gained exactly when the other list has nothing at that time.
-  claim every event in before { result.has(:lost(event)) == is_alone(event, after) }
-  claim every event in after { result.has(:gained(event)) == is_alone(event, before) }
+  // An event is lost or gained exactly when it's absent from the other list.
+  claim every event in before { result.has(:lost(event)) == is_absent(event, before, after) }
+  claim every event in after {
+    result.has(:gained(event)) == is_absent(event, after, before)
+  }
 
   // Nothing is listed twice, and the numbers add up.
   claim result.count(it => went(it)) == before.count(event => not is_paired(event, before, after))
@@ -152,6 +177,12 @@ pub proof fn an_unlisted_event_is_still_there(before: [Event], after: [Event], e
   no_event_comes_or_goes_unlisted(before, after, event)
 }
 
+// An event isn't called lost or gained if the other side detects one while it's being agreed on.
+pub proof fn an_absent_event_is_not_detected(event: Event, own: [Event], others: [Event]) {
+  require are_apart(own), are_apart(others), own.has(event), is_absent(event, own, others)
+  claim every other in others { other.declared < event.start or event.declared < other.start }
+}
+
 // A merge takes two old events that share time with one new one, and a split is the reverse.
 pub proof fn a_split_or_merge_takes_two(piece: Event, whole: Event, own: [Event], others: [Event]) {
   require is_piece_of(piece, whole, own, others)
@@ -173,7 +204,8 @@ fn departures(before: [Event], after: [Event]) -> List<Change> {
 
     match counterpart(event, after) {
       none => found.push(:lost(event))
-      some(whole) => if counterpart(whole, before) != event { found.push(:merged(event, whole)) }
+      some(whole) if counterpart(whole, before) != event => found.push(:merged(event, whole))
+      some(other) => if not coincide(event, other) { found.push(:lost(event)) }
     }
   }
 
@@ -198,7 +230,8 @@ fn arrivals(before: [Event], after: [Event]) -> List<Change> {
 
     match counterpart(event, before) {
       none => found.push(:gained(event))
-      some(whole) => if counterpart(whole, after) != event { found.push(:split(event, whole)) }
+      some(whole) if counterpart(whole, after) != event => found.push(:split(event, whole))
+      some(other) => if not coincide(event, other) { found.push(:gained(event)) }
     }
   }
 

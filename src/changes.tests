@@ -37,6 +37,11 @@ test "a truck that's lost and the quake that it hid are both listed" {
   expect between([quake], [truck]) == [:gained(truck), :lost(quake)]
 }
 
+test "an event is paired with one that was declared with it, though another starts nearer" {
+  slow = Event { ..span(0, 12), declared: Moment.from_seconds(9) }
+  expect between([span(8, 14)], [slow, span(12, 14)]) == [:split(span(12, 14), span(8, 14))]
+}
+
 fn in_made_up(before: Thresholds, after: Thresholds) -> List<Text> {
   readings = made_up.recording()
   found = between(Detection.new(readings, before).events, Detection.new(readings, after).events)

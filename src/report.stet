@@ -1,7 +1,7 @@
 // Puts what the detector did into words. Each report is a summary and then lines of detail.
 import ./causes { Finding }
 import ./changes { Change }
-import ./detection { Detection }
+import ./detection { Detection, Event }
 import ./marks { Mark }
 import ./recording { Recording }
 import ./thresholds { Knob, Thresholds }
@@ -70,15 +70,20 @@ pub fn no_changes(before: Thresholds, after: Thresholds) -> Text {
 }
 
 pub fn change(readings: Recording, it: Change, before: Detection, after: Detection) -> Text {
-  (from, to) = (it.event().start - causes.slack, it.event().end - 1us)
   outcome = match it {
-    :gained(_) => "this event is new. Before, {no_event(readings, before, from, to)}"
-    :lost(_) => "this event is gone: {no_event(readings, after, from, to)}"
+    :gained(_) => "this event is new. Before, {absence(readings, before, it.event())}"
+    :lost(_) => "this event is gone: {absence(readings, after, it.event())}"
     :split(_, whole) => "this is split off the event that began at {times.clock(whole.start)}."
     :merged(_, whole) => "this is merged into the event at {times.clock(whole.start)}."
   }
 
   "With {changed_knobs(before.limits, after.limits)}, {outcome}"
+}
+
+// Why `found` lacks this event. A later one that took its place is no part of the reason.
+fn absence(readings: Recording, found: Detection, it: Event) -> Text {
+  next = found.events.get(found.declared_by(it.start))
+  no_event(readings, found, it.start - causes.slack, min(it.end, next?.start else it.end) - 1us)
 }
 
 fn no_event(readings: Recording, found: Detection, from: Moment, to: Moment) -> Text {

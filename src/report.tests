@@ -23,3 +23,15 @@ test "a trigger that a gap cut off isn't said to have ended, and a repeat is poi
   expect event(twice, found, 0).lines().map(line => line.ends_with(", a repeat"))
     == [false, false, true, false]
 }
+
+test "an event that gave way to another is explained by its own triggers" {
+  readings = scene([".....23459...", ".....23459..."])
+  low = Detection.new(readings, quick)
+  high = Detection.new(readings, Thresholds { ..quick, trigger: 6.0 })
+  [truck, quake] = changes.between(low.events, high.events)
+      .map(it => change(readings, it, low, high))
+    else panic("both are listed")
+  expect truck.contains("this event is gone: no station triggered.")
+  expect quake.contains("this event is new. Before, no station triggered.")
+  expect quake.contains("S0      still triggered from 00:00:05.40")
+}

@@ -15,7 +15,7 @@ proof fn has_one_fate(event: Event, own: [Event], others: [Event]) {
   require are_apart(own), are_apart(others)
   claim if own.has(event) {
     is_paired(event, own, others)
-      != (is_alone(event, others) or is_piece_of(event, partner(event, others), own, others))
+      != (is_absent(event, own, others) or is_piece_of(event, partner(event, others), own, others))
   }
 
   claim every whole: Event {
