@@ -43,6 +43,22 @@ test "filler far from the resting level is a gap too, and only the jump into it 
   expect found.status(readings, 0, at(10.5)) is :listening(sums) and sums.long() < 20.0
 }
 
+// A station at 100 readings a second, whose offset drifts. It's shaken from 100 s.
+fn drifting(count_size: Int) -> Recording {
+  var source = Station.new("A")
+  for step in 0..10_300 {
+    shaking = (if step < 10_000 { 15 } else { 90 }) * (step % 2 * 2 - 1)
+    source.add(at(0.0) + 10ms * step, (500 + step / 100 + shaking) * count_size)
+  }
+
+  Recording { title: "", stations: [source], start: at(0.0), end: at(103.0) }
+}
+
+test "a quake is caught in metres a second, as it is in nanometres a second" {
+  found = Detection.new(drifting(each(billionths, 1)), Thresholds {})
+  expect found.triggers.map(trigger => trigger.start.seconds()) == [100]
+}
+
 test "a station has no averages in a gap, or until they've filled again" {
   readings = scene(["....  ......"])
   found = Detection.new(readings, quick)
