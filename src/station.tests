@@ -1,3 +1,5 @@
+import ./posts
+
 fn at(ms: Int) -> Moment { Moment.from_ms(ms) }
 
 // A station whose readings at these times keep changing.
@@ -59,6 +61,25 @@ test "an offset isn't motion, even if it changes during a gap" {
   }
 
   expect plain.stretches == shifted.stretches
+}
+
+fn motions(log: [posts.Entry], count_size: Int) -> List<Int> {
+  var station = Station.new("A")
+  for entry in log { station.add(entry.time, entry.counts * count_size) }
+  station.stretches.flat_map(stretch => stretch.samples.map(sample => Int(sample.motion)))
+}
+
+test "motion is the same in any unit, to within two in the last place that's kept" (seed: u64) {
+  for log in posts.post(seed).logs {
+    in_counts = motions(log, billionths)
+    for count_size in [1, 10, 1000] {
+      in_other_unit = motions(log, count_size)
+      expect in_other_unit.size == in_counts.size
+      for index, motion in in_other_unit {
+        expect (F64(motion) - F64(in_counts[index]) / F64(billionths / count_size)).abs() <= 2.0
+      }
+    }
+  }
 }
 
 test "the largest swings fit" {
