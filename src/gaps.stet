@@ -38,14 +38,18 @@ pub spec fn since_gap(log: [Entry]) -> [Entry] {
   if keeps_pace(spacing, run[1].time - run[0].time) { run } else { [entry] }
 }
 
-// It starts at the run's first reading, and then follows the last second or so.
-pub spec fn resting_level(run: [Entry]) -> Int {
+pub data Rest { level: Int, left_over: Int = 0 }
+
+// The resting level starts at the run's first reading, and then follows the last second or so. What
+// rounding leaves over is carried on, so that it follows even the smallest drift.
+pub spec fn rest(run: [Entry]) -> Rest {
   last = run.size - 1
-  if last < 0 { return 0 }
-  if last == 0 { return run[0].value }
-  level = resting_level(run[..last])
+  if last < 0 { return Rest { level: 0 } }
+  if last == 0 { return Rest { level: run[0].value } }
+  before = rest(run[..last])
   per_second = 1s / max(run[1].time - run[0].time, 1us)
-  level + (run[last].value - level) / (min(last, per_second) + 1)
+  (pull, weight) = (run[last].value - before.level + before.left_over, min(last, per_second) + 1)
+  Rest { level: before.level + pull.floor_div(weight), left_over: pull.floor_mod(weight) }
 }
 
 // A station that keeps time and never repeats itself has no gap, so none of its readings is
@@ -66,5 +70,5 @@ pub proof fn an_offset_is_not_motion(plain: [Entry], shifted: [Entry], offset: I
     shifted[i].time == plain[i].time and shifted[i].value == plain[i].value + offset
   }
 
-  claim resting_level(shifted) == resting_level(plain) + offset
+  claim rest(shifted) == Rest { ..rest(plain), level: rest(plain).level + offset }
 }

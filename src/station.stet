@@ -95,6 +95,8 @@ pub type Station {
   latest: Latest? = none,
   link: Link = :nothing,
   resting_level: Reading = 0,
+  // The motion that was too small to move the resting level. It's carried to the next reading.
+  left_over: Int = 0,
   pub readonly log: ProofOnly<List<Entry>> = proof_only([]),
 }
   // The stretch that's being recorded is made from all of the readings since the gap, and no
@@ -116,7 +118,8 @@ pub type Station {
   claim if @latest is some(latest) { latest.describes(@log) } else { @log.size == 0 }
   claim (@link is :nothing) == (since_gap(@log).size == 0)
   claim (@link is :first_reading) == (since_gap(@log).size == 1)
-  claim @link is :nothing or @resting_level == gaps.resting_level(since_gap(@log))
+  claim @link is :nothing or @resting_level == gaps.rest(since_gap(@log)).level
+  claim @link is :nothing or @left_over == gaps.rest(since_gap(@log)).left_over
 
 // Each reading but the first is a sample, measured from the resting level of those before it.
 spec fn is_made_from(stretch: Stretch, run: [Entry]) -> Bool {
@@ -125,7 +128,7 @@ spec fn is_made_from(stretch: Stretch, run: [Entry]) -> Bool {
     and stretch.end == run[run.size - 1].time + min(stretch.interval * 3 / 2, 1s) + 1us
     and every i, sample in stretch.samples {
       sample.time == run[i + 1].time
-        and sample.motion == run[i + 1].value - gaps.resting_level(run[..i + 1])
+        and sample.motion == run[i + 1].value - gaps.rest(run[..i + 1]).level
     }
 }
 
@@ -238,13 +241,15 @@ pub fn Station.add(edit self, time: Moment, value: Reading) {
   } else if not (@link is :last_stretch and extend_last(edit @stretches, sample, spacing)) {
     end_last(edit @stretches, time)
     @link = :first_reading
-    @resting_level = value
+    (@resting_level, @left_over) = (value, 0)
     return
   }
 
   @link = :last_stretch
   stretch = @stretches[@stretches.size - 1]
-  @resting_level += sample.motion / (min(stretch.samples.size, stretch.memory) + 1)
+  (pull, weight) = (sample.motion + @left_over, min(stretch.samples.size, stretch.memory) + 1)
+  @resting_level += pull.floor_div(weight)
+  @left_over = pull.floor_mod(weight)
 }
 
 // Returns false if the sample doesn't follow on from the last stretch.
