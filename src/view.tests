@@ -82,6 +82,15 @@ test "a gap is filled in at every zoom, in both kinds of chart" {
   expect screen.lines().any(line => line.starts_with("RIDGE") and line.contains("░"))
 }
 
+test "a gap that's narrower than a character still shows in the ground's motion" {
+  var state = App.new(scene([".".repeat(200) + "     " + ".".repeat(100)]), [], quick)
+  var frame = tui.Frame.new((80, 4))
+  _ = type_into(edit state, "{end}vzz")
+  replay.draw(edit frame, state)
+  cell = replay.axis_for(frame.columns, state).cell_at(at(202.0))
+  expect frame.text().lines().any(line => line.char_list().get(replay.chart_column + cell) == '░')
+}
+
 fn replay_text(
   readings: Recording,
   now: Moment,
