@@ -127,7 +127,7 @@ test "the replay of untidy stations looks the same without the later readings" (
   }
 }
 
-test "no gap in an untidy station's chart is left blank, and nothing else is filled in" (
+test "every gap in an untidy station's chart is shaded, and nothing else is" (
   seed: u64,
   shows_motion: Bool,
   zoom: i8,
@@ -149,8 +149,8 @@ test "no gap in an untidy station's chart is left blank, and nothing else is fil
       if model.hearing(runs, from, to) is not :gap {
         expect not symbols.has('░')
       } else if runs.any(run => run.times[0] <= to and from < run.end) {
-        // The curve of the part that was heard is drawn over the shading.
-        expect not symbols.has(' ')
+        // The curve of the part that was heard may cover some of the shading.
+        expect symbols.has('░') and not symbols.has(' ')
       } else {
         expect symbols.all(symbol => symbol == '░')
       }
