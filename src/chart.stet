@@ -38,16 +38,26 @@ pub fn draw(edit frame: Frame, axis: Axis, top: Int, rows: Size, state: App, ind
   }
 
   // A blank would look like calm, so the times when the station couldn't hear are filled in.
+  var gap_columns = List<Int>()
   for cell in max(axis.cell_at(state.readings.start), 0)..=axis.cell_at(state.now) {
     to = min(axis.cell_start(cell + 1) - 1us, state.now)
     match state.found.hearing(state.readings.value, index, axis.cell_start(cell), to) {
-      :gap => for row in 0..rows { frame.put(axis.left + cell, top + row, "░", palette.deaf) }
+      :gap => gap_columns.push(axis.left + cell)
       :warming_up => frame.put(axis.left + cell, top + rows - 1, "╌", palette.deaf)
       :throughout => {}
     }
   }
 
+  // What was heard beside a short gap is drawn over its shading, but never in the bottom row.
+  shade(edit frame, gap_columns, top, rows - 1)
   picture.draw(edit frame, axis.left, top)
+  shade(edit frame, gap_columns, top + rows - 1, 1)
+}
+
+fn shade(edit frame: Frame, columns: [Int], top: Int, rows: Int) {
+  for column in columns {
+    for row in top..top + rows { frame.put(column, row, "░", palette.deaf) }
+  }
 }
 
 // The averages at the highest ratio within one column of dots.
