@@ -14,6 +14,13 @@ test "a gap, and the warming up after one, are put as such and not as weak shaki
     """
 }
 
+// The mark is from 7.5 s, and each station's trigger is over by then.
+test "a station isn't called still triggered at a mark if it was released or in a gap" {
+  lines = why_not([".....4......", ".....4      "], 5.5, 10.0).lines().map(line => Text(line))
+  expect lines[1].ends_with("just after another trigger")
+  expect lines[2] == "S1      GAP in the readings"
+}
+
 test "a trigger that a gap cut off isn't said to have ended, and a repeat is pointed out" {
   readings = scene(["....46  ....", ".....4......"])
   expect event(readings, Detection.new(readings, quick), 0).contains("S0      +0s, readings stop")
