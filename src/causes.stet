@@ -52,6 +52,7 @@ pub type Finding =
 // The long-term average has to grow this much for a miss to be put down to that.
 const slow_growth = 1.5
 
+// `from` is `slack` before the mark or the event that's being explained.
 pub fn at_station(
   readings: Recording,
   found: Detection,
@@ -61,6 +62,11 @@ pub fn at_station(
 ) -> Finding {
   claim if result is :too_slow(_) | :masked(_) | :too_weak(_) {
     found.hearing(readings, index, from, to) is :throughout
+  }
+
+  // A station that's called still triggered was so when the mark began.
+  claim if result is :still_triggered(it) {
+    found.by_station[index].has(it) and it.start < from and min(from + slack, to) < it.end
   }
 
   triggers = found.triggers_during(index, from, to)
