@@ -43,7 +43,7 @@ pub fn of_no_event(found: Detection, from: Moment, to: Moment) -> Cause {
 // wasn't enough, so they're only for a station that could hear throughout.
 pub type Finding =
   | triggered(Trigger)
-  | still_triggered(Trigger)
+  | still_triggered(Trigger, Hearing)
   | deaf(Hearing, peak: F64?)
   | too_slow(peak: F64)  // It would have triggered if the long-term average had stayed as it was.
   | masked(peak: F64)    // An earlier trigger's shaking was in the long-term average.
@@ -65,20 +65,28 @@ pub fn at_station(
   }
 
   // A station that's called still triggered was so when the mark began.
-  claim if result is :still_triggered(it) {
+  claim if result is :still_triggered(it, _) {
     found.by_station[index].has(it) and it.start < from and min(from + slack, to) < it.end
+  }
+
+  // Unless the station triggered anyway, a gap is always reported.
+  claim if result is :still_triggered(_, hearing) | :deaf(hearing, _) {
+    hearing is :gap or hearing == found.hearing(readings, index, from, to)
   }
 
   triggers = found.triggers_during(index, from, to)
   if triggers.first_where(it => it.start >= from) is some(first) { return :triggered(first) }
-  if triggers.first() is some(earlier) { return :still_triggered(earlier) }
 
   hearing = found.hearing(readings, index, from, to)
-  heard = levels(readings, found, index, from, to)
+  earlier = triggers.first()
+  if earlier is some(it) and min(from + slack, to) < it.end { return :still_triggered(it, hearing) }
+
+  heard = levels(readings, found, index, earlier?.end else from, to)
   if hearing is not :throughout { return :deaf(hearing, heard?.peak) }
 
   // A time that's short enough falls between two readings.
   it = heard else return :deaf(:gap, none)
+  if earlier is not none { return :masked(it.peak) }
   limits = found.limits
   if it.long_at_loudest > it.first_long * slow_growth
       and it.loudest > it.first_long * limits.trigger_as_float() {

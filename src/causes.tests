@@ -25,7 +25,8 @@ test "a trigger that an earlier event took is put down to that event" {
 
 test "each reason for a station's silence is told apart" {
   expect finding(".....4....", 4.0, 8.0) is :triggered(_)
-  expect finding(".....4....", 5.5, 8.0) is :still_triggered(_)
+  expect finding("....23456.", 5.5, 8.0) is :still_triggered(_, :throughout)
+  expect finding(".....4....", 5.5, 8.0) is :masked(peak) and peak <= 1.5
   expect finding(".....1....", 4.0, 8.0) is :too_weak(peak) and 1.9 < peak < 2.1
   expect finding("....1122334455", 3.5, 13.0) is :too_slow(_)
   expect finding("....5.3...", 5.5, 8.0) is :masked(_)
@@ -67,19 +68,20 @@ test "an untidy station is called weak only if it heard everything, and was weak
   readings = post.recording()
   (found, triggers) = (Detection.new(readings, post.limits), model.triggers(post))
   runs = post.logs.map(log => model.runs(log, post.limits))
-  for from in post.moments(seed, 20) {
-    to = from + 2s
+  for at, from in post.moments(seed, 20) {
+    to = from + 2s + 1s * (at % 3)
     hearings = runs.map(own => model.hearing(own, from, to))
     expect listeners(readings, found, from, to) == hearings.count(it => it is :throughout)
     for index, hearing in hearings {
       during = triggers.filter(it => it.station == index and it.start <= to and from < it.end)
+      is_free = during.all(it => it.start < from and it.end <= from + 2s)
       match at_station(readings, found, index, from, to) {
         :triggered(trigger) => expect during.first_where(it => it.start >= from) == trigger
-        :still_triggered(trigger) => expect during == [trigger] and trigger.start < from
-        :deaf(reason, _) =>
-          expect during.is_empty() and reason == hearing and hearing is not :throughout
+        :still_triggered(trigger, reason) =>
+          expect during == [trigger] and trigger.start < from and not is_free and reason == hearing
+        :deaf(reason, _) => expect is_free and reason == hearing and hearing is not :throughout
         :too_weak(peak) | :too_slow(peak) | :masked(peak) => {
-          expect during.is_empty() and hearing is :throughout
+          expect is_free and hearing is :throughout
           expect peak < post.limits.trigger_as_float() + 0.0001
         }
       }

@@ -109,7 +109,8 @@ fn no_event(readings: Recording, found: Detection, from: Moment, to: Moment) -> 
 fn describe(finding: Finding, limits: Thresholds) -> Text {
   match finding {
     :triggered(trigger) => "triggered at {times.clock(trigger.start)}"
-    :still_triggered(trigger) => "still triggered from {times.clock(trigger.start)}"
+    :still_triggered(trigger, hearing) => "still triggered from {times.clock(trigger.start)}"
+      + if hearing is :gap { ", then a GAP" } else { "" }
     :deaf(hearing, heard) => {
       reason = if hearing is :warming_up { "warming up" } else { "GAP in the readings" }
       if heard is some(peak) { "{reason}, else peak {ratio(peak)}" } else { Text(reason) }

@@ -21,6 +21,10 @@ test "a station isn't called still triggered at a mark if it was released or in 
   expect lines[2] == "S1      GAP in the readings"
 }
 
+test "a station that's still triggered at a mark doesn't hide a gap in it" {
+  expect why_not(["....2345    "], 5.5, 10.0).ends_with("from 00:00:04.40, then a GAP")
+}
+
 test "a trigger that a gap cut off isn't said to have ended, and a repeat is pointed out" {
   readings = scene(["....46  ....", ".....4......"])
   expect event(readings, Detection.new(readings, quick), 0).contains("S0      +0s, readings stop")
