@@ -1,6 +1,7 @@
 import ./model
 import ./posts
 import ./scenes { Second, at, generated_rows, quick, scene }
+import ./thresholds { Thresholds }
 
 fn cause(rows: [Str], from: F64, to: F64) -> Cause {
   of_no_event(Detection.new(scene(rows), quick), at(from), at(to))
@@ -21,6 +22,14 @@ test "stations that are too far apart are timed by their closest triggers" {
 
 test "a trigger that an earlier event took is put down to that event" {
   expect cause(["....4....", "....4....", "......4.."], 5.5, 8.0) == :joined(0)
+}
+
+// Three stations make an event at 4 s, which the fourth joins at 6 s. Only the first triggers at 8
+// s.
+test "a straggler from an earlier event isn't blamed when too few stations triggered anyway" {
+  readings = scene(["....4...6...", "....4.......", "....4.......", "......4....."])
+  found = Detection.new(readings, Thresholds { ..quick, stations: 3 })
+  expect of_no_event(found, at(6.0), at(10.0)) == :too_few(2)
 }
 
 test "each reason for a station's silence is told apart" {
