@@ -72,6 +72,43 @@ test "the reason given for no event is true" (
   }
 }
 
+// Each number is a second in which a station is shaken. They're close, so that events crowd.
+type Shaken = Int where 3 <= it < 13
+
+test "an earlier event is blamed only if it took every trigger, or enough to cost an event" (
+  shaken: [(Shaken, Shaken); 4],
+) {
+  rows = shaken.map(((one, other)) => {
+    List
+      .filled_by(13, second => if second == one or second == other {
+        "{second / 2 + 2}"
+      } else {
+        "."
+      })
+      .join("")
+  })
+
+  limits = Thresholds { ..quick, long: 1s, stations: 3 }
+  found = Detection.new(scene(rows.map(row => row[..])), limits)
+  for second in 3..13 {
+    (from, to) = (at(F64(second)), at(F64(second + 4)))
+    if event_during(found, from, to) is not none { continue }
+    here = found.triggers.filter(it => from <= it.start <= to)
+    taken = here.filter(
+      it => found.events.any(event => event.start <= it.start <= event.start + limits.window)
+    )
+    is_to_blame =
+      not taken.is_empty() and (taken == here or not model.events(here, limits).is_empty())
+    match of_no_event(found, from, to) {
+      :joined(event) =>
+        expect is_to_blame and taken[0].start - found.events[event].start <= limits.window
+      :too_far_apart(spread) => expect not is_to_blame and spread > limits.window
+      :too_few(stations) => expect not is_to_blame
+        and stations == Set.of(here.map(it => it.station)).size < limits.stations
+    }
+  }
+}
+
 test "an untidy station is called weak only if it heard everything, and was weak" (seed: u64) {
   post = posts.post(seed)
   readings = post.recording()
