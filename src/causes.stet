@@ -27,8 +27,13 @@ pub type Cause =
 // Why the triggers that began from `from` through `to` didn't make an event of their own.
 pub fn of_no_event(found: Detection, from: Moment, to: Moment) -> Cause {
   var latest = Map<Size, Moment>(), shortest: Duration? = none
+  var taken_by: Size? = none, has_free = false
   for index in found.grouping.count_at(from - 1us)..found.grouping.count_at(to) {
-    if found.grouping.group_of(index) is some(event) { return :joined(event) }
+    match found.grouping.group_of(index) {
+      some(event) => taken_by = taken_by else event
+      none => has_free = true
+    }
+
     trigger = found.triggers[index]
     latest[trigger.station] = trigger.start
     if latest.values().sorted().get(latest.size - found.limits.stations) is some(earliest) {
@@ -36,6 +41,9 @@ pub fn of_no_event(found: Detection, from: Moment, to: Moment) -> Cause {
     }
   }
 
+  // A straggler from an earlier event isn't the reason if the stations wouldn't have agreed anyway.
+  would_agree = (shortest else forever) <= found.limits.window
+  if taken_by is some(event) and (would_agree or not has_free) { return :joined(event) }
   if shortest is some(spread) { :too_far_apart(spread) } else { :too_few(latest.size) }
 }
 
