@@ -22,6 +22,12 @@ test "a file that has been removed is written again in full" {
   expect save("marks.csv", [mark(1)], [mark(1), mark(2)]) == [mark(1), mark(2)]
 }
 
+test "a file that has been emptied is written again in full" {
+  run_as_written()
+  Fs.files["marks.csv"] = []
+  expect save("marks.csv", [mark(1)], [mark(1), mark(2)]) == [mark(1), mark(2)]
+}
+
 test "a file that has been spoiled is left alone" {
   run_as_written()
   Fs.files["marks.csv"] = copy "start\nnoon".bytes
