@@ -28,6 +28,19 @@ test "a file that has been emptied is written again in full" {
   expect save("marks.csv", [mark(1)], [mark(1), mark(2)]) == [mark(1), mark(2)]
 }
 
+test "a file that's cut anywhere in its header loses no marks, unlike one whose rows are deleted" {
+  run_as_written()
+  header = "{each("", "\n", "\u{feff}")}start,end,kind,note{each("\n", "\r\n")}"
+  kept = header.bytes[..each(0..=header.size)]
+  Fs.files["marks.csv"] = copy kept
+  merged = save("marks.csv", [mark(1)], [mark(1), mark(2)]) catch _ {
+    expect Fs.files["marks.csv"] == kept and kept != header
+    return
+  }
+
+  expect merged == if kept == header { [mark(2)] } else { [mark(1), mark(2)] }
+}
+
 test "a file that has been spoiled is left alone" {
   run_as_written()
   Fs.files["marks.csv"] = copy "start\nnoon".bytes
