@@ -31,5 +31,6 @@
 - A mark with no event is NO DATA, and not missed or ignored, if fewer stations than needed could hear all of it.
 - The stations and the window show only what was known at the replay's moment. The top row, the lists and the explanations cover the whole recording.
 - Two marks that are the same in every way are moved or deleted as one.
+- If the marks file is removed, emptied or cut off in its header during a run, the next save loses none of the marks. Rows that go missing from under the header count as deleted.
 - A marks file with any other column is refused, since saving would drop it. So is one that's also given as readings.
 - It exits with 2 for a bad option or file, 1 if there's no terminal or the marks can't be saved, and 130 after Ctrl-C.

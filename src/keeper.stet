@@ -20,7 +20,11 @@ pub fn load(path: Path) -> List<Mark> {
 pub fn save(path: Path, loaded: [Mark], mine: [Mark]) -> List<Mark> {
   var merged = List<Mark>()
   io.update(path, wait: turn_time, f: had => {
-    theirs = if had is some(bytes) { marks_file.parse(bytes) } else { copy loaded }
+    bytes = had else []
+    in_file = marks_file.parse(bytes)
+
+    // A file without even a whole header was removed or cut short, which deletes no marks.
+    theirs = if bytes.trim_start().has('\n') { in_file } else { copy loaded }
     merged = marks_file.merge(loaded, mine, theirs).sorted_by(mark => mark.start)
     marks_file.format(merged).into_bytes()
   }) catch io.Error(problem) {
