@@ -2,7 +2,10 @@
 
 ## Open questions
 - **May a short dropout be bridged?** The spec says a gap is never quiet ground, so none is. Even one missing reading makes a station fill both averages again before it can trigger.
-- **Is a run of one repeated value a gap?** Some recorders fill gaps with zeros or the last value. Such a run counts as a gap once it has lasted a second and ten readings. That can't be known sooner without looking ahead, so its start is taken as real, and a jump to the fill value can trigger a station.
+- **Is a run of one repeated value a gap?** Some recorders fill gaps with zeros or the last value. Such a run counts as a gap once it has lasted a second and ten readings. That can't be known sooner without looking ahead, so its start is taken as real. Three stations that are zero-filled together therefore make a false event. Shorter runs, and gaps filled by interpolation, are never recognized, and pass for quiet ground. The alternative is an option that names the fill value, or finding filler by looking ahead, which bends rule 4.
+- **May a station at one reading a second be a little late?** Readings over a second apart are a gap, so with 4 ms of jitter such a station is never heard. The alternative is to allow it 1.5 s, as faster stations are allowed 3/2 of their spacing.
+- **Should a station's rate be measured over more than two readings?** The averages count readings, by the first spacing after a gap. If times at 40 a second are rounded to 0.01 s, a 10 s average covers 8.4 s or 12.5 s, with no warning. The alternative is averages that go by the times themselves.
+- **Should very small readings be refused?** Digits after the ninth decimal place are rounded off with no warning, so a quake of under 1e-9 units is lost, and called too weak. The alternative is to refuse or rescale such a station.
 
 ## Rules that must always hold
 1. An event needs the required number of different stations to trigger within the window. One station that triggers again and again is still one station.
@@ -17,7 +20,7 @@
 - Shaking is a reading's distance from a resting level that follows the last second or so. There's no other filter.
 - The long-term average covers the time just before the short-term one, and keeps moving during a trigger.
 - Each column is a different station, so give one channel for each.
-- Readings are within ±4,300,000,000, and are kept to nine decimal places. Anything else is refused, with its line.
+- Readings are rounded to nine decimal places. One that isn't a number within ±4,300,000,000 is refused, with its line.
 - A station's readings must be in order of time. They have a gap if they're over a second apart, or their spacing leaves 2/3 to 3/2 of what it was at the start of the stretch. The first reading after a gap only sets the resting level.
 - A gap begins when a reading is overdue, or as soon as one arrives that's too early or is known to be filler.
 - Times are shown in UTC, and one with no zone is taken as UTC.
@@ -28,7 +31,9 @@
 - Two events that are each other's nearest are the same event if they coincide, and otherwise one is lost and the other gained. Any other that overlaps is split from, or merged into, its nearest.
 - Changes are measured from the thresholds at the start, or those last kept with `k`. Thresholds aren't saved.
 - A mark matches an event if any of the time from that event's first trigger to its declaration is in the mark or the 2 s before it.
-- A mark with no event is NO DATA, and not missed or ignored, if fewer stations than needed could hear all of it.
+- A mark with no event is NO DATA, and not missed or ignored, if fewer stations than needed could hear all of it and the 2 s before it.
+- A station is called still triggered only if it was when the mark began. An earlier event is given as the reason for no event only if it took all of the triggers, or they'd otherwise have been enough.
+- A gap is shaded in at least the bottom row of a station's chart, however short it is.
 - The stations and the window show only what was known at the replay's moment. The top row, the lists and the explanations cover the whole recording.
 - Two marks that are the same in every way are moved or deleted as one.
 - If the marks file is removed, emptied or cut off in its header during a run, the next save loses none of the marks. Rows that go missing from under the header count as deleted.
