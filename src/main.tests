@@ -3,6 +3,7 @@ import sockets { FakeSignals }
 import system { FakeDisk, FakeEnv, FakeLog, FakeStdin, FakeStdout }
 import tasks
 import unix { FakeTerminal }
+import ./report
 
 with Env = FakeEnv.new(),
   Fs, Disk, FileInfo, FileControl = FakeDisk.new(),
@@ -142,4 +143,84 @@ test "marks that can't be saved are printed" {
   expect main() == if has_file { 1 } else { 0 }
   expect Stdout.out.contains("0,5,quake,x")
   expect Stdout.out.contains("Marks not saved") == has_file
+}
+
+// The app as it opens with these arguments.
+fn opened(arguments: Str) -> App {
+  Env.arguments = arguments.words().map(word => Text(word))
+  start(cli.read<Options>("tremor"))
+}
+
+// The explanation of the first mark.
+fn why(state: App) -> Text {
+  report.mark(state.readings.value, state.found.value, state.marked.value[0])
+}
+
+fn expect_refusal(arguments: Str, message: Str) {
+  Env.arguments = arguments.words().map(word => Text(word))
+  expect main() == 2 and Log.lines.any(line => line.contains(message))
+}
+
+// Stations A, B and C have the same readings. Each row is a time in hundredths of a second, and a
+// reading.
+fn write_alike(rows: [(Int, Text)], mark: Str) {
+  var text = "time,A,B,C\n"
+  for (time, cell) in rows {
+    text.add("{time / 100}.{(time % 100).zero_pad(2)},{cell},{cell},{cell}\n")
+  }
+
+  Fs.files["post.csv"] = text.into_bytes()
+  Fs.files["marks.csv"] = "start,end,kind\n{mark}\n".into_bytes()
+}
+
+fn sign_at(step: Int) -> Int { 1 - step % 2 * 2 }
+
+// Two minutes of calm at 2000, in which the recorder writes `filler` from 50 s up to `end`.
+fn write_outage(filler: Str, end: Int = 5050) {
+  rows = List.filled_by(12_000, step => {
+    (step, if 5000 <= step < end { Text(filler) } else { "{2000 + 10 * sign_at(step)}" })
+  })
+
+  write_alike(rows, "50,52,noise")
+}
+
+test "an outage is a gap, and not an event, once its filler is named" {
+  run_as_written()
+  (filler, end, value) =
+    each(("0", 5050, "0"), ("0.0", 5050, "0"), ("0", 7000, "0"), ("-12345", 5050, "-12345"))
+  write_outage(filler, end)
+  expect why(opened("post.csv --marks marks.csv")).starts_with("Noise counted.")
+
+  state = opened("post.csv --marks marks.csv --fill {value}")
+  expect state.found.events.is_empty() and why(state).starts_with("Too little data:")
+  expect why(state).count("GAP in the readings") == 3
+}
+
+test "a station can have a fill value of its own" {
+  run_as_written()
+  write_outage("0")
+  state =
+    opened("post.csv --marks marks.csv {each("--fill A=0 --fill B=0", "--fill 0 --fill C=-1")}")
+  expect state.found.events.is_empty()
+  expect why(state) == """
+    Too little data: only 1 of the 3 stations needed triggered, and 2 couldn't hear.
+    A       GAP in the readings, else peak 1.00×
+    B       GAP in the readings, else peak 1.00×
+    C       triggered at 00:00:50.01
+    """
+}
+
+test "it says what's wrong with a fill value" {
+  run_as_written()
+  write_outage("0")
+  (options, message) = each(
+    ("--fill none", "--fill none: 'none' isn't a number within ±4300000000"),
+    ("--fill A=NaN", "--fill A=NaN: 'NaN' isn't a number"),
+    ("--fill 1e20", "--fill 1e20: '1e20' isn't a number"),
+    ("--fill D=0", "--fill: there's no station named 'D'"),
+    ("--fill 0 --fill 1", "--fill 1: there's already a general value"),
+    ("--fill A=0 --fill A=1", "--fill A=1: A already has a value"),
+  )
+
+  expect_refusal("post.csv {options}", message)
 }
