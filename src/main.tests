@@ -224,3 +224,59 @@ test "it says what's wrong with a fill value" {
 
   expect_refusal("post.csv {options}", message)
 }
+
+// Each list has ways to write one number. Some of the numbers differ by less than readings are
+// rounded to, or than a float can hold.
+const spellings: List<List<Text>> = [
+  ["0", "0.0", "-0", "+0e5", ".0"],
+  ["3e-10", "0.0000000003"],
+  ["1e-400", "10E-401"],
+  ["-12345", "-12345.000", "-1.2345e4"],
+  ["12345", "+012345"],
+  ["-.5", "-0.50", "-5e-1"],
+  ["4299999999", "4.299999999e9"],
+  ["4299999999.00000001"],
+]
+
+type Choice = Int where 0 <= it < 40
+
+fn Choice.number(self) -> Int { self % spellings.size }
+
+fn Choice.written(self) -> Text { spellings[@number()][self % spellings[@number()].size] }
+
+// All that the app is given by these arguments, or else why it's refused.
+fn outcome(arguments: Str) -> Text {
+  state = opened(arguments) catch Failure(e) { return e.message }
+  readings = state.readings.value
+  heard = readings.stations.map(source => source.stretches.map(it => (it.samples, it.end)))
+  "{readings.start} {readings.end} {heard}"
+}
+
+// Only B can have a value of its own. It's in both files, and its name has an equals sign.
+test "named filler is the same as a blank cell, however either is written" (
+  rows: List<(Choice, Choice)>,
+  general: Choice?,
+  own: Choice?,
+) {
+  run_as_written()
+  var options = ""
+  if own is some(value) { options.add(" --fill B=Z={value.written()}") }
+  if general is some(value) { options.add(" --fill {value.written()}") }
+
+  var outcomes = List<Text>()
+  for has_blanks in [false, true] {
+    var files = [Text("time,A,B=Z\n"), Text("time,C,B=Z\n")]
+    for step, (other, b) in rows {
+      cells = [(other, general), (b, own else general)].map(((cell, fill)) => {
+        if has_blanks and cell.number() == fill?.number() { Text("") } else { cell.written() }
+      })
+
+      files[step * 2 / rows.size].add("{step / 10}.{step % 10},{cells.join(",")}\n")
+    }
+
+    (Fs.files["one.csv"], Fs.files["two.csv"]) = (copy files[0].bytes, copy files[1].bytes)
+    outcomes.push(outcome("one.csv two.csv{if has_blanks { "" } else { options }}"))
+  }
+
+  expect outcomes[0] == outcomes[1]
+}
