@@ -1,8 +1,6 @@
 # Notes
 
 ## Open questions
-- **May a short dropout be bridged?** The spec says a gap is never quiet ground, so none is. Even one missing reading makes a station fill both averages again before it can trigger.
-- **Is a run of one repeated value a gap?** Some recorders fill gaps with zeros or the last value. Such a run counts as a gap once it has lasted a second and ten readings. That can't be known sooner without looking ahead, so its start is taken as real. Three stations that are zero-filled together therefore make a false event. Shorter runs, and gaps filled by interpolation, are never recognized, and pass for quiet ground. The alternative is an option that names the fill value, or finding filler by looking ahead, which bends rule 4.
 - **May a station at one reading a second be a little late?** Readings over a second apart are a gap, so with 4 ms of jitter such a station is never heard. The alternative is to allow it 1.5 s, as faster stations are allowed 3/2 of their spacing.
 - **Should a station's rate be measured over more than two readings?** The averages count readings, by the first spacing after a gap. If times at 40 a second are rounded to 0.01 s, a 10 s average covers 8.4 s or 12.5 s, with no warning. The alternative is averages that go by the times themselves.
 - **Should very small readings be refused?** Digits after the ninth decimal place are rounded off with no warning, so a quake of under 1e-9 units is lost, and called too weak. The alternative is to refuse or rescale such a station.
@@ -15,6 +13,7 @@
 5. A gap in the recording is never treated as quiet ground: not in an average, not on the screen, and not in an explanation.
 6. When I change a threshold, no event comes or goes without being listed.
 7. My marks aren't lost, and my readings are never written to.
+8. A reading that I've named as filler gives exactly the answers that a blank cell would.
 
 ## Other rules
 - Shaking is a reading's distance from a resting level that follows the last second or so. There's no other filter.
@@ -22,7 +21,9 @@
 - Each column is a different station, so give one channel for each.
 - Readings are rounded to nine decimal places. One that isn't a number within ±4,300,000,000 is refused, with its line.
 - A station's readings must be in order of time. They have a gap if they're over a second apart, or their spacing leaves 2/3 to 3/2 of what it was at the start of the stretch. The first reading after a gap only sets the resting level.
-- A gap begins when a reading is overdue, or as soon as one arrives that's too early or is known to be filler.
+- A run of one repeated value is recognized as filler once it has lasted a second and ten readings, with or without `--fill`.
+- A gap begins when a reading is overdue, or as soon as one arrives that's too early or is recognized as filler.
+- A fill value is compared with a reading as it's written, before rounding, so `--fill 0` takes `0.0` but not `3e-10`. It applies to the made-up readings too.
 - Times are shown in UTC, and one with no zone is taken as UTC.
 - A trigger that runs into a gap still counts, and is reported as cut off.
 - Stations agree by when their triggers begin. The window opens at the earliest free trigger and includes its far edge, and later triggers join the event until it closes.

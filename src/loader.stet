@@ -1,21 +1,26 @@
 // Reads CSV files of readings, a line at a time. The first column is the time, and each of the
 // others is a station.
 import csv
+import ./fills { Fill, Fills }
 import ./recording { Recording }
-import ./station { Reading, Station, billionths, max_reading }
+import ./station { Station, not_a_reading, parse_reading }
 import ./times
 
 pub data BadReadings { message: Text }
 
+// A station that's being loaded.
+type Channel { heard: Station, fill: Fill? }
+
 pub type Loader {
-  stations: List<Station> = [],
+  filler: Fills,
+  channels: List<Channel> = [],
   // The times of the earliest and the latest reading.
   extent: (Moment, Moment)? = none,
 }
 
-pub fn Loader.new() -> Loader { Loader {} }
+pub fn Loader.new(take filler: Fills) -> Loader { Loader { filler } }
 
-// The file that's being read. `columns` has the position in `stations` of each of its stations.
+// The file that's being read. `columns` has the position in `channels` of each of its stations.
 pub type Source { rows: csv.LineReader, columns: List<Size> = [] }
 
 pub fn Source.new() -> Source {
@@ -56,9 +61,12 @@ fn Loader.add_header(edit self, cells: [Text]) -> List<Size> {
   for cell in cells[1..] {
     name = cell.trim()
     if name.is_empty() { fail BadReadings { message: "a station has no name" } }
-    index = @stations.find_where(known => known.name == name) else @stations.size
+    index = @channels.find_where(known => known.heard.name == name) else @channels.size
     if columns.has(index) { fail BadReadings { message: "{name} has two columns" } }
-    if index == @stations.size { @stations.push(Station.new(name)) }
+    if index == @channels.size {
+      @channels.push(Channel { heard: Station.new(name), fill: @filler.of(name) })
+    }
+
     columns.push(index)
   }
 
@@ -73,11 +81,11 @@ fn Loader.add_row(edit self, columns: [Size], cells: [Text]) {
   time = times.parse(cells[0].trim()) else fail BadReadings { message: times.complaint(cells[0]) }
   for column, index in columns {
     cell = cells[column + 1].trim()
-    if is_missing(cell) { continue }
-    edit target = @stations[index]
-    value = parse_reading(cell) else fail BadReadings {
-      message: "{target.name} has '{cell}', which isn't a number within ±{max_reading}",
-    }
+    edit channel = @channels[index]
+    if is_missing(cell) or (channel.fill is some(fill) and fill.matches(cell)) { continue }
+    edit target = channel.heard
+    value = parse_reading(cell)
+      else fail BadReadings { message: "{target.name} has '{cell}', which {not_a_reading}" }
 
     target.add(time, value) catch _ {
       fail BadReadings { message: "{target.name} already has a reading at or after this time" }
@@ -92,18 +100,15 @@ fn is_missing(cell: Str) -> Bool {
   cell.is_empty() or cell.equals_no_case_ascii("nan") or cell == "NA"
 }
 
-fn parse_reading(cell: Str) -> Reading? {
-  if cell.to_int() is some(counts) { return Reading.of(try counts.checked_mul(billionths)) }
-  Reading.of(try ((try cell.to_float()) * F64(billionths)).round().to_int())
-}
-
 pub fn Loader.finish(take self, title: Str) -> Recording {
+  var stations = List<Station>()
+  for channel in take @channels { stations.push(take channel.heard) }
   (start, end) = @extent else fail BadReadings { message: "there are no readings" }
-  if @stations.all(source => source.stretches.is_empty()) {
+  if stations.all(source => source.stretches.is_empty()) {
     fail BadReadings {
       message: "no station has two readings within a second. Times have to be in seconds",
     }
   }
 
-  Recording { title, stations: take @stations, start, end }
+  Recording { title, stations, start, end }
 }

@@ -1,7 +1,7 @@
 import ./posts
 
 fn load(files: [Str]) -> Recording {
-  var loader = Loader.new()
+  var loader = Loader.new(Fills.new())
   for file in files {
     var source = Source.new()
     for line in file.lines() { loader.add_line(edit source, line) }

@@ -1,6 +1,7 @@
 // Five made-up minutes at a volcano, with one of each thing that fools a detector.
 import math { tau }
 import random
+import ./fills { Fills }
 import ./marks { Kind, Mark }
 import ./recording { Recording }
 import ./station { Reading, Station, billionths }
@@ -90,7 +91,8 @@ fn Source.motion(self, site: Site, seconds: F64) -> F64 {
   strength * envelope * (tau * @hertz * age).sin()
 }
 
-fn record_site(site: Site) -> Station {
+fn record_site(site: Site, filler: Fills) -> Station {
+  fill = filler.of(site.title)
   var result = Station.new(site.title), noise = random.new(u64(Int(site)) + 1)
   for step in 0..=length / interval {
     seconds = (interval * step).float_seconds()
@@ -98,6 +100,7 @@ fn record_site(site: Site) -> Station {
     var motion = noise.normal()
     for source in sources { motion += source.motion(site, seconds) }
     counts = (site.offset + site.noise * motion).to_int() else panic("the shaking is finite")
+    if fill is some(it) and it.matches("{counts}") { continue }
     result.add(Moment.epoch() + interval * step, Reading(counts * billionths)) catch _ {
       panic("the steps are in order")
     }
@@ -106,10 +109,10 @@ fn record_site(site: Site) -> Station {
   result
 }
 
-pub fn recording() -> Recording {
+pub fn recording(filler: Fills = Fills.new()) -> Recording {
   Recording {
     title: "made-up readings",
-    stations: Site.all.map(site => record_site(site)),
+    stations: Site.all.map(site => record_site(site, filler)),
     start: Moment.epoch(),
     end: Moment.epoch() + length,
   }

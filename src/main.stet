@@ -8,6 +8,7 @@ import system
 import terminal
 import extra/term_ui as ui
 import ./app { App }
+import ./fills { Fills }
 import ./keeper
 import ./loader { BadReadings, Loader, Source }
 import ./made_up
@@ -22,6 +23,7 @@ import ./view
 data Options {
   files: List<cli.File>,
   marks: cli.File?,                // the CSV that your marks are loaded from and saved in
+  fill: List<Text>,                // a value that means no reading, at all stations or at NAME
   trigger: Ratio = usual.trigger,  // the ratio of the averages above which a station triggers
   release: Ratio = usual.release,  // the ratio at which its trigger ends
   short: Span = usual.short,       // how long the short-term average is
@@ -30,15 +32,15 @@ data Options {
   need: StationCount?,             // how many must agree: 3, or all of them if there are fewer
 } where release <= trigger, "--release can't be above --trigger"
 
-Options is cli.Cli { files as "FILE" }
+Options is cli.Cli { files as "FILE", fill as "--fill [NAME=]VALUE" }
 
 const usual = Thresholds {}
 
 type Failure { message: Text }
 
-fn load_readings(files: [cli.File]) -> Recording {
-  if files.is_empty() { return made_up.recording() }
-  var all_files = Loader.new()
+fn load_readings(files: [cli.File], filler: Fills) -> Recording {
+  if files.is_empty() { return made_up.recording(filler) }
+  var all_files = Loader.new(filler)
   for file in files {
     var source = Source.new()
     {
@@ -78,7 +80,12 @@ fn refuse_readings_as_marks(marks_in: cli.File, files: [cli.File]) {
 fn start(options: Options) -> App {
   marked = load_marks(options)
   if options.marks is some(file) { refuse_readings_as_marks(file, options.files) }
-  readings = load_readings(options.files)
+  filler = Fills.parse(options.fill) catch e { fail Failure { message: e.message } }
+  readings = load_readings(options.files, filler)
+  if filler.unknown_name(readings.stations) is some(name) {
+    fail Failure { message: "--fill: there's no station named '{name}'" }
+  }
+
   stations = options.need else min(usual.stations, readings.stations.size)
   if stations > readings.stations.size {
     fail Failure { message: "--need is above the number of stations, {readings.stations.size}" }

@@ -225,6 +225,13 @@ test "it says what's wrong with a fill value" {
   expect_refusal("post.csv {options}", message)
 }
 
+test "made-up readings can be named as filler too" {
+  run_as_written()
+  stations = opened("--fill FARM=80").readings.stations
+  expect stations.map(source => source.stretches.size > 2) == [false, false, true, false, false]
+  expect_refusal("--fill A=80", "there's no station named 'A'")
+}
+
 // Each list has ways to write one number. Some of the numbers differ by less than readings are
 // rounded to, or than a float can hold.
 const spellings: List<List<Text>> = [

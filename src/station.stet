@@ -8,6 +8,13 @@ pub const billionths = 1_000_000_000
 pub const max_reading = 4_300_000_000
 pub type Reading = Int where -max_reading * billionths <= it <= max_reading * billionths
 
+pub fn parse_reading(cell: Str) -> Reading? {
+  if cell.to_int() is some(counts) { return Reading.of(try counts.checked_mul(billionths)) }
+  Reading.of(try ((try cell.to_float()) * F64(billionths)).round().to_int())
+}
+
+pub const not_a_reading: Text = "isn't a number within ±{max_reading}"
+
 // How far a reading is from the station's resting level.
 pub type Motion = Int where -2 * max_reading * billionths <= it <= 2 * max_reading * billionths
 
