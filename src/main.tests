@@ -232,6 +232,29 @@ test "made-up readings can be named as filler too" {
   expect_refusal("--fill A=80", "there's no station named 'A'")
 }
 
+// Two minutes at 40 readings a second, with the times rounded to 0.01 s. `loud` of them are a
+// quake.
+fn write_rounded(loud: Int, first_row: Size) {
+  rows = List.filled_by(4800, step => {
+    ((step * 25 + 5) / 10, "{(if 2400 <= step < 2400 + loud { 39 } else { 10 }) * sign_at(step)}")
+  })
+
+  write_alike(rows[first_row..], "60,62,quake")
+}
+
+test "with rounded times, a quake is caught whichever row the file starts at" {
+  run_as_written()
+  write_rounded(40, each(0, 1))
+  expect why(opened("post.csv --marks marks.csv")).starts_with("Caught. Event 1 at 00:01:00.85:")
+}
+
+test "with rounded times, a shorter quake has the same peak whichever row the file starts at" {
+  run_as_written()
+  write_rounded(32, each(0, 1))
+  explanation = why(opened("post.csv --marks marks.csv"))
+  expect explanation.starts_with("Missed:") and explanation.count("peak 3.32×") == 3
+}
+
 // Each list has ways to write one number. Some of the numbers differ by less than readings are
 // rounded to, or than a float can hold.
 const spellings: List<List<Text>> = [
