@@ -166,13 +166,17 @@ test "an untidy station's status and hearing are the plain model's" (seed: u64) 
     for now in post.moments(seed, 30) {
       is_on = triggers.any(it => it.station == index and it.start <= now < it.end)
       run = model.run_at(runs, now)
-      expected = if run is some(it) { it.sums(it.count_at(now)) } else { none }
+      expected = if run is some(it) { it.means(it.count_at(now)) } else { none }
       status = found.status(readings, index, now)
       expect (status is :no_data) == (run is none) and (status is :triggered(_)) == is_on
       match status {
         :no_data | :warming_up(_) => expect expected is none
-        :listening(sums) | :triggered(sums) =>
-          expect (sums.short_total, sums.long_total) == expected
+        :listening(sums) | :triggered(sums) => {
+          (short, long) = expected else panic("the plain model is still warming up")
+          expect (sums.short_total, sums.long_total) == (short.total, long.total)
+          expect [sums.short(), sums.long()]
+            == [short, long].map(it => F64(it.total) / F64(it.count) / F64(billionths))
+        }
       }
 
       for to in [now, now + 300ms, now + 2s] {

@@ -11,8 +11,7 @@ pub data Run {
   times: List<Moment>,
   motions: List<Int>,
   end: Moment,
-  short: Int,
-  long: Int,
+  limits: Thresholds,
 }
 
 fn is_filler(log: [Entry]) -> Bool {
@@ -68,18 +67,28 @@ fn run_of(entries: [Entry], next: Moment?, limits: Thresholds) -> Run {
     times: entries[1..].map(entry => entry.time),
     motions,
     end: min(overdue, next else overdue),
-    short: (limits.short + interval - 1us) / interval,
-    long: (limits.long + interval - 1us) / interval,
+    limits,
   }
 }
 
-// The sums behind the short-term and long-term averages after `count` readings, once they're full.
-pub fn Run.sums(self, count: Int) -> (i128, i128)? {
-  if count < @short + @long { return none }
-  var short: i128 = 0, long: i128 = 0
-  for motion in @motions[count - @short..count] { short += motion.abs() }
-  for motion in @motions[count - @short - @long..count - @short] { long += motion.abs() }
-  (short, long)
+pub data Mean { total: i128, count: Int }
+
+// The fewest of the readings before `end` that cover `span`. Each covers the time since the last.
+fn Run.mean_before(self, end: Int, span: Duration) -> Mean? {
+  var total: i128 = 0, covered = 0s
+  for index in reverse 0..end {
+    total += @motions[index].abs()
+    covered += @times[index] - (@times.get(index - 1) else @began)
+    if covered >= span { return Mean { total, count: end - index } }
+  }
+
+  none
+}
+
+// The short-term and long-term averages after `count` readings, once those can cover both.
+pub fn Run.means(self, count: Int) -> (Mean, Mean)? {
+  short = try @mean_before(count, @limits.short)
+  (short, try @mean_before(count - short.count, @limits.long))
 }
 
 pub fn Run.count_at(self, now: Moment) -> Int { @times.count(time => time <= now) }
@@ -90,7 +99,7 @@ pub fn run_at(all: [Run], now: Moment) -> read Run? {
 
 pub fn hearing(all: [Run], from: Moment, to: Moment) -> Hearing {
   run = all.first_where(it => it.times[0] <= from and to < it.end) else return :gap
-  if run.sums(run.count_at(from)) is none { :warming_up } else { :throughout }
+  if run.means(run.count_at(from)) is none { :warming_up } else { :throughout }
 }
 
 pub fn triggers(post: Post) -> List<Trigger> {
@@ -99,9 +108,9 @@ pub fn triggers(post: Post) -> List<Trigger> {
     for run in runs(log, post.limits) {
       var since: Moment? = none
       for index, time in run.times {
-        (short, long) = run.sums(index + 1) else continue
+        (short, long) = run.means(index + 1) else continue
         ratio = if since is none { post.limits.trigger } else { post.limits.release }
-        if short * run.long * 10 > long * run.short * ratio.units {
+        if short.total * long.count * 10 > long.total * short.count * ratio.units {
           since = since else time
         } else if since.take() is some(start) {
           found.push(Trigger { station, start, end: time, is_cut: false })
