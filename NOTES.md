@@ -1,8 +1,6 @@
 # Notes
 
 ## Open questions
-- **May a station at one reading a second be a little late?** Readings over a second apart are a gap, so with 4 ms of jitter such a station is never heard. The alternative is to allow it 1.5 s, as faster stations are allowed 3/2 of their spacing.
-- **Should a station's rate be measured over more than two readings?** The averages count readings, by the first spacing after a gap. If times at 40 a second are rounded to 0.01 s, a 10 s average covers 8.4 s or 12.5 s, with no warning. The alternative is averages that go by the times themselves.
 - **Should very small readings be refused?** Digits after the ninth decimal place are rounded off with no warning, so a quake of under 1e-9 units is lost, and called too weak. The alternative is to refuse or rescale such a station.
 
 ## Rules that must always hold
@@ -14,10 +12,12 @@
 6. When I change a threshold, no event comes or goes without being listed.
 7. My marks aren't lost, and my readings are never written to.
 8. A reading that I've named as filler gives exactly the answers that a blank cell would.
+9. Each average covers the time that I chose, by the readings' own times, and never reaches into a gap.
 
 ## Other rules
 - Shaking is a reading's distance from a resting level that follows the last second or so. There's no other filter.
-- The long-term average covers the time just before the short-term one, and keeps moving during a trigger.
+- A reading covers the time since the one before it. The short-term average is the plain mean over the fewest latest readings that cover its span, and the long-term one over the fewest before those that cover its span. It keeps moving during a trigger.
+- A station is warming up until the readings since its last gap can cover both spans. With uneven times, the time that it shows to go is an estimate.
 - Each column is a different station, so give one channel for each.
 - Readings are rounded to nine decimal places. One that isn't a number within ±4,300,000,000 is refused, with its line.
 - A station's readings must be in order of time. They have a gap if they're over a second apart, or their spacing leaves 2/3 to 3/2 of what it was at the start of the stretch. The first reading after a gap only sets the resting level.

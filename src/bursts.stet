@@ -1,5 +1,5 @@
 // When a station is triggered, within one stretch of its readings.
-import ./averages { Averages, Lengths, long_sum, short_sum }
+import ./averages { Averages, Spans, can_cover_both, in_order, long_part, shaking, short_part }
 import ./station { Sample }
 import ./thresholds { Thresholds }
 
@@ -7,17 +7,17 @@ import ./thresholds { Thresholds }
 pub data Burst { first: Size, end: Size }
 
 // The rule. It's only given the samples that have been heard since the last gap.
-pub spec fn is_triggered(heard: [Sample], lengths: Lengths, limits: Thresholds) -> Bool {
-  if heard.size < lengths.short + lengths.long { return false }
-  was_triggered = is_triggered(heard[..heard.size - 1], lengths, limits)
+pub spec fn is_triggered(heard: [Sample], spans: Spans, limits: Thresholds) -> Bool {
+  if heard.size == 0 or not can_cover_both(heard, spans) { return false }
+  was_triggered = is_triggered(heard[..heard.size - 1], spans, limits)
   tenths = if was_triggered { limits.release.units } else { limits.trigger.units }
-  short_sum(heard, lengths) * lengths.long * 10 > long_sum(heard, lengths) * lengths.short * tenths
+  (short, long) = (short_part(heard, spans), long_part(heard, spans))
+  shaking(short) * long.size * 10 > shaking(long) * short.size * tenths
 }
 
 // Whether a new trigger begins at the last sample.
-pub spec fn begins(heard: [Sample], lengths: Lengths, limits: Thresholds) -> Bool {
-  is_triggered(heard, lengths, limits)
-    and not is_triggered(heard[..heard.size - 1], lengths, limits)
+pub spec fn begins(heard: [Sample], spans: Spans, limits: Thresholds) -> Bool {
+  is_triggered(heard, spans, limits) and not is_triggered(heard[..heard.size - 1], spans, limits)
 }
 
 spec fn covers(found: [Burst], index: Int) -> Bool {
@@ -30,32 +30,36 @@ spec fn are_apart(found: [Burst], size: Int) -> Bool {
     and every a in 0..found.size, b in a + 1..found.size { found[a].end < found[b].first }
 }
 
-pub fn find(samples: [Sample], lengths: Lengths, limits: Thresholds) -> List<Burst> {
+pub fn find(samples: [Sample], spans: Spans, limits: Thresholds) -> List<Burst> {
+  proved require in_order(samples)
   claim every i in 0..samples.size {
-    covers(result, i) == is_triggered(samples[..i + 1], lengths, limits)
+    covers(result, i) == is_triggered(samples[..i + 1], spans, limits)
   }
 
   claim are_apart(result, samples.size)
   claim every i in 0..samples.size {
-    (any burst in result { burst.first == i }) == begins(samples[..i + 1], lengths, limits)
+    (any burst in result { burst.first == i }) == begins(samples[..i + 1], spans, limits)
   }
 
   // After a gap, a station can't trigger until real readings have filled both averages.
-  claim every burst in result { burst.first + 1 >= lengths.short + lengths.long }
+  claim every burst in result { can_cover_both(samples[..burst.first + 1], spans) }
 
-  var found = List<Burst>(), sums = Averages { lengths }, was_triggered = false
+  var found = List<Burst>(), sums = Averages { spans }, was_triggered = false
   for index in 0..samples.size {
-    invariant sums.lengths == lengths and sums.count == index and sums.describes(samples)
-    invariant was_triggered == is_triggered(samples[..index], lengths, limits)
+    invariant sums.spans == spans and sums.count == index and sums.describes(samples)
+    invariant was_triggered == is_triggered(samples[..index], spans, limits)
     invariant was_triggered == (found.size > 0 and found[found.size - 1].end == index)
     invariant are_apart(found, index)
     invariant every i in 0..index {
-      covers(found, i) == is_triggered(samples[..i + 1], lengths, limits)
+      covers(found, i) == is_triggered(samples[..i + 1], spans, limits)
     }
+
+    // This one only makes the proof quicker.
+    invariant every burst in found { begins(samples[..burst.first + 1], spans, limits) }
 
     sums.advance(samples)
     threshold = if was_triggered { limits.release } else { limits.trigger }
-    is_on = sums.is_ready() and sums.is_above(threshold)
+    is_on = sums.is_ready and sums.is_above(threshold)
     if is_on and was_triggered {
       found[found.size - 1].end = index + 1
     } else if is_on {
@@ -73,9 +77,10 @@ pub proof fn later_readings_change_nothing(
   one: [Sample],
   other: [Sample],
   index: Size,
-  lengths: Lengths,
+  spans: Spans,
   limits: Thresholds,
 ) {
+  require in_order(one), in_order(other)
   require index < one.size, index < other.size, one[..index + 1] == other[..index + 1]
-  claim covers(find(one, lengths, limits), index) == covers(find(other, lengths, limits), index)
+  claim covers(find(one, spans, limits), index) == covers(find(other, spans, limits), index)
 }

@@ -1,12 +1,12 @@
-const lengths = Lengths { short: 2, long: 4 }
+const spans = Spans { short: 2s, long: 4s, first: 1s }
 const limits = Thresholds { trigger: 3.0, release: 1.5 }
 
 fn as_samples(motion: [Int]) -> List<Sample> {
-  motion.map(value => Sample { time: Moment.epoch(), motion: value })
+  List.filled_by(motion.size, i => Sample { time: Moment.from_seconds(i), motion: motion[i] })
 }
 
 fn found_in(motion: [Int]) -> List<(Size, Size)> {
-  find(as_samples(motion), lengths, limits).map(burst => (burst.first, burst.end))
+  find(as_samples(motion), spans, limits).map(burst => (burst.first, burst.end))
 }
 
 test "a station triggers above the ratio, and not at it" {
@@ -27,21 +27,43 @@ test "a slow swell never triggers" { expect found_in(List.filled_by(200, i => 10
 
 test "no motion at all isn't a trigger" { expect found_in([0; 20]).is_empty() }
 
-test "sliding the averages along is the same as starting there" (motion: List<i16>) {
-  samples = as_samples(motion.map(value => Int(value)))
-  var sums = Averages { lengths }
+test "sliding the averages along is the same as starting there" (steps: List<(u8, i16)>) {
+  var samples = List<Sample>(), time = Moment.epoch()
+  for (delay, motion) in steps {
+    time += 250ms * (1 + delay % 8)
+    samples.push(Sample { time, motion })
+  }
+
+  var sums = Averages { spans }
   for count in 1..=samples.size {
     sums.advance(samples)
-    expect sums == Averages.after(samples[..count], lengths)
+    expect sums == Averages.after(samples[..count], spans)
   }
 }
 
 test "the averages are shown in the recorder's units" {
-  sums = Averages.after(as_samples([9, 2, -2, 2, -2, 4, -6].map(n => n * 1_000_000_000)), lengths)
+  sums = Averages.after(as_samples([9, 2, -2, 2, -2, 4, -6].map(n => n * 1_000_000_000)), spans)
   expect (sums.short(), sums.long(), sums.ratio()) == (5.0, 2.0, 2.5)
 }
 
+// How many samples each average has, after twenty seconds of even ones.
+fn counts(chosen: Thresholds, interval: Duration) -> (Int, Int) {
+  samples =
+    List.filled_by(20s / interval, i => Sample { time: Moment.epoch() + interval * i, motion: 0 })
+  sums = Averages.after(samples, Spans.new(chosen, interval))
+  (sums.count - sums.short_start, sums.short_start - sums.long_start)
+}
+
 test "an average covers its span at any rate, and at least one sample" {
-  expect Lengths.new(Thresholds {}, 10ms) == Lengths { short: 100, long: 1000 }
-  expect Lengths.new(Thresholds { short: 100ms }, 1s) == Lengths { short: 1, long: 10 }
+  expect counts(Thresholds {}, 10ms) == (100, 1000)
+  expect counts(Thresholds {}, 30ms) == (34, 334)
+  expect counts(Thresholds { short: 100ms }, 1s) == (1, 10)
+}
+
+test "with even readings, the time that's left to warm up is exact" {
+  chosen = Spans { short: 1s, long: 2s, first: 300ms }
+  samples = List.filled_by(11, i => Sample { time: Moment.from_ms(300 * i), motion: 0 })
+  count = each(1..11)
+  expect chosen.are_covered_by(samples) and not chosen.are_covered_by(samples[..count])
+  expect chosen.warm_up_left(samples[..count]) == 300ms * (11 - count)
 }

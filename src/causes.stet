@@ -1,5 +1,5 @@
 // Works out why the detector did or didn't declare an event between two times.
-import ./averages { Lengths }
+import ./averages
 import ./detection { Detection, Hearing, Trigger }
 import ./recording { Recording }
 
@@ -111,8 +111,7 @@ data Levels { peak: F64, first_long: F64, loudest: F64, long_at_loudest: F64 }
 fn levels(readings: Recording, found: Detection, index: Size, from: Moment, to: Moment) -> Levels? {
   var result: Levels? = none
   for stretch in readings.stations[index].stretches_during(from, to) {
-    lengths = Lengths.new(found.limits, stretch.interval)
-    averages.each_during(stretch, lengths, from, to, (_, sums) => {
+    averages.each_during(stretch, found.limits, from, to, (_, sums) => {
       (short, long) = (sums.short(), sums.long())
       var it = result
         else Levels { peak: 0.0, first_long: long, loudest: 0.0, long_at_loudest: long }

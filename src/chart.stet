@@ -1,7 +1,7 @@
 // Charts one station's recent past, up to the replay's moment.
 import extra/tui { Frame, Style }
 import ./app { App }
-import ./averages { Averages, Lengths }
+import ./averages { Averages }
 import ./dots { Dots }
 import ./palette
 import ./station { Sample, Stretch }
@@ -65,8 +65,7 @@ data Point { x: Int, short: F64, long: F64, is_triggered: Bool }
 
 fn curve(axis: Axis, stretch: Stretch, state: App, index: Size) -> List<Point> {
   var peaks = List<(Int, Averages)>()
-  lengths = Lengths.new(state.found.limits, stretch.interval)
-  averages.each_during(stretch, lengths, axis.from, state.now, (time, sums) => {
+  averages.each_during(stretch, state.found.limits, axis.from, state.now, (time, sums) => {
     x = axis.dot_at(time)
     if peaks.last() is some((last_x, peak)) and last_x == x {
       if sums.ratio() > peak.ratio() { peaks[peaks.size - 1] = (x, sums) }

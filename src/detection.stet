@@ -1,5 +1,5 @@
 // Runs the detector over a whole recording, and says what it knew at any moment.
-import ./averages { Averages, Lengths }
+import ./averages { Averages, Spans, can_cover_both }
 import ./bursts
 import ./catalog { Catalog, Onset }
 import ./recording { Recording }
@@ -17,7 +17,7 @@ pub data Event { start: Moment, declared: Moment, end: Moment }
 pub spec fn begins_in(stretch: Stretch, limits: Thresholds, time: Moment) -> Bool {
   any i, sample in stretch.samples {
     sample.time == time
-      and bursts.begins(stretch.samples[..i + 1], Lengths.new(limits, stretch.interval), limits)
+      and bursts.begins(stretch.samples[..i + 1], Spans.new(limits, stretch.interval), limits)
   }
 }
 
@@ -29,7 +29,7 @@ pub spec fn begins_at(source: Station, limits: Thresholds, time: Moment) -> Bool
 spec fn is_on_in(stretch: Stretch, limits: Thresholds, time: Moment) -> Bool {
   heard = stretch.samples[..stretch.count_at(time)]
   stretch.is_on_during(time, time)
-    and bursts.is_triggered(heard, Lengths.new(limits, stretch.interval), limits)
+    and bursts.is_triggered(heard, Spans.new(limits, stretch.interval), limits)
 }
 
 spec fn is_on_at(source: Station, limits: Thresholds, time: Moment) -> Bool {
@@ -143,7 +143,7 @@ fn triggers_in(stretch: Stretch, index: Size, limits: Thresholds) -> List<Trigge
 
   claim every time: Moment { covers(result, time) == is_on_in(stretch, limits, time) }
 
-  bursts.find(stretch.samples, Lengths.new(limits, stretch.interval), limits).map(burst => {
+  bursts.find(stretch.samples, Spans.new(limits, stretch.interval), limits).map(burst => {
     is_cut = burst.end == stretch.samples.size
     end = if is_cut { stretch.end } else { stretch.samples[burst.end].time }
     Trigger { station: index, start: stretch.samples[burst.first].time, end, is_cut }
@@ -222,19 +222,18 @@ pub fn Detection.status(self, readings: Recording, index: Size, now: Moment) -> 
   claim if result is :listening(sums) | :triggered(sums) {
     any stretch in readings.stations[index].stretches {
       stretch.is_on_during(now, now)
-        and sums.lengths == Lengths.new(@limits, stretch.interval)
+        and sums.spans == Spans.new(@limits, stretch.interval)
         and sums.count == stretch.count_at(now)
-        and sums.count >= sums.lengths.short + sums.lengths.long
+        and sums.is_ready
         and sums.describes(stretch.samples)
     }
   }
 
   stretch = readings.stations[index].stretch_at(now) else return :no_data
-  lengths = Lengths.new(@limits, stretch.interval)
-  sums = Averages.after(stretch.samples[..stretch.count_at(now)], lengths)
-  if not sums.is_ready() {
-    return :warming_up(stretch.interval * (lengths.warm_up() - sums.count))
-  }
+  spans = Spans.new(@limits, stretch.interval)
+  heard = stretch.samples[..stretch.count_at(now)]
+  sums = Averages.after(heard, spans)
+  if not sums.is_ready { return :warming_up(spans.warm_up_left(heard)) }
 
   if @triggers_during(index, now, now).is_empty() { :listening(sums) } else { :triggered(sums) }
 }
@@ -259,14 +258,17 @@ pub fn Detection.hearing(
   claim if result is :throughout {
     any stretch in readings.stations[index].stretches {
       to < stretch.end
-        and stretch.count_at(from) >= Lengths.new(@limits, stretch.interval).warm_up()
+        and can_cover_both(
+          stretch.samples[..stretch.count_at(from)],
+          Spans.new(@limits, stretch.interval),
+        )
     }
   }
 
   stretch = readings.stations[index].stretch_at(from) else return :gap
   if to >= stretch.end { return :gap }
-  is_ready = stretch.count_at(from) >= Lengths.new(@limits, stretch.interval).warm_up()
-  if is_ready { :throughout } else { :warming_up }
+  heard = stretch.samples[..stretch.count_at(from)]
+  if Spans.new(@limits, stretch.interval).are_covered_by(heard) { :throughout } else { :warming_up }
 }
 
 // The window that's open at some moment: when it opened, the stations that have triggered in it so
