@@ -59,6 +59,23 @@ test "a quake is caught in metres a second, as it is in nanometres a second" {
   expect found.triggers.map(trigger => trigger.start.seconds()) == [100]
 }
 
+// A drifting station at 40 readings a second, whose times are rounded to 0.01 s. It's shaken at 60
+// s.
+fn drifting_with_rounded_times(first_row: Int) -> Recording {
+  var source = Station.new("A")
+  for step in first_row..2500 {
+    shaking = (if 2400 <= step < 2440 { 40 } else { 5 }) * (1 - step % 2 * 2)
+    source.add(at(0.0) + 10ms * ((step * 25 + 5) / 10), (step / 4 + shaking) * billionths)
+  }
+
+  Recording { title: "", stations: [source], start: at(0.0), end: at(62.5) }
+}
+
+test "a drifting station triggers at the same time, whichever row its file starts at" {
+  found = Detection.new(drifting_with_rounded_times(each(0, 1)), Thresholds {})
+  expect found.triggers.map(trigger => trigger.start) == [at(60.83)]
+}
+
 test "a station has no averages in a gap, or until they've filled again" {
   readings = scene(["....  ......"])
   found = Detection.new(readings, quick)
