@@ -1,3 +1,4 @@
+import random
 import ./made_up
 import ./model
 import ./posts
@@ -74,6 +75,29 @@ fn drifting_with_rounded_times(first_row: Int) -> Recording {
 test "a drifting station triggers at the same time, whichever row its file starts at" {
   found = Detection.new(drifting_with_rounded_times(each(0, 1)), Thresholds {})
   expect found.triggers.map(trigger => trigger.start) == [at(60.83)]
+}
+
+// The jitter is too small to make a gap, whichever spacing comes first.
+test "dropping a jittery station's first rows changes no average half a minute later" (
+  seed: u64,
+  dropped: u8,
+) {
+  var rng = random.new(seed), whole = Station.new("A"), cut = Station.new("A")
+  (interval, drift) = (20ms + 1ms * rng.below(60), rng.below(5))
+  for step in 0..40s / interval {
+    time = at(0.0) + interval * step + interval * rng.below(20) / 100
+    value = (step * drift + rng.below(40)) * billionths
+    whole.add(time, value)
+    if step > dropped % 10 { cut.add(time, value) }
+  }
+
+  readings = Recording { title: "", stations: [whole, cut], start: at(0.0), end: at(40.0) }
+  found = Detection.new(readings, quick)
+  :listening(mine) = found.status(readings, 0, at(39.0)) else panic("it's calm")
+  :listening(theirs) = found.status(readings, 1, at(39.0)) else panic("it's calm")
+
+  // The resting levels may still differ in the last place that's kept.
+  expect (mine.short() - theirs.short()).abs() < 1e-8 and (mine.long() - theirs.long()).abs() < 1e-8
 }
 
 test "a station has no averages in a gap, or until they've filled again" {
