@@ -15,7 +15,7 @@
 9. Each average covers the time that I chose, by the readings' own times, and never reaches into a gap.
 
 ## Other rules
-- Shaking is a reading's distance from a resting level that follows the last second or so. There's no other filter.
+- Shaking is a reading's distance from a resting level that follows the last second or so, by the readings' own times. There's no other filter.
 - A reading covers the time since the one before it. The short-term average is the plain mean over the fewest latest readings that cover its span, and the long-term one over the fewest before those that cover its span. It keeps moving during a trigger.
 - A station is warming up until the readings since its last gap can cover both spans. With uneven times, the time that it shows to go is an estimate.
 - Each column is a different station, so give one channel for each.

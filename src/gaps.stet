@@ -38,7 +38,16 @@ pub spec fn since_gap(log: [Entry]) -> [Entry] {
   if keeps_pace(spacing, run[1].time - run[0].time) { run } else { [entry] }
 }
 
-pub data Rest { level: Int, left_over: Int = 0 }
+pub spec data Rest { level: Int, left_over: Int = 0 }
+
+// How many of a run's readings are over a second older than its last.
+pub spec fn older(run: [Entry]) -> Int {
+  claim 0 <= result <= max(run.size - 1, 0)
+  claim result == 0 or run[run.size - 1].time - run[result - 1].time > 1s
+  claim every i in result..run.size { run[run.size - 1].time - run[i].time <= 1s }
+
+  (run.find_last_where(entry => run[run.size - 1].time - entry.time > 1s) else -1) + 1
+}
 
 // The resting level starts at the run's first reading, and then follows the last second or so. What
 // rounding leaves over is carried on, so that it follows even the smallest drift.
@@ -47,8 +56,7 @@ pub spec fn rest(run: [Entry]) -> Rest {
   if last < 0 { return Rest { level: 0 } }
   if last == 0 { return Rest { level: run[0].value } }
   before = rest(run[..last])
-  per_second = 1s / max(run[1].time - run[0].time, 1us)
-  (pull, weight) = (run[last].value - before.level + before.left_over, min(last, per_second) + 1)
+  (pull, weight) = (run[last].value - before.level + before.left_over, run.size - older(run))
   Rest { level: before.level + pull.floor_div(weight), left_over: pull.floor_mod(weight) }
 }
 

@@ -51,14 +51,18 @@ pub fn runs(log: [Entry], limits: Thresholds) -> List<Run> {
 fn run_of(entries: [Entry], next: Moment?, limits: Thresholds) -> Run {
   interval = entries[1].time - entries[0].time
 
-  // The resting level is the mean of `count` readings. After a second, each new one replaces one
-  // that's at that level.
+  // The resting level is the mean of `count` readings. Each that's over a second old is taken out,
+  // as if it were at that level.
   var motions = List<Int>(), total = i128(entries[0].counts) * 1_000_000_000, count = 1
-  for entry in entries[1..] {
+  for index, entry in entries[1..] {
     (value, level) = (entry.counts * 1_000_000_000, Int(total.floor_div(count)))
     motions.push(value - level)
     total += value
-    if count <= 1s / interval { count += 1 } else { total -= level }
+    count += 1
+    while entry.time - entries[index + 2 - count].time > 1s {
+      total -= level
+      count -= 1
+    }
   }
 
   overdue = entries[entries.size - 1].time + min(interval * 3 / 2, 1s) + 1us

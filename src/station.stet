@@ -37,10 +37,7 @@ pub type Stretch {
   pub readonly interval: Interval,
   pub readonly samples: List<Sample>,
   pub readonly end: Moment,
-  // How many samples the resting level follows. It's kept to save a division at every reading.
-  memory: Size,
 }
-  claim @memory == resting_level_memory / @interval
   claim @samples.size > 0
   claim every i in 1..@samples.size {
     0s < @samples[i].time - @samples[i - 1].time <= min(@interval * 3 / 2, 1s)
@@ -104,6 +101,8 @@ pub type Station {
   resting_level: Reading = 0,
   // The motion that was too small to move the resting level. It's carried to the next reading.
   left_over: Int = 0,
+  // How many of the readings since the gap are too old to weigh in the resting level.
+  forgotten: Size = 0,
   pub readonly log: ProofOnly<List<Entry>> = proof_only([]),
 }
   // The stretch that's being recorded is made from all of the readings since the gap, and no
@@ -127,6 +126,7 @@ pub type Station {
   claim (@link is :first_reading) == (since_gap(@log).size == 1)
   claim @link is :nothing or @resting_level == gaps.rest(since_gap(@log)).level
   claim @link is :nothing or @left_over == gaps.rest(since_gap(@log)).left_over
+  claim @link is :nothing or @forgotten == gaps.older(since_gap(@log))
 
 // Each reading but the first is a sample, measured from the resting level of those before it.
 spec fn is_made_from(stretch: Stretch, run: [Entry]) -> Bool {
@@ -243,20 +243,42 @@ pub fn Station.add(edit self, time: Moment, value: Reading) {
 
   sample = Sample { time, motion: value - @resting_level }
   if @link is :first_reading and Interval.of(spacing) is some(interval) {
-    (end, memory) = (overdue(time, interval), resting_level_memory / interval)
-    @stretches.push(Stretch { interval, samples: [sample], end, memory })
+    @stretches.push(Stretch { interval, samples: [sample], end: overdue(time, interval) })
   } else if not (@link is :last_stretch and extend_last(edit @stretches, sample, spacing)) {
     end_last(edit @stretches, time)
     @link = :first_reading
-    (@resting_level, @left_over) = (value, 0)
+    (@resting_level, @left_over, @forgotten) = (value, 0, 0)
     return
   }
 
   @link = :last_stretch
   stretch = @stretches[@stretches.size - 1]
-  (pull, weight) = (sample.motion + @left_over, min(stretch.samples.size, stretch.memory) + 1)
+  spec run = since_gap(@log)
+  prove run.size >= 2 and run[..run.size - 1] == since_gap(old @log)
+  prove is_made_from(stretch, run)
+  @forgotten = stretch.count_forgotten(@forgotten)
+  prove every i in 0..run.size { stretch.reading_time(i) == run[i].time }
+  prove @forgotten == gaps.older(run)
+  (pull, weight) = (sample.motion + @left_over, stretch.samples.size + 1 - @forgotten)
   @resting_level += pull.floor_div(weight)
   @left_over = pull.floor_mod(weight)
+}
+
+// How many readings are now too old for the resting level, if `so_far` of them already were. The
+// first is the one before the stretch's first sample.
+fn Stretch.count_forgotten(self, so_far: Size) -> Size {
+  proved require so_far <= @samples.size
+  claim so_far <= result <= @samples.size
+  claim every i in so_far..result { @last_time() - @reading_time(i) > resting_level_memory }
+  claim @last_time() - @reading_time(result) <= resting_level_memory
+
+  var count = so_far
+  while @last_time() - @reading_time(count) > resting_level_memory { count += 1 }
+  count
+}
+
+fn Stretch.reading_time(self, index: Size) -> Moment {
+  if index == 0 { @start() - @interval } else { @samples[index - 1].time }
 }
 
 // Returns false if the sample doesn't follow on from the last stretch.
