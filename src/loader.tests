@@ -81,6 +81,12 @@ test "a reading that's out of range is refused, and not taken for a gap" {
   expect problem(["time,A\n0,{cell}"]).starts_with("line 2: A has '{cell}', which isn't a number")
 }
 
+test "a station is refused only if more than half of its readings are too small" {
+  half = "time,A\n0,5e-10\n0.01,1\n0.02,-5e-10\n0.03,0"
+  expect problem([half]) == "no problem"
+  expect problem(["{half}\n0.04,5e-10"]).starts_with("A has more than half")
+}
+
 test "no text crashes the loader" (header: Text, cells: List<(Text, Text)>) {
   rows = cells.map(((time, value)) => "{time},{value}").join("\n")
   _ = problem(["time,A\n{rows}", header])

@@ -255,6 +255,27 @@ test "with rounded times, a shorter quake has the same peak whichever row the fi
   expect explanation.starts_with("Missed:") and explanation.count("peak 3.32×") == 3
 }
 
+// Two minutes of ±6, with ±14 for three seconds from 60 s, all times ten to this power.
+fn write_scaled(power: Int) {
+  rows = List.filled_by(12_000, step => {
+    (step, "{(if 6000 <= step < 6300 { 14 } else { 6 }) * sign_at(step)}e{power}")
+  })
+
+  write_alike(rows, "60,62,quake")
+}
+
+test "a quake in too large a unit is refused, and caught in a smaller one" {
+  run_as_written()
+  arguments = "post.csv --marks marks.csv --trigger 2"
+  write_scaled(-8)
+  expect why(opened(arguments)).starts_with("Caught.")
+
+  write_scaled(-10)
+  expect outcome(arguments)
+    .contains("A has more than half of its readings smaller than 0.000000001")
+  expect_refusal(arguments, "Use a smaller unit, such as nm/s")
+}
+
 // Each list has ways to write one number. Some of the numbers differ by less than readings are
 // rounded to, or than a float can hold.
 const spellings: List<List<Text>> = [
