@@ -87,6 +87,33 @@ test "a station is refused only if more than half of its readings are too small"
   expect problem(["{half}\n0.04,5e-10"]).starts_with("A has more than half")
 }
 
+const too_small = [
+  "5e-10", "-0.0000000009", "1e-12", "-1E-400", "1e-99999999999999999999",
+  "9.99999999999999999999e-10",
+]
+
+const large_enough = ["0", "-0.0", "0e-12", "1e-9", "-0.000000001", "7"]
+
+// B's readings are spread over two files. Each is too small, large enough or missing.
+test "a station is refused exactly when most of its readings, over all files, are too small" (
+  cells: List<(Bool, u8)?>,
+  first_file_rows: u8,
+) {
+  var files = [Text("time,A,B\n-0.2,1,\n-0.1,2,\n"), Text("time,A,B\n")], balance = 0
+  for step, drawn in cells {
+    var cell = ""
+    if drawn is some((is_small, choice)) {
+      cell = if is_small { too_small[choice % 6] } else { large_enough[choice % 6] }
+      balance += if is_small { 1 } else { -1 }
+    }
+
+    files[if step < first_file_rows % 8 { 0 } else { 1 }].add("{step / 10}.{step % 10},,{cell}\n")
+  }
+
+  expected = if balance > 0 { "B has more than half" } else { "no problem" }
+  expect problem([files[0], files[1]]).starts_with(expected)
+}
+
 test "no text crashes the loader" (header: Text, cells: List<(Text, Text)>) {
   rows = cells.map(((time, value)) => "{time},{value}").join("\n")
   _ = problem(["time,A\n{rows}", header])

@@ -276,6 +276,17 @@ test "a quake in too large a unit is refused, and caught in a smaller one" {
   expect_refusal(arguments, "Use a smaller unit, such as nm/s")
 }
 
+test "a clear quake is caught or refused in every unit, and is never called weak" {
+  run_as_written()
+  write_scaled(each(-400, -30, -12, -11, -10, -9, -8, -4, 0, 8))
+  state = opened("post.csv --marks marks.csv --trigger 2") catch Failure(e) {
+    expect e.message.contains("Use a smaller unit")
+    return
+  }
+
+  expect why(state).starts_with("Caught.")
+}
+
 // Each list has ways to write one number. Some of the numbers differ by less than readings are
 // rounded to, or than a float can hold.
 const spellings: List<List<Text>> = [
