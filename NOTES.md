@@ -1,8 +1,5 @@
 # Notes
 
-## Open questions
-- **Should very small readings be refused?** Digits after the ninth decimal place are rounded off with no warning, so a quake of under 1e-9 units is lost, and called too weak. The alternative is to refuse or rescale such a station.
-
 ## Rules that must always hold
 1. An event needs the required number of different stations to trigger within the window. One station that triggers again and again is still one station.
 2. When enough stations do agree, I get an event.
@@ -13,6 +10,7 @@
 7. My marks aren't lost, and my readings are never written to.
 8. A reading that I've named as filler gives exactly the answers that a blank cell would.
 9. Each average covers the time that I chose, by the readings' own times, and never reaches into a gap.
+10. Without `--fill`, evenly spaced readings that aren't refused give the same answers as they always have, and load about as fast.
 
 ## Other rules
 - Shaking is a reading's distance from a resting level that follows the last second or so, by the readings' own times. There's no other filter.
@@ -20,6 +18,7 @@
 - A station is warming up until the readings since its last gap can cover both spans. With uneven times, the time that it shows to go is an estimate.
 - Each column is a different station, so give one channel for each.
 - Readings are rounded to nine decimal places. One that isn't a number within ±4,300,000,000 is refused, with its line.
+- Blanks and named filler don't count as readings when a station is judged too small. Zeros do, and aren't too small.
 - A station's readings must be in order of time. They have a gap if they're over a second apart, or their spacing leaves 2/3 to 3/2 of what it was at the start of the stretch. The first reading after a gap only sets the resting level.
 - A run of one repeated value is recognized as filler once it has lasted a second and ten readings, with or without `--fill`.
 - A gap begins when a reading is overdue, or as soon as one arrives that's too early or is recognized as filler.

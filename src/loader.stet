@@ -1,6 +1,7 @@
 // Reads CSV files of readings, a line at a time. The first column is the time, and each of the
 // others is a station.
 import csv
+import decimal
 import ./fills { Fill, Fills }
 import ./recording { Recording }
 import ./station { Station, not_a_reading, parse_reading }
@@ -9,7 +10,7 @@ import ./times
 pub data BadReadings { message: Text }
 
 // A station that's being loaded.
-type Channel { heard: Station, fill: Fill? }
+type Channel { heard: Station, fill: Fill?, readings: Size = 0, too_small: Size = 0 }
 
 pub type Loader {
   filler: Fills,
@@ -91,6 +92,8 @@ fn Loader.add_row(edit self, columns: [Size], cells: [Text]) {
       fail BadReadings { message: "{target.name} already has a reading at or after this time" }
     }
 
+    channel.readings += 1
+    if value.abs() <= 1 and is_too_small(cell) { channel.too_small += 1 }
     (first, last) = @extent else (time, time)
     @extent = (min(first, time), max(last, time))
   }
@@ -100,9 +103,32 @@ fn is_missing(cell: Str) -> Bool {
   cell.is_empty() or cell.equals_no_case_ascii("nan") or cell == "NA"
 }
 
+// Whether a number's first digit other than 0 is past the ninth decimal place. This goes by how
+// it's written, since 5e-10 is rounded up, and 1e-400 is 0 as a float.
+fn is_too_small(cell: Str) -> Bool {
+  if cell.size < "1e-10".size { return false }  // This keeps a file that's full of zeros quick.
+  number = decimal.split(cell) else panic("it was read as a number")
+  place = match number.whole.bytes.find_where(digit => digit != '0') {
+    some(at) => at + 1 - number.whole.size
+    none => (number.fraction.bytes.find_where(digit => digit != '0') else return false) + 1
+  }
+
+  place - number.exponent > 9
+}
+
 pub fn Loader.finish(take self, title: Str) -> Recording {
   var stations = List<Station>()
-  for channel in take @channels { stations.push(take channel.heard) }
+  for channel in take @channels {
+    if channel.too_small * 2 > channel.readings {
+      fail BadReadings {
+        message: "{channel.heard.name} has more than half of its readings smaller than 0.000000001, "
+          + "where digits are lost. Use a smaller unit, such as nm/s",
+      }
+    }
+
+    stations.push(take channel.heard)
+  }
+
   (start, end) = @extent else fail BadReadings { message: "there are no readings" }
   if stations.all(source => source.stretches.is_empty()) {
     fail BadReadings {

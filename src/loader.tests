@@ -88,11 +88,11 @@ test "a station is refused only if more than half of its readings are too small"
 }
 
 const too_small = [
-  "5e-10", "-0.0000000009", "1e-12", "-1E-400", "1e-99999999999999999999",
+  "5e-10", "-0.0000000009", "120e-12", "-1E-400", "1e-99999999999999999999",
   "9.99999999999999999999e-10",
 ]
 
-const large_enough = ["0", "-0.0", "0e-12", "1e-9", "-0.000000001", "7"]
+const large_enough = ["0", "-0.0", "0e-12", "10e-10", "-0.000000001", "7"]
 
 // B's readings are spread over two files. Each is too small, large enough or missing.
 test "a station is refused exactly when most of its readings, over all files, are too small" (
