@@ -5,4 +5,7 @@ limits src/main.stet
   may read args
   may edit $--marks
   only src/keeper may use io.update
+  // An explanation can take hours of readings to work out, so drawing the screen mustn't ask for one.
+  only src/app may use src/report.stet
+  only src/report may use src/causes.at_station
   may run nothing

@@ -13,7 +13,9 @@ rows = [",".join(str(500 + noise.randint(-50, 50)) for _ in range(6)) for _ in r
 with open("hours.csv", "w") as file:
     file.write("time,A,B,C,D,E,F\n")
     for step in range(7 * 360_000):
-        file.write(f"{step / 100:.2f},{rows[step % len(rows)]}\n")
+        # Three stations are jolted at 100 s.
+        row = "9000,9000,9000,500,500,500" if step == 10_000 else rows[step % len(rows)]
+        file.write(f"{step / 100:.2f},{row}\n")
 
 with open("marks.csv", "w") as file:
     file.write("start,end,note\n1800,1810,brief\n1800,23400,tremor\n")
@@ -54,4 +56,11 @@ with Screen("hours.csv", "--marks", "marks.csv") as screen:
     # A change of threshold shows the changes, and Tab goes on to the marks.
     os.write(screen.keyboard, b"+\t")
     screen.wait_until(lambda output: output.count("notabove3.6×".encode()) >= 6, "3.6×")
+    screen.quit()
+
+# With so low a release, the jolt's event lasts to the end, and losing it takes hours to explain.
+with Screen("hours.csv", "--release", "0.1") as screen:
+    screen.expect_after(b"", "Events 1")
+    screen.expect_after(b"6+", "1 lost", "not above 3.5×")
+    expect_as_quick(screen, usual)
     screen.quit()
