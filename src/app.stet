@@ -3,6 +3,7 @@ import ./changes { Change }
 import ./detection { Detection }
 import ./marks { Kind, Mark }
 import ./recording { Recording }
+import ./report { Subject }
 import ./thresholds { Direction, Knob, Thresholds }
 
 // How much time the charts cover.
@@ -39,6 +40,9 @@ pub type App {
   pub knob: Knob = :trigger,
   pub readonly tab: Tab,
   pub readonly selected: Size = 0,
+  // The explanation of what's selected. It's kept, since it can take hours of readings to work out.
+  pub readonly explanation: Text = "",
+  explained: Subject? = none,
   pub dialog: Dialog? = none,
   pub draft_note: Text = "",
   // A message that's shown until the next key.
@@ -49,11 +53,25 @@ pub type App {
   claim @found.is_from(@readings.value) and @baseline.is_from(@readings.value)
   // The list of changes is never out of date.
   claim @differences.value == changes.between(@baseline.events, @found.events)
+  // Nor is the explanation.
+  claim if @explained is some(subject) {
+    @explanation == report.about(subject, @readings.value, @baseline.value, @found.value)
+  }
+
+  claim every pub method {
+    if old (@explained
+        == item_at(@tab, @selected, @marked.value, @found.value, @differences.value)) {
+      @explained == item_at(@tab, @selected, @marked.value, @found.value, @differences.value)
+    }
+  }
 
 // The replay opens on the first mark that the detector got wrong.
 pub fn App.new(take readings: Recording, marked: [Mark], limits: Thresholds) -> App {
   claim result.found.limits == limits and result.baseline.limits == limits
   claim is_permutation(result.marked.value, marked)
+  claim result.explained == item_at(
+    result.tab, result.selected, result.marked.value, result.found.value, result.differences.value,
+  )
 
   found = Frozen.of(Detection.new(readings, limits))
   differences = Frozen.of(changes.between(found.events, found.events))
@@ -69,7 +87,8 @@ pub fn App.new(take readings: Recording, marked: [Mark], limits: Thresholds) -> 
     tab: if marked.is_empty() { :events } else { :marks },
   }
 
-  state.select(first_wrong else 0)
+  state.choose(state.tab, first_wrong else 0)
+  state.select(state.selected)
   state
 }
 
@@ -128,8 +147,8 @@ pub fn App.turn_knob(edit self, direction: Direction) {
     return
   }
 
+  @tab = :changes
   @compare(@baseline, Frozen.of(Detection.new(@readings.value, limits)))
-  @show_tab(:changes)
 }
 
 pub fn App.keep_thresholds(edit self) { @compare(@found, @found) }
@@ -140,7 +159,7 @@ fn App.compare(edit self, take baseline: Frozen<Detection>, take found: Frozen<D
   proved require baseline.is_from(@readings.value) and found.is_from(@readings.value)
 
   @differences = Frozen.of(changes.between(baseline.events, found.events))
-  (@baseline, @found) = (baseline, found)
+  (@baseline, @found, @explained) = (baseline, found, none)
   @show_tab(@tab)
 }
 
@@ -165,15 +184,32 @@ fn App.time_of(self, index: Size) -> Moment {
 pub fn App.show_tab(edit self, tab: Tab) {
   @tab = tab
   distances = List.filled_by(@count(tab), index => (@time_of(index) - @now).abs())
-  @selected = distances.find_min_by(distance => distance) else 0
+  @choose(tab, distances.find_min_by(distance => distance) else 0)
 }
 
 pub fn App.next_tab(edit self) { @show_tab(Tab.all[(Int(@tab) + 1) % Tab.all.size]) }
 
 pub fn App.select(edit self, index: Size) {
   if index >= @count(@tab) { return }
-  @selected = index
+  @choose(@tab, index)
   @go_to(@time_of(index))
+}
+
+fn item_at(tab: Tab, index: Size, marked: [Mark], found: Detection, changed: [Change]) -> Subject {
+  match tab {
+    :marks => if marked.get(index) is some(mark) { :mark(mark) } else { :no_marks }
+    :events => if found.events.is_empty() { :no_events } else { :event(index) }
+    :changes => if changed.get(index) is some(change) { :change(change) } else { :no_changes }
+  }
+}
+
+// Selects an item, and explains it unless it's the one that already was.
+fn App.choose(edit self, tab: Tab, index: Size) {
+  (@tab, @selected) = (tab, index)
+  subject = item_at(@tab, @selected, @marked.value, @found.value, @differences.value)
+  if @explained == subject { return }
+  @explanation = report.about(subject, @readings.value, @baseline.value, @found.value)
+  @explained = subject
 }
 
 pub fn App.open(edit self, dialog: Dialog) {
@@ -238,8 +274,7 @@ pub fn App.delete_mark(edit self, mark: Mark) {
 fn App.put_mark(edit self, take others: List<Mark>, mark: Mark) {
   others.push_unique(mark)
   @set_marks(others)
-  @tab = :marks
-  @selected = @marked.value.find(mark) else panic("it was just added")
+  @choose(:marks, @marked.value.find(mark) else panic("it was just added"))
 }
 
 // The selection stays on its mark if that's still there.
@@ -250,7 +285,7 @@ pub fn App.set_marks(edit self, marked: [Mark]) {
   @marked = Frozen.of(marked.sorted_by(mark => mark.start))
   if @tab is not :marks { return }
   if chosen is some(mark) and @marked.value.find(mark) is some(index) {
-    @selected = index
+    @choose(:marks, index)
   } else {
     @show_tab(:marks)
   }

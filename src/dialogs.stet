@@ -2,7 +2,6 @@
 import extra/term_ui as ui
 import extra/tui { Key }
 import ./app { App }
-import ./lists
 import ./marks { Kind, Mark }
 import ./palette
 import ./times
@@ -42,7 +41,7 @@ pub fn show(edit state: App) {
     none => {}
     some(:new_mark(kind)) => new_mark(edit state, kind)
     some(:delete_mark(mark)) => delete_mark(edit state, mark)
-    some(:details) => page(edit state, "Why", lists.details(state))
+    some(:details) => page(edit state, "Why", state.explanation)
     some(:help) => page(edit state, "Help", help)
   }
 }

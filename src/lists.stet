@@ -7,7 +7,6 @@ import ./changes { Change }
 import ./detection { Event }
 import ./marks { Mark }
 import ./palette
-import ./report
 import ./times
 
 const list_columns = 30
@@ -26,7 +25,7 @@ pub fn show(edit state: App, rows: Size) {
     })
 
     if chosen != state.selected { state.select(chosen) }
-    ui.text(details(state), width: :fill)
+    ui.text(state.explanation, width: :fill)
   })
 }
 
@@ -71,25 +70,4 @@ fn item(state: App, index: Size) -> (Text, Style) {
 
 fn mark_on(state: App, event: Event) -> read Mark? {
   state.marked.value.first_where(mark => mark.matches(event))
-}
-
-pub fn details(state: App) -> Text {
-  (readings, found) = (state.readings.value, state.found.value)
-  match state.tab {
-    :marks => if state.marked.value.get(state.selected) is some(mark) {
-      report.mark(readings, found, mark)
-    } else {
-      "There are no marks. Press m to mark a quake here, or n for noise."
-    }
-    :events => if found.events.is_empty() {
-      "The detector found no events."
-    } else {
-      report.event(readings, found, state.selected)
-    }
-    :changes => if state.differences.value.get(state.selected) is some(change) {
-      report.change(readings, change, state.baseline.value, found)
-    } else {
-      report.no_changes(state.baseline.limits, found.limits)
-    }
-  }
 }

@@ -3,7 +3,6 @@ import sockets { FakeSignals }
 import system { FakeDisk, FakeEnv, FakeLog, FakeStdin, FakeStdout }
 import tasks
 import unix { FakeTerminal }
-import ./report
 
 with Env = FakeEnv.new(),
   Fs, Disk, FileInfo, FileControl = FakeDisk.new(),
@@ -151,11 +150,6 @@ fn opened(arguments: Str) -> App {
   start(cli.read<Options>("tremor"))
 }
 
-// The explanation of the first mark.
-fn why(state: App) -> Text {
-  report.mark(state.readings.value, state.found.value, state.marked.value[0])
-}
-
 fn expect_refusal(arguments: Str, message: Str) {
   Env.arguments = arguments.words().map(word => Text(word))
   expect main() == 2 and Log.lines.any(line => line.contains(message))
@@ -189,11 +183,11 @@ test "an outage is a gap, and not an event, once its filler is named" {
   (filler, end, value) =
     each(("0", 5050, "0"), ("0.0", 5050, "0"), ("0", 7000, "0"), ("-12345", 5050, "-12345"))
   write_outage(filler, end)
-  expect why(opened("post.csv --marks marks.csv")).starts_with("Noise counted.")
+  expect opened("post.csv --marks marks.csv").explanation.starts_with("Noise counted.")
 
   state = opened("post.csv --marks marks.csv --fill {value}")
-  expect state.found.events.is_empty() and why(state).starts_with("Too little data:")
-  expect why(state).count("GAP in the readings") == 3
+  expect state.found.events.is_empty() and state.explanation.starts_with("Too little data:")
+  expect state.explanation.count("GAP in the readings") == 3
 }
 
 test "a station can have a fill value of its own" {
@@ -202,7 +196,7 @@ test "a station can have a fill value of its own" {
   state =
     opened("post.csv --marks marks.csv {each("--fill A=0 --fill B=0", "--fill 0 --fill C=-1")}")
   expect state.found.events.is_empty()
-  expect why(state) == """
+  expect state.explanation == """
     Too little data: only 1 of the 3 stations needed triggered, and 2 couldn't hear.
     A       GAP in the readings, else peak 1.00×
     B       GAP in the readings, else peak 1.00×
@@ -245,13 +239,14 @@ fn write_rounded(loud: Int, first_row: Size) {
 test "with rounded times, a quake is caught whichever row the file starts at" {
   run_as_written()
   write_rounded(40, each(0, 1))
-  expect why(opened("post.csv --marks marks.csv")).starts_with("Caught. Event 1 at 00:01:00.85:")
+  expect opened("post.csv --marks marks.csv").explanation
+    .starts_with("Caught. Event 1 at 00:01:00.85:")
 }
 
 test "with rounded times, a shorter quake has the same peak whichever row the file starts at" {
   run_as_written()
   write_rounded(32, each(0, 1))
-  explanation = why(opened("post.csv --marks marks.csv"))
+  explanation = opened("post.csv --marks marks.csv").explanation
   expect explanation.starts_with("Missed:") and explanation.count("peak 3.32×") == 3
 }
 
@@ -268,7 +263,7 @@ test "a quake in too large a unit is refused, and caught in a smaller one" {
   run_as_written()
   arguments = "post.csv --marks marks.csv --trigger 2"
   write_scaled(-8)
-  expect why(opened(arguments)).starts_with("Caught.")
+  expect opened(arguments).explanation.starts_with("Caught.")
 
   write_scaled(-10)
   expect outcome(arguments)
@@ -284,7 +279,7 @@ test "a clear quake is caught or refused in every unit, and is never called weak
     return
   }
 
-  expect why(state).starts_with("Caught.")
+  expect state.explanation.starts_with("Caught.")
 }
 
 // Each list has ways to write one number. Some of the numbers differ by less than readings are

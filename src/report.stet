@@ -7,11 +7,26 @@ import ./recording { Recording }
 import ./thresholds { Knob, Thresholds }
 import ./times
 
+// An item of one of the lists, or a list that's empty.
+pub type Subject = mark(Mark) | event(Size) | change(Change) | no_marks | no_events | no_changes
+
+// Changes are measured from `baseline`. This reads all of the readings that the subject covers.
+pub fn about(subject: Subject, readings: Recording, baseline: Detection, found: Detection) -> Text {
+  match subject {
+    :mark(it) => mark(readings, found, it)
+    :event(index) => event(readings, found, index)
+    :change(it) => change(readings, it, baseline, found)
+    :no_marks => "There are no marks. Press m to mark a quake here, or n for noise."
+    :no_events => "The detector found no events."
+    :no_changes => no_changes(baseline.limits, found.limits)
+  }
+}
+
 fn station_line(readings: Recording, index: Size, text: Str) -> Text {
   "\n{readings.stations[index].name.pad_end(7)} {text}"
 }
 
-pub fn event(readings: Recording, found: Detection, index: Size) -> Text {
+fn event(readings: Recording, found: Detection, index: Size) -> Text {
   (it, group) = (found.events[index], found.grouping.groups[index])
   var text = "Event {index + 1} at {times.clock(it.declared)}: "
   text.add(agreement(found, index))
@@ -38,7 +53,7 @@ fn agreement(found: Detection, index: Size) -> Text {
     + "inside the {found.limits.text(:window)} window."
 }
 
-pub fn mark(readings: Recording, found: Detection, it: Mark) -> Text {
+fn mark(readings: Recording, found: Detection, it: Mark) -> Text {
   opening = match it.verdict(readings, found) {
     :caught => "Caught."
     :counted => "Noise counted."
@@ -60,7 +75,7 @@ fn changed_knobs(before: Thresholds, after: Thresholds) -> Text {
     .join(", ")
 }
 
-pub fn no_changes(before: Thresholds, after: Thresholds) -> Text {
+fn no_changes(before: Thresholds, after: Thresholds) -> Text {
   if before != after {
     return "With {changed_knobs(before, after)}, the events are the same."
   }
@@ -69,7 +84,7 @@ pub fn no_changes(before: Thresholds, after: Thresholds) -> Text {
     + "lost, split or merged."
 }
 
-pub fn change(readings: Recording, it: Change, before: Detection, after: Detection) -> Text {
+fn change(readings: Recording, it: Change, before: Detection, after: Detection) -> Text {
   outcome = match it {
     :gained(_) => "this event is new. Before, {absence(readings, before, it.event())}"
     :lost(_) => "this event is gone: {absence(readings, after, it.event())}"

@@ -4,6 +4,7 @@ import ./marks { Mark }
 import ./model
 import ./posts
 import ./recording { Recording }
+import ./report
 import ./scenes { Second, at, generated_rows, quick, scene }
 import ./thresholds { Thresholds }
 
@@ -188,7 +189,7 @@ test "a threshold that can't go further says so" {
 fn details_after(keys: Str) -> List<Text> {
   var state = sample_app()
   _ = type_into(edit state, keys)
-  lists.details(state).lines().map(line => Text(line))
+  state.explanation.lines().map(line => Text(line))
 }
 
 test "a lost event and a gained one say what stood in their way" {
@@ -270,6 +271,35 @@ test "no run of keys breaks the screen or moves the selection off its list" (cho
     _ = render(edit session, edit state)
     expect state.selected < max(state.count(state.tab), 1)
   }
+}
+
+test "after any run of keys, the explanation is of what's selected now" (choices: List<u8>) {
+  keys = [down, home, end] + ".>t1356+-kr\t\rmnbedy".char_list().map(key => "{key}")
+  marked =
+    [4.0, 9.0].map(second => Mark { start: at(second), end: at(11.0), kind: :quake, note: "" })
+  var state = App.new(scene(["....4...2.  ..", "....3....3...."]), marked, quick)
+  var session = ui.Session.new((60, 16))
+  for choice in choices {
+    session.send_keys(keys[choice % keys.size])
+    _ = render(edit session, edit state)
+    subject: report.Subject = match (state.tab, state.count(state.tab)) {
+      (:marks, 0) => :no_marks
+      (:events, 0) => :no_events
+      (:changes, 0) => :no_changes
+      (:marks, _) => :mark(state.marked.value[state.selected])
+      (:events, _) => :event(state.selected)
+      (:changes, _) => :change(state.differences.value[state.selected])
+    }
+
+    expect state.explanation
+      == report.about(subject, state.readings.value, state.baseline.value, state.found.value)
+  }
+}
+
+test "the explanation follows a threshold, and a mark's edge" {
+  expect details_after("+\t")[5].ends_with("not above 3.6×")
+  expect details_after("+\tr")[5].ends_with("not above 3.5×")
+  expect details_after(">>>>.....e")[0].starts_with("Caught. Event 2")
 }
 
 test "keys that aren't for editing marks leave them alone" (choices: List<u8>) {
