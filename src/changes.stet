@@ -131,8 +131,10 @@ pub fn between(before: [Event], after: [Event]) -> List<Change> {
   proof as_many_are_paired(before, after)
   proof as_many_are_paired(after, before)
 
-  // Each half has only its own kinds of change.
+  // One half has only its own kinds of change.
   prove gone.count(it => went(it)) == gone.size and gone.count(it => not went(it)) == 0
+
+  // And so has the other.
   prove came.count(it => not went(it)) == came.size and came.count(it => went(it)) == 0
   in_time_order(gone, came)
 }
