@@ -1,21 +1,34 @@
 # Notes
 
+## Open questions
+- Should a station be out of band when low is at least half of its true rate, though not of the rate that its first spacing gives? That takes uneven times, as with `--low 20` at 40 readings a second and a first spacing of 0.02 s. The ticket goes by the first spacing, so the station listens. No filter has such a corner, so there the low cut goes by the first spacing too, and is lower than it says.
+
 ## Rules that must always hold
 1. An event needs the required number of different stations to trigger within the window. One station that triggers again and again is still one station.
 2. When enough stations do agree, I get an event.
 3. Each trigger belongs to at most one event.
-4. Decisions use only readings up to that moment. Later readings never make, move or take back an earlier trigger or event.
+4. With any band, decisions use only readings up to that moment. Later readings never make, move or take back an earlier trigger or event.
 5. A gap in the recording is never treated as quiet ground: not in an average, not on the screen, and not in an explanation.
 6. When I change a threshold, no event comes or goes without being listed.
 7. My marks aren't lost, and my readings are never written to.
 8. A reading that I've named as filler gives exactly the answers that a blank cell would.
 9. Each average covers the time that I chose, by the readings' own times, and never reaches into a gap.
-10. Without `--fill`, evenly spaced readings that aren't refused give the same answers as they always have, and load about as fast.
+10. Without `--fill` or a band, evenly spaced readings that aren't refused give the same answers as they always have, and load about as fast.
+11. Nothing from before a gap affects the filtered motion after it.
+12. A station that's settling or out of band is never treated as quiet ground.
+13. With both cuts off, every answer is as it was before there were bands, and about as fast, whichever bands I tried first.
 
 ## Other rules
-- Shaking is a reading's distance from a resting level that follows the last second or so, by the readings' own times. There's no other filter.
+- Motion is a reading's signed distance from a resting level that follows the last second or so, by the readings' own times. It goes through each cut that's on, and shaking is the size of what comes out. Gaps and filler are judged from the readings as recorded.
+- Each cut is a two-pole Butterworth filter (bilinear, with its corner exact), run forward only. It's in true hertz, by the mean of the latest 240 spacings since the gap.
+- A cut is off, or from 0.1 to 50.0 Hz in tenths, and low must be below high. `+` and `-` go to the next of 0.5, 1, 2, 3, 5, 8, 10, 15 and 20 Hz. Off is the bottom step for low and the top one for high. A step that wouldn't leave low below high changes nothing.
+- The filter starts from rest at the first reading and after every gap, and settles for two periods of the lowest cut that's on. No reading that covers any of that time enters an average. Settling is shown as warming up, and `v` shows its motion.
+- Filtered motion has nine decimal places and is within ±8,600,000,000, like any other. Shaking that doesn't fit in one reading is carried to the next, so the averages don't lose it.
+- A station is OUT OF BAND where low is at least half of its rate, by its first spacing since the gap. It has no averages or motion, can't trigger, and counts among those that couldn't hear. A trigger or a gap comes first in its explanation. That time is marked `╳` in its chart and in the top row.
+- The high cut passes everything where it's at least half of the rate, by the first spacing or by the latest ones. The settling time stays the same.
+- Weak, slow or masked shaking is put down to the band if the station's peak over the same time, with both cuts off, is above the trigger. Both peaks leave out any time in which an earlier trigger was still on.
 - A reading covers the time since the one before it. The short-term average is the plain mean over the fewest latest readings that cover its span, and the long-term one over the fewest before those that cover its span. It keeps moving during a trigger.
-- A station is warming up until the readings since its last gap can cover both spans. With uneven times, the time that it shows to go is an estimate.
+- A station is warming up until the readings since its last gap, and after any settling, can cover both spans. With uneven times, the time that it shows to go is an estimate.
 - Each column is a different station, so give one channel for each.
 - Readings are rounded to nine decimal places. One that isn't a number within ±4,300,000,000 is refused, with its line.
 - Blanks and named filler don't count as readings when a station is judged too small. Zeros do, and aren't too small.
