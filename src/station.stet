@@ -16,7 +16,8 @@ pub fn parse_reading(cell: Str) -> Reading? {
 pub const not_a_reading: Text = "isn't a number within ±{max_reading}"
 
 // How far a reading is from the station's resting level.
-pub type Motion = Int where -2 * max_reading * billionths <= it <= 2 * max_reading * billionths
+pub type Motion = Int where -max_motion <= it <= max_motion
+pub const max_motion = 2 * max_reading * billionths
 
 // Readings that are further apart than this can't show shaking, so they have a gap between them.
 const max_interval = 1s

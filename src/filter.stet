@@ -1,0 +1,84 @@
+// Passes one stretch's motion through a band's cuts, from rest and forward only.
+import math { pi }
+import ./bands { Band, Hertz }
+import ./station { Interval, Motion, Sample, max_motion }
+
+// The rate is measured over this many of the latest spacings. That's enough to even out rounded
+// times, and few enough to follow a recorder that changes its pace.
+const paced_readings = 240
+
+// `count` readings took this long.
+data Pace { count: Int, elapsed: Duration }
+
+// The pace at sample `index`. The first sample came `first` after the reading before it.
+fn pace_at(samples: [Sample], first: Interval, index: Size) -> Pace {
+  now = samples[index].time
+  if index < paced_readings {
+    return Pace { count: index + 1, elapsed: now - samples[0].time + first }
+  }
+
+  Pace { count: paced_readings, elapsed: now - samples[index - paced_readings].time }
+}
+
+// The bilinear transform's step, warped so that the corner is exact. It's none if the corner is at
+// least half of the rate.
+fn Pace.step_for(self, corner: Hertz) -> F64? {
+  cycles = F64(corner.units) * F64(@elapsed.micros()) / (F64(@count) * 1e7)
+  if cycles < 0.5 { (pi * cycles).tan() } else { none }
+}
+
+// This is what makes two poles a Butterworth filter.
+const damping = F64(2).sqrt()
+
+// A two-pole filter in state-variable form, which splits its input into what's faster than the
+// corner, near it and slower. At a steady pace it gives what the usual biquad does. Unlike that, it
+// stays stable when its step changes, as it does with uneven times.
+data Poles { fast: F64 = 0.0, near: F64 = 0.0, slow: F64 = 0.0 }
+
+fn Poles.next(self, input: F64, step: F64) -> Poles {
+  (near_so_far, slow_so_far) = (@near + step * @fast, @slow + step * @near)
+  fast = (input - (damping + step) * near_so_far - slow_so_far) / (1.0 + step * (damping + step))
+  near = near_so_far + step * fast
+  Poles { fast, near, slow: input - fast - damping * near }
+}
+
+// The filter after some samples, of which the last came out as `motion`.
+data Filter {
+  low: Poles = Poles {},
+  high: Poles = Poles {},
+  motion: Motion = 0,
+  // The shaking that was too fine or too large for a Motion. It's carried to the next sample, so
+  // that faint shaking isn't rounded down to still ground.
+  left_over: F64 = 0.0,
+}
+
+fn Filter.next(self, motion: Motion, pace: Pace, first: Interval, band: Band) -> Filter {
+  var low = @low, high = @high, passed = F64(motion)
+  if band.low is :at(corner) {
+    // It's the first spacing that decides whether a station can hear at all.
+    step = pace.step_for(corner) else Pace { count: 1, elapsed: first }.step_for(corner)
+    low = if step is some(it) { low.next(passed, it) } else { Poles { slow: passed } }
+    passed = low.fast
+  }
+
+  if band.high is :at(corner) and not band.high.is_too_fast_for(first) {
+    step = pace.step_for(corner)
+    high = if step is some(it) { high.next(passed, it) } else { Poles { slow: passed } }
+    passed = high.slow
+  }
+
+  due = passed.abs() + @left_over
+  size = due.round().to_int_clamped(0, max_motion)
+  Filter { low, high, motion: if passed < 0.0 { -size } else { size }, left_over: due - F64(size) }
+}
+
+pub fn apply(samples: [Sample], first: Interval, band: Band) -> List<Sample> {
+  var filtered = List<Sample>(), state = Filter {}
+  filtered.reserve(samples.size)
+  for index, sample in samples {
+    state = state.next(sample.motion, pace_at(samples, first, index), first, band)
+    filtered.push(Sample { time: sample.time, motion: state.motion })
+  }
+
+  filtered
+}
