@@ -4,13 +4,15 @@ import ./station { Interval, Sample, Stretch, billionths }
 import ./thresholds { Ratio, Span, Thresholds }
 
 // How much time each average covers. A sample covers the time since the reading before it, which
-// for a stretch's first sample is `first`.
-pub data Spans { short: Span, long: Span, first: Interval }
+// for a stretch's first sample is `first`. Neither average may cover any of the stretch's first
+// `settling`.
+pub data Spans { short: Span, long: Span, first: Interval, settling: Duration = 0s }
 
 pub fn Spans.new(limits: Thresholds, first: Interval) -> Spans {
   claim result.short == limits.short and result.long == limits.long and result.first == first
+  claim result.settling == limits.band.settling()
 
-  Spans { short: limits.short, long: limits.long, first }
+  Spans { short: limits.short, long: limits.long, first, settling: limits.band.settling() }
 }
 
 pub spec fn in_order(samples: [Sample]) -> Bool {
@@ -46,7 +48,9 @@ spec fn covered(heard: [Sample], spans: Spans, from: Int, end: Int) -> Duration 
 }
 
 pub spec fn can_cover_both(heard: [Sample], spans: Spans) -> Bool {
-  covered(heard, spans, 0, start_of(heard, spans.short)) >= spans.long
+  split = start_of(heard, spans.short)
+  covered(heard, spans, 0, split) >= spans.long
+    and covered(heard, spans, 0, start_of(heard[..split], spans.long)) >= spans.settling
 }
 
 // Rule 9, in its own words. `heard` has nothing from before a gap.
@@ -85,16 +89,23 @@ fn Spans.time_in(self, samples: [Sample], count: Size) -> Duration {
   if count == 0 { 0s } else { samples[count - 1].time - samples[0].time + @first }
 }
 
+// Whether averages that start at these samples are full, and have nothing from the settling.
+fn Spans.allow(self, samples: [Sample], long_start: Size, short_start: Size) -> Bool {
+  @time_in(samples, short_start) >= @long and @time_in(samples, long_start) >= @settling
+}
+
 pub fn Spans.are_covered_by(self, heard: [Sample]) -> Bool {
   proved require in_order(heard)
   claim result == can_cover_both(heard, self)
 
-  @time_in(heard, find_start(heard, @short)) >= @long
+  short_start = find_start(heard, @short)
+  @allow(heard, find_start(heard[..short_start], @long), short_start)
 }
 
 // This is only for showing. It's exact if the readings are evenly spaced.
 pub fn Spans.warm_up_left(self, heard: [Sample]) -> Duration {
-  max(@short.round_up(@first) + @long.round_up(@first) - @time_in(heard, heard.size), @first)
+  needed = @settling.round_up(@first) + @long.round_up(@first) + @short.round_up(@first)
+  max(needed - @time_in(heard, heard.size), @first)
 }
 
 // The averages after `count` samples of a stretch. The long-term one has the samples from
@@ -175,9 +186,7 @@ pub inline fn Averages.advance(edit self, samples: [Sample]) {
     @long_start += 1
   }
 
-  if not @is_ready {
-    @is_ready = @spans.time_in(samples, @short_start) >= @spans.long
-  }
+  if not @is_ready { @is_ready = @spans.allow(samples, @long_start, @short_start) }
 }
 
 fn Averages.short_count(self) -> Int { @count - @short_start }

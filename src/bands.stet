@@ -19,3 +19,12 @@ pub fn Band.is_off(self) -> Bool { @low is :off and @high is :off }
 pub fn Cut.is_too_fast_for(self, spacing: Interval) -> Bool {
   self is :at(hertz) and hertz.units * spacing.micros() >= 5_000_000
 }
+
+// Two periods of the lowest cut that's on.
+pub fn Band.settling(self) -> Duration {
+  lowest = if @low is :off { @high } else { @low }
+  if lowest is :at(hertz) { 1us * 20s.micros().ceil_div(hertz.units) } else { 0s }
+}
+
+expect Band {}.settling() == 0s and Band { low: :at(1.0), high: :at(8.0) }.settling() == 2s
+expect Band { high: :at(3.0) }.settling() == 666_667us

@@ -110,7 +110,7 @@ data Levels { peak: F64, first_long: F64, loudest: F64, long_at_loudest: F64 }
 
 fn levels(readings: Recording, found: Detection, index: Size, from: Moment, to: Moment) -> Levels? {
   var result: Levels? = none
-  for stretch in readings.stations[index].stretches_during(from, to) {
+  for stretch in found.heard.stretches_during(readings, index, from, to) {
     averages.each_during(stretch, found.limits, from, to, (_, sums) => {
       (short, long) = (sums.short(), sums.long())
       var it = result

@@ -110,7 +110,7 @@ test "an earlier event is blamed only if it took every trigger, or enough to cos
 }
 
 test "an untidy station is called weak only if it heard everything, and was weak" (seed: u64) {
-  post = posts.post(seed)
+  post = posts.post(seed, has_band: each(false, true))
   readings = post.recording()
   (found, triggers) = (Detection.new(readings, post.limits), model.triggers(post))
   runs = post.logs.map(log => model.runs(log, post.limits))

@@ -2,6 +2,7 @@
 import ./averages { Averages, Spans, can_cover_both }
 import ./bursts
 import ./catalog { Catalog, Onset }
+import ./filtered { Filtered }
 import ./recording { Recording }
 import ./station { Station, Stretch }
 import ./thresholds { Thresholds }
@@ -54,6 +55,7 @@ spec fn precedes(a: Trigger, b: Trigger) -> Bool {
 
 pub type Detection {
   pub readonly limits: Thresholds,
+  pub readonly heard: Frozen<Filtered>,
   pub readonly by_station: List<List<Trigger>>,
   pub readonly triggers: List<Trigger>,
   pub readonly grouping: Catalog,
@@ -90,42 +92,56 @@ spec fn has_onsets(grouping: Catalog, triggers: [Trigger]) -> Bool {
 }
 
 // Whether these triggers begin and end exactly when the station's readings say so.
-spec fn are_from(triggers: [Trigger], source: Station, limits: Thresholds) -> Bool {
+spec fn are_from(triggers: [Trigger], stretches: [Stretch], limits: Thresholds) -> Bool {
   every time: Moment {
-    (any it in triggers { it.start == time }) == begins_at(source, limits, time)
-      and covers(triggers, time) == is_on_at(source, limits, time)
+    (any it in triggers { it.start == time })
+        == (any it in stretches { begins_in(it, limits, time) })
+      and covers(triggers, time) == any it in stretches { is_on_in(it, limits, time) }
   }
 }
 
 pub spec fn Detection.is_from(self, readings: Recording) -> Bool {
-  @by_station.size == readings.stations.size
-    and every index, source in readings.stations { are_from(@by_station[index], source, @limits) }
+  @by_station.size == readings.stations.size and every index, own in @by_station {
+    are_from(own, @heard.stretches(readings, index), @limits)
+  }
 }
 
 pub fn Detection.new(readings: Recording, limits: Thresholds) -> Detection {
   claim result.limits == limits and result.is_from(readings)
 
+  Detection.of(readings, Frozen.of(Filtered.new(readings, limits.band)), limits)
+}
+
+// The same, for readings that have already been filtered.
+pub fn Detection.of(
+  readings: Recording,
+  take heard: Frozen<Filtered>,
+  limits: Thresholds,
+) -> Detection {
   var by_station = List<List<Trigger>>()
-  for index, source in readings.stations { by_station.push(triggers_at(source, index, limits)) }
+  for index in 0..readings.stations.size {
+    by_station.push(triggers_at(heard.stretches(readings, index), index, limits))
+  }
+
   triggers = in_order(by_station)
   grouping = grouped(triggers, limits)
   events = List.filled_by(grouping.groups.size, index => event_at(grouping, triggers, index))
-  Detection { limits, by_station, triggers, grouping, events }
+  Detection { limits, heard, by_station, triggers, grouping, events }
 }
 
-fn triggers_at(source: Station, index: Size, limits: Thresholds) -> List<Trigger> {
-  claim are_apart(result, index) and are_from(result, source, limits)
+fn triggers_at(stretches: [Stretch], index: Size, limits: Thresholds) -> List<Trigger> {
+  claim are_apart(result, index) and are_from(result, stretches, limits)
 
   var triggers = List<Trigger>()
-  for at, stretch in source.stretches {
-    invariant every it in triggers { at > 0 and it.end <= source.stretches[at - 1].end }
+  for at, stretch in stretches {
+    invariant every it in triggers { at > 0 and it.end <= stretches[at - 1].end }
     invariant every time: Moment {
       (any it in triggers { it.start == time })
-        == any done in source.stretches[..at] { begins_in(done, limits, time) }
+        == any done in stretches[..at] { begins_in(done, limits, time) }
     }
 
     invariant every time: Moment {
-      covers(triggers, time) == any done in source.stretches[..at] { is_on_in(done, limits, time) }
+      covers(triggers, time) == any done in stretches[..at] { is_on_in(done, limits, time) }
     }
 
     triggers.extend(triggers_in(stretch, index, limits))
@@ -229,7 +245,7 @@ pub fn Detection.status(self, readings: Recording, index: Size, now: Moment) -> 
     }
   }
 
-  stretch = readings.stations[index].stretch_at(now) else return :no_data
+  stretch = @heard.stretches_during(readings, index, now, now).first() else return :no_data
   spans = Spans.new(@limits, stretch.interval)
   heard = stretch.samples[..stretch.count_at(now)]
   sums = Averages.after(heard, spans)

@@ -1,4 +1,5 @@
 import random
+import ./bands { Band }
 import ./made_up
 import ./model
 import ./posts
@@ -165,7 +166,7 @@ test "stopping the readings at any moment changes nothing up to then" (
 }
 
 test "stopping untidy readings at any moment changes nothing up to then" (seed: u64) {
-  post = posts.post(seed)
+  post = posts.post(seed, has_band: each(false, true))
   for now in post.moments(seed, 5) {
     expect_same_until(now, post.recording(), post.recording(until: now), post.limits)
   }
@@ -192,14 +193,14 @@ test "the open window has an event exactly when it has enough stations" (
 }
 
 test "untidy stations give the plain model's triggers and events" (seed: u64) {
-  post = posts.post(seed)
+  post = posts.post(seed, has_band: each(false, true))
   found = Detection.new(post.recording(), post.limits)
   expect found.triggers == model.triggers(post)
   expect found.events == model.events(found.triggers, post.limits)
 }
 
 test "an untidy station's status and hearing are the plain model's" (seed: u64) {
-  post = posts.post(seed)
+  post = posts.post(seed, has_band: each(false, true))
   readings = post.recording()
   (found, triggers) = (Detection.new(readings, post.limits), model.triggers(post))
   for index, log in post.logs {
@@ -214,9 +215,14 @@ test "an untidy station's status and hearing are the plain model's" (seed: u64) 
         :no_data | :warming_up(_) => expect expected is none
         :listening(sums) | :triggered(sums) => {
           (short, long) = expected else panic("the plain model is still warming up")
-          expect (sums.short_total, sums.long_total) == (short.total, long.total)
-          expect [sums.short(), sums.long()]
-            == [short, long].map(it => F64(it.total) / F64(it.count) / F64(billionths))
+          means = [short, long].map(it => F64(it.total) / F64(it.count) / F64(billionths))
+          if post.limits.band.is_off() {
+            expect (sums.short_total, sums.long_total) == (short.total, long.total)
+            expect [sums.short(), sums.long()] == means
+          } else {
+            // The two filters round differently, and filler is billions of counts.
+            expect (sums.short() - means[0]).abs() < 1e-3 and (sums.long() - means[1]).abs() < 1e-3
+          }
         }
       }
 
@@ -235,4 +241,23 @@ test "the untidy posts have events, cut triggers, gaps and changes of rate" {
   expect found.count(it => it.triggers.any(trigger => trigger.is_cut)) >= 5
   sources = all_posts.flat_map(post => post.recording().stations)
   expect sources.count(it => Set.of(it.stretches.map(stretch => stretch.interval)).size > 1) >= 10
+}
+
+test "a band adds two periods of its lowest cut to each warm-up, and no gap" {
+  readings = scene(["......  ......"])
+  band =
+    each(Band { low: :at(1.0) }, Band { high: :at(1.0) }, Band { low: :at(1.0), high: :at(4.0) })
+  found = Detection.new(readings, Thresholds { ..quick, band })
+  for began in [0.0, 8.0] {
+    expect found.status(readings, 0, at(began + 0.1)) == :warming_up(4400ms)
+    expect found.status(readings, 0, at(began + 4.4)) == :warming_up(100ms)
+    expect found.status(readings, 0, at(began + 4.5)) is :listening(_)
+  }
+}
+
+test "a high cut that passes everything still settles, for each reading that covers any of it" {
+  readings = scene(["......"])
+  found = Detection.new(readings, Thresholds { ..quick, band: Band { high: :at(8.0) } })
+  expect found.status(readings, 0, at(2.7)) == :warming_up(100ms)
+  expect found.status(readings, 0, at(2.8)) is :listening(_)
 }

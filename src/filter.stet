@@ -35,7 +35,9 @@ const damping = F64(2).sqrt()
 // stays stable when its step changes, as it does with uneven times.
 data Poles { fast: F64 = 0.0, near: F64 = 0.0, slow: F64 = 0.0 }
 
-fn Poles.next(self, input: F64, step: F64) -> Poles {
+// With no step, the corner is too fast for the readings, and so all of the input is slower.
+fn Poles.next(self, input: F64, step_if_any: F64?) -> Poles {
+  step = step_if_any else return Poles { slow: input }
   (near_so_far, slow_so_far) = (@near + step * @fast, @slow + step * @near)
   fast = (input - (damping + step) * near_so_far - slow_so_far) / (1.0 + step * (damping + step))
   near = near_so_far + step * fast
@@ -55,15 +57,15 @@ data Filter {
 fn Filter.next(self, motion: Motion, pace: Pace, first: Interval, band: Band) -> Filter {
   var low = @low, high = @high, passed = F64(motion)
   if band.low is :at(corner) {
-    // It's the first spacing that decides whether a station can hear at all.
+    // The first spacing alone decides whether the station can hear, so it's the one to fall back
+    // on.
     step = pace.step_for(corner) else Pace { count: 1, elapsed: first }.step_for(corner)
-    low = if step is some(it) { low.next(passed, it) } else { Poles { slow: passed } }
+    low = low.next(passed, if band.low.is_too_fast_for(first) { none } else { step })
     passed = low.fast
   }
 
   if band.high is :at(corner) and not band.high.is_too_fast_for(first) {
-    step = pace.step_for(corner)
-    high = if step is some(it) { high.next(passed, it) } else { Poles { slow: passed } }
+    high = high.next(passed, pace.step_for(corner))
     passed = high.slow
   }
 

@@ -1,5 +1,7 @@
 // A slow, plain detector, written from the rules in NOTES.md. It starts from the recorder's own
 // readings and shares no code with the real one, so keep it that way.
+import math { pi }
+import ./bands { Cut }
 import ./detection { Event, Hearing, Trigger }
 import ./posts { Entry, Post }
 import ./thresholds { Thresholds }
@@ -65,6 +67,8 @@ fn run_of(entries: [Entry], next: Moment?, limits: Thresholds) -> Run {
     }
   }
 
+  motions = after_cut(motions, entries, limits.band.low, keeps_slow: false)
+  motions = after_cut(motions, entries, limits.band.high, keeps_slow: true)
   overdue = entries[entries.size - 1].time + min(interval * 3 / 2, 1s) + 1us
   Run {
     began: entries[0].time,
@@ -75,15 +79,59 @@ fn run_of(entries: [Entry], next: Moment?, limits: Thresholds) -> Run {
   }
 }
 
+fn hertz_of(cut: Cut) -> F64? {
+  if cut is :at(hertz) { F64(hertz.units) / 10.0 } else { none }
+}
+
+// Whether the cut is at least half of the rate at which these readings came.
+fn is_too_fast(cut: Cut, entries: [Entry]) -> Bool {
+  elapsed = entries[entries.size - 1].time - entries[0].time
+  cut is :at(hertz) and elapsed * hertz.units * 2 >= 10s * (entries.size - 1)
+}
+
+// Solves y'' + √2 y' + y = motion by the trapezoid rule, which is the bilinear transform. The slow
+// part of the motion is y, and the fast part is y''.
+fn after_cut(motions: [Int], entries: [Entry], cut: Cut, keeps_slow: Bool) -> List<Int> {
+  hertz = hertz_of(cut) else return motions
+  if is_too_fast(cut, entries[..2]) {
+    return motions.map(it => if keeps_slow { it } else { 0 })
+  }
+
+  var passed = List<Int>(), y = 0.0, slope = 0.0, last = 0.0
+  for index, motion in motions {
+    (x, root) = (F64(motion), F64(2).sqrt())
+    latest = entries[..index + 2].last_items(241)
+    paced = if is_too_fast(cut, latest) { entries[..2] } else { latest }
+    spacing = (paced[paced.size - 1].time - paced[0].time).float_seconds() / F64(paced.size - 1)
+    h = (pi * hertz * spacing).tan()
+    slopes = (2.0 * slope + h * (last + x - 2.0 * y)) / (1.0 + root * h + h * h)
+    (y, slope, last) = (y + h * slopes, slopes - slope, x)
+    if keeps_slow and is_too_fast(cut, latest) { (y, slope) = (x, 0.0) }
+    part = if keeps_slow { y } else { x - root * slope - y }
+    passed.push(part.round().to_int() else panic("a post's readings have 32 bits"))
+  }
+
+  passed
+}
+
+// Whether two periods of every cut have gone by.
+fn Run.has_settled_by(self, time: Moment) -> Bool {
+  [@limits.band.low, @limits.band.high].all(
+    cut => cut is not :at(hertz) or (time - @began) * hertz.units >= 20s
+  )
+}
+
 pub data Mean { total: i128, count: Int }
 
 // The fewest of the readings before `end` that cover `span`. Each covers the time since the last.
 fn Run.mean_before(self, end: Int, span: Duration) -> Mean? {
   var total: i128 = 0, covered = 0s
   for index in reverse 0..end {
+    since = @times.get(index - 1) else @began
     total += @motions[index].abs()
-    covered += @times[index] - (@times.get(index - 1) else @began)
-    if covered >= span { return Mean { total, count: end - index } }
+    covered += @times[index] - since
+    if covered < span { continue }
+    return if @has_settled_by(since) { Mean { total, count: end - index } } else { none }
   }
 
   none

@@ -1,6 +1,7 @@
 // Makes up untidy recordings for tests. Unlike a scene's, these stations each have their own rate,
 // clock and offset, and their recorders go wrong in all the ways that real ones do.
 import random { Rng }
+import ./bands { Band, Cut }
 import ./recording { Recording }
 import ./station { Station, billionths }
 import ./thresholds { Thresholds }
@@ -27,7 +28,24 @@ fn any_interval(edit rng: Rng) -> Duration {
 
 fn any_offset(edit rng: Rng) -> Int { pick(edit rng, [0, 40, -2500, 900_000, 2_000_000_000]) }
 
-pub fn post(seed: u64) -> Post {
+// At least one cut is on. Some are exactly half of a station's rate.
+fn any_band(edit rng: Rng) -> Band {
+  cuts: List<Cut> = [
+    :at(0.4),
+    :at(0.5),
+    :at(1.0),
+    :at(2.0),
+    :at(3.0),
+    :at(5.0),
+    :at(15.0),
+    :at(20.0),
+  ]
+  slower = rng.below(cuts.size - 1)
+  (low, high) = (cuts[slower], pick(edit rng, cuts[slower + 1..]))
+  pick(edit rng, [Band { low }, Band { high }, Band { low, high }])
+}
+
+pub fn post(seed: u64, has_band: Bool = false) -> Post {
   var rng = random.new(seed)
   quakes = List.filled_by(5, _ => Quake {
     start: Moment.epoch() + up_to(edit rng, length),
@@ -43,6 +61,7 @@ pub fn post(seed: u64) -> Post {
     long: pick(edit rng, [200ms, 1s, 2s]),
     window: pick(edit rng, [500ms, 1s, 3s]),
     stations: 1 + rng.below(min(logs.size, 3)),
+    band: if has_band { any_band(edit rng) } else { Band {} },
   }
 
   Post { logs, limits }

@@ -1,5 +1,7 @@
 // One station's readings, cut into stretches at every gap. The detector is only ever given one
 // stretch at a time, so no average can reach into a gap or across one.
+import ./bands { Band }
+import ./filter
 import ./gaps { Entry, repeats, since_gap }
 
 // Readings are kept in billionths of the recorder's unit. This range holds any count from
@@ -75,6 +77,11 @@ pub fn Stretch.count_at(self, now: Moment) -> Size {
 pub fn Stretch.during(self, from: Moment, to: Moment) -> [Sample] {
   heard = @samples[..@count_at(to)]
   heard[heard.partition_point(sample => sample.time < from)..]
+}
+
+// The stretch as it's heard through a band. The filter is given nothing from before the gap.
+pub fn Stretch.through(self, band: Band) -> Stretch {
+  Stretch { interval: @interval, samples: filter.apply(@samples, @interval, band), end: @end }
 }
 
 // When the reading after one at `time` is known to be missing. This allows for times that were
@@ -319,6 +326,12 @@ pub fn Station.stretches_during(self, from: Moment, to: Moment) -> [Stretch] {
     if stretch.is_on_during(from, to) { result.has(stretch) }
   }
 
-  started = @stretches[..@stretches.partition_point(stretch => stretch.start() <= to)]
-  started[started.partition_point(stretch => stretch.end <= from)..]
+  (first, end) = @positions_during(from, to)
+  @stretches[first..end]
+}
+
+// Where those stretches start and end in the list of them all.
+pub fn Station.positions_during(self, from: Moment, to: Moment) -> (Size, Size) {
+  end = @stretches.partition_point(stretch => stretch.start() <= to)
+  (@stretches[..end].partition_point(stretch => stretch.end <= from), end)
 }

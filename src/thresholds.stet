@@ -1,4 +1,5 @@
 // What the analyst can change about the detector.
+import ./bands { Band }
 
 pub type Tenths = Decimal(1)
 
@@ -17,6 +18,7 @@ pub data Thresholds {
   // An event needs this many different stations to trigger within `window`.
   window: Span = 5s,
   stations: StationCount = 3,
+  band: Band = Band {},
 } where release <= trigger, "the release ratio can't be above the trigger ratio"
 
 // For drawing and explaining. The detector compares exactly.
@@ -48,7 +50,7 @@ pub type Direction = up | down
 pub fn Thresholds.turned(self, knob: Knob, direction: Direction) -> Thresholds? {
   sign = if direction is :up { 1 } else { -1 }
   tenth: Tenths = 0.1
-  var Thresholds { trigger, release, short, long, window, stations } = self
+  var Thresholds { trigger, release, short, long, window, stations, band } = self
   match knob {
     :trigger => trigger = try Ratio.of(trigger + tenth * sign)
     :release => release = try Ratio.of(release + tenth * sign)
@@ -59,7 +61,7 @@ pub fn Thresholds.turned(self, knob: Knob, direction: Direction) -> Thresholds? 
   }
 
   if release > trigger { return none }
-  Thresholds { trigger, release, short, long, window, stations }
+  Thresholds { trigger, release, short, long, window, stations, band }
 }
 
 test "each knob turns its own threshold, and turns back" {

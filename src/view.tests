@@ -121,7 +121,7 @@ test "the replay of untidy stations looks the same without the later readings" (
   seed: u64,
   shows_motion: Bool,
 ) {
-  post = posts.post(seed)
+  post = posts.post(seed, has_band: each(false, true))
   for now in post.moments(seed, 2) {
     expect replay_text(post.recording(), now, shows_motion, post.limits)
       == replay_text(post.recording(until: now), now, shows_motion, post.limits)
@@ -133,7 +133,7 @@ test "every gap in an untidy station's chart is shaded, and nothing else is" (
   shows_motion: Bool,
   zoom: i8,
 ) {
-  post = posts.post(seed)
+  post = posts.post(seed, has_band: each(false, true))
   var state = App.new(post.recording(), [], post.limits)
   var frame = tui.Frame.new((100, post.logs.size * 2 + 2))
   state.go_to(post.moments(seed, 1)[0])
@@ -222,7 +222,7 @@ test "the overview shows the events and the gap" {
 }
 
 test "the overview of untidy stations is plain only where none has a gap" (seed: u64) {
-  post = posts.post(seed)
+  post = posts.post(seed, has_band: each(false, true))
   var frame = tui.Frame.new((80, 1))
   timeline.draw(edit frame, App.new(post.recording(), [], post.limits))
   runs = post.logs.map(log => model.runs(log, post.limits))
