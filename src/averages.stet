@@ -6,13 +6,27 @@ import ./thresholds { Ratio, Span, Thresholds }
 // How much time each average covers. A sample covers the time since the reading before it, which
 // for a stretch's first sample is `first`. Neither average may cover any of the stretch's first
 // `settling`.
-pub data Spans { short: Span, long: Span, first: Interval, settling: Duration = 0s }
+pub data Spans {
+  short: Span,
+  long: Span,
+  first: Interval,
+  settling: Duration = 0s,
+  // A stretch that's out of band never has averages.
+  is_in_band: Bool = true,
+}
 
 pub fn Spans.new(limits: Thresholds, first: Interval) -> Spans {
   claim result.short == limits.short and result.long == limits.long and result.first == first
   claim result.settling == limits.band.settling()
+  claim result.is_in_band == limits.band.can_be_heard(first)
 
-  Spans { short: limits.short, long: limits.long, first, settling: limits.band.settling() }
+  Spans {
+    short: limits.short,
+    long: limits.long,
+    first,
+    settling: limits.band.settling(),
+    is_in_band: limits.band.can_be_heard(first),
+  }
 }
 
 pub spec fn in_order(samples: [Sample]) -> Bool {
@@ -49,7 +63,8 @@ spec fn covered(heard: [Sample], spans: Spans, from: Int, end: Int) -> Duration 
 
 pub spec fn can_cover_both(heard: [Sample], spans: Spans) -> Bool {
   split = start_of(heard, spans.short)
-  covered(heard, spans, 0, split) >= spans.long
+  spans.is_in_band
+    and covered(heard, spans, 0, split) >= spans.long
     and covered(heard, spans, 0, start_of(heard[..split], spans.long)) >= spans.settling
 }
 
@@ -91,7 +106,9 @@ fn Spans.time_in(self, samples: [Sample], count: Size) -> Duration {
 
 // Whether averages that start at these samples are full, and have nothing from the settling.
 fn Spans.allow(self, samples: [Sample], long_start: Size, short_start: Size) -> Bool {
-  @time_in(samples, short_start) >= @long and @time_in(samples, long_start) >= @settling
+  @is_in_band
+    and @time_in(samples, short_start) >= @long
+    and @time_in(samples, long_start) >= @settling
 }
 
 pub fn Spans.are_covered_by(self, heard: [Sample]) -> Bool {

@@ -20,6 +20,9 @@ pub fn Cut.is_too_fast_for(self, spacing: Interval) -> Bool {
   self is :at(hertz) and hertz.units * spacing.micros() >= 5_000_000
 }
 
+// Whether a stretch with this first spacing has enough readings a second to hear any of the band.
+pub fn Band.can_be_heard(self, first: Interval) -> Bool { not @low.is_too_fast_for(first) }
+
 // Two periods of the lowest cut that's on.
 pub fn Band.settling(self) -> Duration {
   lowest = if @low is :off { @high } else { @low }

@@ -31,7 +31,14 @@ pub fn draw(edit frame: Frame, axis: Axis, top: Int, rows: Size, state: App, ind
   var picture = Dots.new(axis.cells, rows)
   stretches = state.found.heard.stretches_during(state.readings.value, index, axis.from, state.now)
   if state.shows_motion {
-    draw_motion(edit picture, axis, stretches, state.now)
+    var traces = List<[Sample]>()
+    for stretch in stretches {
+      if state.found.limits.band.can_be_heard(stretch.interval) {
+        traces.push(stretch.during(axis.from, state.now))
+      }
+    }
+
+    draw_motion(edit picture, axis, traces)
   } else {
     curves = stretches.map(stretch => curve(axis, stretch, state, index))
     draw_curves(edit picture, curves, state.found.limits.trigger_as_float())
@@ -43,6 +50,7 @@ pub fn draw(edit frame: Frame, axis: Axis, top: Int, rows: Size, state: App, ind
     to = min(axis.cell_start(cell + 1) - 1us, state.now)
     match state.found.hearing(state.readings.value, index, axis.cell_start(cell), to) {
       :gap => gap_columns.push(axis.left + cell)
+      :out_of_band => frame.put(axis.left + cell, top + rows - 1, "╳", palette.deaf)
       :warming_up => frame.put(axis.left + cell, top + rows - 1, "╌", palette.deaf)
       :throughout => {}
     }
@@ -117,16 +125,16 @@ fn Scale.y(self, level: F64) -> Int {
   ((level / @low).ln() / (@high / @low).ln() * F64(@top)).round().to_int_clamped(0, @top)
 }
 
-fn draw_motion(edit picture: Dots, axis: Axis, stretches: [Stretch], now: Moment) {
+fn draw_motion(edit picture: Dots, axis: Axis, traces: [[Sample]]) {
   var largest = 1
-  for stretch in stretches {
-    for sample in stretch.during(axis.from, now) { largest = max(largest, sample.motion.abs()) }
+  for samples in traces {
+    for sample in samples { largest = max(largest, sample.motion.abs()) }
   }
 
   top = picture.rows * 4 - 1
-  for stretch in stretches {
+  for samples in traces {
     var last: (Int, Int)? = none
-    for sample in stretch.during(axis.from, now) {
+    for sample in samples {
       share = (F64(sample.motion) / F64(largest) + 1.0) / 2.0
       point = (axis.dot_at(sample.time), (share * F64(top)).round().to_int_clamped(0, top))
       picture.line(last else point, point, palette.motion)

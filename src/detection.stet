@@ -224,7 +224,12 @@ pub fn Detection.declared_by(self, now: Moment) -> Size {
 }
 
 // Only the cases in which a station can hear have averages.
-pub type Status = no_data | warming_up(left: Duration) | listening(Averages) | triggered(Averages)
+pub type Status =
+  | no_data
+  | out_of_band
+  | warming_up(left: Duration)
+  | listening(Averages)
+  | triggered(Averages)
 
 pub fn Detection.status(self, readings: Recording, index: Size, now: Moment) -> Status {
   claim (result is :no_data)
@@ -246,6 +251,7 @@ pub fn Detection.status(self, readings: Recording, index: Size, now: Moment) -> 
   }
 
   stretch = @heard.stretches_during(readings, index, now, now).first() else return :no_data
+  if not @limits.band.can_be_heard(stretch.interval) { return :out_of_band }
   spans = Spans.new(@limits, stretch.interval)
   heard = stretch.samples[..stretch.count_at(now)]
   sums = Averages.after(heard, spans)
@@ -255,7 +261,7 @@ pub fn Detection.status(self, readings: Recording, index: Size, now: Moment) -> 
 }
 
 // The worst state that a station's readings were in over some time.
-pub type Hearing = gap | warming_up | throughout
+pub type Hearing = gap | out_of_band | warming_up | throughout
 
 pub fn Detection.hearing(
   self,
@@ -283,6 +289,7 @@ pub fn Detection.hearing(
 
   stretch = readings.stations[index].stretch_at(from) else return :gap
   if to >= stretch.end { return :gap }
+  if not @limits.band.can_be_heard(stretch.interval) { return :out_of_band }
   heard = stretch.samples[..stretch.count_at(from)]
   if Spans.new(@limits, stretch.interval).are_covered_by(heard) { :throughout } else { :warming_up }
 }

@@ -211,8 +211,9 @@ test "an untidy station's status and hearing are the plain model's" (seed: u64) 
       expected = if run is some(it) { it.means(it.count_at(now)) } else { none }
       status = found.status(readings, index, now)
       expect (status is :no_data) == (run is none) and (status is :triggered(_)) == is_on
+      expect (status is :out_of_band) == (run?.is_out_of_band == true)
       match status {
-        :no_data | :warming_up(_) => expect expected is none
+        :no_data | :out_of_band | :warming_up(_) => expect expected is none
         :listening(sums) | :triggered(sums) => {
           (short, long) = expected else panic("the plain model is still warming up")
           means = [short, long].map(it => F64(it.total) / F64(it.count) / F64(billionths))
@@ -260,4 +261,23 @@ test "a high cut that passes everything still settles, for each reading that cov
   found = Detection.new(readings, Thresholds { ..quick, band: Band { high: :at(8.0) } })
   expect found.status(readings, 0, at(2.7)) == :warming_up(100ms)
   expect found.status(readings, 0, at(2.8)) is :listening(_)
+}
+
+test "a station is out of band for a slow stretch, and hears again in a faster one" {
+  readings = speeding_up()
+  found =
+    Detection.new(readings, Thresholds { short: 100ms, long: 100ms, band: Band { low: :at(20.0) } })
+  expect found.triggers.is_empty() and found.status(readings, 0, at(5.0)) is :out_of_band
+  expect found.hearing(readings, 0, at(2.0), at(5.0)) is :out_of_band
+  expect found.hearing(readings, 0, at(2.0), at(5.4)) is :gap
+  expect found.status(readings, 0, at(5.4)) is :listening(_)
+}
+
+test "the untidy posts with a band have events, and stations that are out of band" {
+  all_posts = List.filled_by(20, seed => posts.post(u64(seed), has_band: true))
+  expect all_posts.count(post => not Detection.new(post.recording(), post.limits).events.is_empty())
+    >= 5
+  expect all_posts.count(
+    post => model.runs(post.logs[0], post.limits).any(run => run.is_out_of_band)
+  ) >= 5
 }

@@ -34,6 +34,7 @@ const help = """
   ○    a trigger that's in no event        ●    one that is
   ──┤  the open window                     ━━┫  an event's window
   ░    a gap in the readings               ╌    warming up after one
+  ╳    too few readings a second for the band
   """
 
 pub fn show(edit state: App) {

@@ -14,6 +14,7 @@ pub data Run {
   motions: List<Int>,
   end: Moment,
   limits: Thresholds,
+  is_out_of_band: Bool,
 }
 
 fn is_filler(log: [Entry]) -> Bool {
@@ -76,6 +77,7 @@ fn run_of(entries: [Entry], next: Moment?, limits: Thresholds) -> Run {
     motions,
     end: min(overdue, next else overdue),
     limits,
+    is_out_of_band: is_too_fast(limits.band.low, entries[..2]),
   }
 }
 
@@ -139,6 +141,7 @@ fn Run.mean_before(self, end: Int, span: Duration) -> Mean? {
 
 // The short-term and long-term averages after `count` readings, once those can cover both.
 pub fn Run.means(self, count: Int) -> (Mean, Mean)? {
+  if @is_out_of_band { return none }
   short = try @mean_before(count, @limits.short)
   (short, try @mean_before(count - short.count, @limits.long))
 }
@@ -151,6 +154,7 @@ pub fn run_at(all: [Run], now: Moment) -> read Run? {
 
 pub fn hearing(all: [Run], from: Moment, to: Moment) -> Hearing {
   run = all.first_where(it => it.times[0] <= from and to < it.end) else return :gap
+  if run.is_out_of_band { return :out_of_band }
   if run.means(run.count_at(from)) is none { :warming_up } else { :throughout }
 }
 

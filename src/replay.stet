@@ -61,6 +61,7 @@ fn draw_station(edit frame: Frame, top: Int, state: App, index: Size) {
   frame.put(0, top + 1, word, style)
   match status {
     :no_data => frame.put(gauge_column, top, "░".repeat(gauge_cells), palette.deaf)
+    :out_of_band => frame.put(gauge_column, top, "╳".repeat(gauge_cells), palette.deaf)
     :warming_up(left) => frame.put(gauge_column, top, "{times.seconds(left)} to go", palette.deaf)
     :listening(sums) => draw_averages(edit frame, top, sums, state.found.limits, palette.short)
     :triggered(sums) => draw_averages(edit frame, top, sums, state.found.limits, palette.alarm)
@@ -70,6 +71,7 @@ fn draw_station(edit frame: Frame, top: Int, state: App, index: Size) {
 fn describe(status: Status) -> (Str, Style) {
   match status {
     :no_data => ("NO DATA", palette.deaf)
+    :out_of_band => ("OUT OF BAND", palette.deaf)
     :warming_up(_) => ("warming up", palette.deaf)
     :listening(_) => ("listening", palette.faint)
     :triggered(_) => ("TRIGGERED", palette.alarm)

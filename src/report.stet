@@ -127,7 +127,12 @@ fn describe(finding: Finding, limits: Thresholds) -> Text {
     :still_triggered(trigger, hearing) => "still triggered from {times.clock(trigger.start)}"
       + if hearing is :gap { ", then a GAP" } else { "" }
     :deaf(hearing, heard) => {
-      reason = if hearing is :warming_up { "warming up" } else { "GAP in the readings" }
+      reason = match hearing {
+        :warming_up => "warming up"
+        :out_of_band => "too few readings a second for the band"
+        else => "GAP in the readings"
+      }
+
       if heard is some(peak) { "{reason}, else peak {ratio(peak)}" } else { Text(reason) }
     }
     :too_slow(peak) => "peak {ratio(peak)}, long average rose with it"

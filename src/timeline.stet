@@ -21,10 +21,17 @@ fn draw_overview(edit frame: Frame, state: App) {
       source.stretch_at(to) is not some(stretch) or stretch.start() - stretch.interval > from
     })
 
+    is_out_of_band = readings.stations.any(source => {
+      source.stretch_at(to) is some(stretch)
+        and not state.found.limits.band.can_be_heard(stretch.interval)
+    })
+
     (symbol, style) = if causes.event_during(state.found.value, from, to) is not none {
       ("●", palette.alarm)
     } else if has_gap {
       ("░", palette.deaf)
+    } else if is_out_of_band {
+      ("╳", palette.deaf)
     } else {
       ("─", palette.faint)
     }

@@ -1,6 +1,7 @@
 // A Session runs the view with no terminal.
+import ./bands { Band }
 import ./made_up
-import ./marks { Mark }
+import ./marks { Kind, Mark }
 import ./model
 import ./posts
 import ./recording { Recording }
@@ -90,6 +91,22 @@ test "a gap that's narrower than a character still shows in the ground's motion"
   replay.draw(edit frame, state)
   cell = replay.axis_for(frame.columns, state).cell_at(at(202.0))
   expect frame.text().lines().any(line => line.char_list().get(replay.chart_column + cell) == '░')
+}
+
+test "a station that's out of band shows no averages or motion, and doesn't look calm" {
+  marked = [Mark { start: at(8.0), end: at(9.0), kind: each(Kind.all), note: "" }]
+  var state = App.new(scene(["........6.", "........6."]), marked, Thresholds {
+    ..quick,
+    band: Band { low: :at(5.0) },
+  })
+
+  screen = type_into(edit state, each("", "v"))
+  expect screen.count("OUT OF BAND") == 2 and screen.contains("00:00:08 NO DATA")
+  expect screen.count("too few readings a second for the band") == 2
+  expect screen.lines()[1].starts_with("╳".repeat(25))
+  charts =
+    screen.lines()[2..12].flat_map(line => line.pad_end(80).char_list()[replay.chart_column..])
+  expect Set.of(charts) == Set.of([' ', '░', '╳'])
 }
 
 fn replay_text(
@@ -232,7 +249,8 @@ test "the overview of untidy stations is plain only where none has a gap" (seed:
     from = Moment.epoch() + part * cell
     to = min(from + part - 1us, Moment.epoch() + posts.length)
     is_unbroken = runs.all(own => model.run_at(own, to) is some(run) and run.began <= from)
-    expect symbol == if is_unbroken { '─' } else { '░' }
+    is_out_of_band = runs.any(own => model.run_at(own, to)?.is_out_of_band == true)
+    expect symbol == if not is_unbroken { '░' } else if is_out_of_band { '╳' } else { '─' }
   }
 }
 
