@@ -1,6 +1,8 @@
 // The state of the replay, and what the analyst can do to it. It knows nothing about the screen.
+import ./bands { Band }
 import ./changes { Change }
 import ./detection { Detection }
+import ./filtered { Filtered }
 import ./marks { Kind, Mark }
 import ./recording { Recording }
 import ./report { Subject }
@@ -148,7 +150,14 @@ pub fn App.turn_knob(edit self, direction: Direction) {
   }
 
   @tab = :changes
-  @compare(@baseline, Frozen.of(Detection.new(@readings.value, limits)))
+  @compare(@baseline, Frozen.of(Detection.of(@readings.value, @heard_through(limits.band), limits)))
+}
+
+// Filtering takes seconds and as much memory as the readings, so a band that's in use is shared.
+fn App.heard_through(self, band: Band) -> Frozen<Filtered> {
+  if band == @found.heard.band { return @found.heard }
+  if band == @baseline.heard.band { return @baseline.heard }
+  Frozen.of(Filtered.new(@readings.value, band))
 }
 
 pub fn App.keep_thresholds(edit self) { @compare(@found, @found) }

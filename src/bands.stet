@@ -5,6 +5,12 @@ pub type Hertz = Decimal(1) where 0.1 <= it <= 50.0
 
 pub type Cut = off | at(Hertz)
 
+pub Cut is Shown {
+  fn text(self) -> Text {
+    if self is :at(hertz) { hertz.text().without_trailing_zeros() } else { "off" }
+  }
+}
+
 // `low` cuts slower motion, and `high` cuts faster motion.
 pub data Band { low: Cut = :off, high: Cut = :off }
   where are_in_order(low, high), "low must be below high"

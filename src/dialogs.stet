@@ -21,7 +21,7 @@ const help = """
   w    the whole explanation
 
   THRESHOLDS
-  1-6  choose one      + -  change it
+  1-8  choose one      + -  change it
   k    keep these, and list changes from here     r  go back
 
   MARKS
@@ -29,7 +29,7 @@ const help = """
   b e  make the selected mark begin or end here
 
   HOW IT DECIDES
-  A station's gauge shows its short-term average of shaking (3) divided by its long-term average (4), which covers the time just before. It triggers when that ratio rises above the trigger (1), and stays triggered until it falls to the release (2). An event is declared when enough different stations (6) begin a trigger within the window (5).
+  A station's gauge shows its short-term average of shaking (3) divided by its long-term average (4), which covers the time just before. It triggers when that ratio rises above the trigger (1), and stays triggered until it falls to the release (2). An event is declared when enough different stations (6) begin a trigger within the window (5). Low (7) cuts slower motion, such as swell, and high (8) cuts faster motion, such as trucks.
 
   ○    a trigger that's in no event        ●    one that is
   ──┤  the open window                     ━━┫  an event's window

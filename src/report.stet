@@ -80,7 +80,7 @@ fn no_changes(before: Thresholds, after: Thresholds) -> Text {
     return "With {changed_knobs(before, after)}, the events are the same."
   }
 
-  "Choose a threshold with 1 to 6 and change it with + or -, to see the events that are gained, "
+  "Choose a threshold with 1 to 8 and change it with + or -, to see the events that are gained, "
     + "lost, split or merged."
 }
 

@@ -27,8 +27,7 @@ pub fn show(edit state: App) {
     lists.show(edit state, list_rows(rows))
   })
 
-  knobs(state)
-  status_line(state)
+  ui.with_size(height: :fit, (columns, _) => footer(state, columns))
   dialogs.show(edit state)
 }
 
@@ -100,26 +99,57 @@ fn stations(edit state: App) {
   })
 }
 
-// A threshold that differs from the baseline is underlined.
-fn knobs(state: App) {
-  runs = Knob.all.flat_map(knob => {
-    value = state.found.limits.text(knob)
-    is_changed = value != state.baseline.limits.text(knob)
-    style = Style { reverse: knob == state.knob, underline: is_changed, bold: is_changed }
-    [
-      Run { text: "{Int(knob) + 1}:", style: palette.faint },
-      Run { text: "{knob.title} {value}", style },
-      Run { text: " " },
-    ]
-  })
+// The thresholds that don't fit in the first row share the second with the status. A notice that's
+// too long for that goes below them.
+fn footer(state: App, columns: Size) {
+  var first = List<Run>(), second = List<Run>()
+  for knob in Knob.all {
+    runs = knob_runs(state, knob)
+    edit row = if second.is_empty() and width(first) + width(runs) <= columns {
+      first
+    } else {
+      second
+    }
 
-  ui.styled_text(runs, wraps: false)
+    row.append(runs)
+    row.push(Run { text: " " })
+  }
+
+  ui.styled_text(first, wraps: false)
+  if not second.is_empty() { second.push(Run { text: " " }) }
+  room = max(columns - width(second), 0)
+  if state.notice.char_count() <= room {
+    return ui.styled_text(second + [status(state, room)], wraps: false)
+  }
+
+  if not second.is_empty() { ui.styled_text(second, wraps: false) }
+  ui.text(state.notice, style: palette.strong)
 }
 
-fn status_line(state: App) {
-  if not state.notice.is_empty() { return ui.text(state.notice, style: palette.strong) }
-  ui.label(
-    "←→ step  space play  ↑↓ tab lists  w why  1-6 +- thresholds  ? help  q quit",
+fn width(runs: [Run]) -> Int { runs.sum(run => run.text.char_count()) }
+
+// A threshold that differs from the baseline is underlined.
+fn knob_runs(state: App, knob: Knob) -> List<Run> {
+  value = state.found.limits.text(knob)
+  is_changed = value != state.baseline.limits.text(knob)
+  style = Style { reverse: knob == state.knob, underline: is_changed, bold: is_changed }
+  [
+    Run { text: "{Int(knob) + 1}:", style: palette.faint },
+    Run { text: "{knob.title} {value}", style },
+  ]
+}
+
+const hints: List<Text> = [
+  "←→ step  space play  ↑↓ tab lists  w why  1-8 +- thresholds  ? help  q quit",
+  "←→ step  space play  ↑↓ tab  w why  1-8 +-  ? help  q quit",
+  "←→ step  space play  w why  1-8 +-  ? help  q quit",
+]
+
+// The notice, or else the fullest hint that there's room for.
+fn status(state: App, room: Int) -> Run {
+  if not state.notice.is_empty() { return Run { text: state.notice, style: palette.strong } }
+  Run {
+    text: hints.first_where(hint => hint.char_count() <= room) else "? help  q quit",
     style: palette.faint,
-  )
+  }
 }

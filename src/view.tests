@@ -280,7 +280,7 @@ test "a mark is deleted only after y, and only while it's shown as selected" {
 
 test "no run of keys breaks the screen or moves the selection off its list" (choices: List<u8>) {
   keys = [left, right, down, home, end, escape]
-    + ",.<>tT zZv123456+-kr\t\rmnbedy[]w?".char_list().map(key => "{key}")
+    + ",.<>tT zZv12345678+-kr\t\rmnbedy[]w?".char_list().map(key => "{key}")
   readings = scene(["....4...4.  ....5..", "....4....3....=====", "  ......4.......4.."])
   var state = App.new(readings, [], quick), session = ui.Session.new((60, 16))
   for choice in choices {
@@ -292,7 +292,7 @@ test "no run of keys breaks the screen or moves the selection off its list" (cho
 }
 
 test "after any run of keys, the explanation is of what's selected now" (choices: List<u8>) {
-  keys = [down, home, end] + ".>t1356+-kr\t\rmnbedy".char_list().map(key => "{key}")
+  keys = [down, home, end] + ".>t135678+-kr\t\rmnbedy".char_list().map(key => "{key}")
   marked =
     [4.0, 9.0].map(second => Mark { start: at(second), end: at(11.0), kind: :quake, note: "" })
   var state = App.new(scene(["....4...2.  ..", "....3....3...."]), marked, quick)
@@ -322,7 +322,7 @@ test "the explanation follows a threshold, and a mark's edge" {
 
 test "keys that aren't for editing marks leave them alone" (choices: List<u8>) {
   keys = [left, right, down, home, end, escape]
-    + ",.<>tT zZv123456+-kr\tmnd[]w?".char_list().map(key => "{key}")
+    + ",.<>tT zZv12345678+-kr\tmnd[]w?".char_list().map(key => "{key}")
   marked =
     [4.0, 9.0].map(second => Mark { start: at(second), end: at(9.5), kind: :quake, note: "" })
   var state = App.new(scene(["....4...4.  ..", "....4....3...."]), marked, quick)
@@ -345,4 +345,52 @@ test "the help scrolls to its end, and closes" {
   expect screen_after("?").contains("next or previous trigger")
   expect screen_after("?{end}").contains("warming up after one")
   expect screen_after("?q") == screen_after("")
+}
+
+test "all eight thresholds can be read at 80 by 24, even when they're long or there's a notice" {
+  long = 3599999ms
+  widest = Thresholds {
+    trigger: 1000.0,
+    release: 1000.0,
+    short: long,
+    long,
+    window: long,
+    band: Band { low: :at(10.5), high: :at(49.9) },
+  }
+
+  limits = each(Thresholds {}, Thresholds { trigger: 1.5 }, widest)
+  var state = App.new(made_up.recording(), made_up.analyst_marks(), limits)
+  screen = type_into(edit state, each("", "2+", "7-r"))
+  for knob in Knob.all {
+    expect screen.contains("{Int(knob) + 1}:{knob.title} {state.found.limits.text(knob)}")
+  }
+
+  expect screen.words().list().join(" ").contains(state.notice)
+  expect screen.lines().any(line => line.starts_with("VILLAGE"))
+}
+
+test "k and r cover the band" {
+  expect screen_after("7++8-").contains("With low off → 1 Hz, high off → 20 Hz,")
+  screen = screen_after("7++8-k--7+r")
+  expect screen.contains("7:low 1 Hz 8:high 20 Hz") and screen.contains("Changes 0")
+}
+
+test "with both cuts off again, the screen is as it was, whichever bands were tried" (
+  choices: List<u8>,
+) {
+  marked = [Mark { start: at(8.0), end: at(11.0), kind: :quake, note: "" }]
+  readings = scene(["....4...1.  ..", "....3....3...."])
+  tried = choices.map(choice => ["7+", "7+++++", "8-", "8------", "k", "r"][choice % 6]).join("")
+  screens = ["", tried].map(keys => {
+    var state = App.new(readings, marked, quick)
+    type_into(edit state, "{keys}7+{"-".repeat(9)}8{"+".repeat(9)}k\t\r")
+  })
+
+  expect screens[0] == screens[1]
+}
+
+test "a high cut of 5 Hz gains the made-up small quake, and loses the truck" {
+  screen = screen_after("8-----")
+  expect screen.contains("8:high 5 Hz") and screen.contains("1 gained, 1 lost")
+  expect screen.contains("gained small quake") and screen.contains("lost   truck")
 }
