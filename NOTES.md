@@ -1,6 +1,7 @@
 # Notes
 
 ## Open questions
+- Is 1.48× right for the gained quake in the band ticket's case 1, which says 1.47×? The unfiltered peak is 1.469× over the mark, which ends at 63 s. But a gained event is explained up to its own end, as for every threshold. That's 63.62 s, and the ratio is 1.480× at 63.61 s. So the mark gives 1.47×, and the change gives 1.48×.
 - Should a station be out of band when low is at least half of its true rate, though not of the rate that its first spacing gives? That takes uneven times, as with `--low 20` at 40 readings a second and a first spacing of 0.02 s. The ticket goes by the first spacing, so the station listens. No filter has such a corner, so there the low cut goes by the first spacing too, and is lower than it says.
 
 ## Rules that must always hold

@@ -1,13 +1,22 @@
 // The frequencies that the detector hears.
 import ./station { Interval }
+import ./thresholds { Tenths }
 
-pub type Hertz = Decimal(1) where 0.1 <= it <= 50.0
+pub type Hertz = Tenths where 0.1 <= it <= 50.0
 
 pub type Cut = off | at(Hertz)
 
 pub Cut is Shown {
   fn text(self) -> Text {
     if self is :at(hertz) { hertz.text().without_trailing_zeros() } else { "off" }
+  }
+}
+
+pub Cut is FromText {
+  misfit = "must be off, or hertz from 0.1 to 50.0 in tenths"
+
+  fn read(text: Str) -> Cut? {
+    if text == "off" { :off } else { :at(try Hertz.of(try Tenths.read(text))) }
   }
 }
 

@@ -8,6 +8,7 @@ import system
 import terminal
 import extra/term_ui as ui
 import ./app { App }
+import ./bands { Band, Cut }
 import ./fills { Fills }
 import ./keeper
 import ./loader { BadReadings, Loader, Source }
@@ -30,9 +31,15 @@ data Options {
   long: Span = usual.long,         // how long the long-term average is
   window: Span = usual.window,     // the time within which stations must agree
   need: StationCount?,             // how many must agree: 3, or all of them if there are fewer
-} where release <= trigger, "--release can't be above --trigger"
+  low: Cut = :off,                 // cut motion that's slower than this: 0.1 to 50.0, or off
+  high: Cut = :off,                // cut motion that's faster than this
+}
+  where release <= trigger, "--release can't be above --trigger",
+    bands.are_in_order(low, high), "--low must be below --high"
 
-Options is cli.Cli { files as "FILE", fill as "--fill [NAME=]VALUE" }
+Options is cli.Cli {
+  files as "FILE", fill as "--fill [NAME=]VALUE", low as "--low HERTZ", high as "--high HERTZ"
+}
 
 const usual = Thresholds {}
 
@@ -91,8 +98,9 @@ fn start(options: Options) -> App {
     fail Failure { message: "--need is above the number of stations, {readings.stations.size}" }
   }
 
-  Options { trigger, release, short, long, window, .. } = options
-  App.new(readings, marked, Thresholds { trigger, release, short, long, window, stations })
+  Options { trigger, release, short, long, window, low, high, .. } = options
+  band = Band { low, high }
+  App.new(readings, marked, Thresholds { trigger, release, short, long, window, stations, band })
 }
 
 // `saved` is the marks as they were when they were last loaded or saved.
