@@ -1,7 +1,10 @@
 // Works out why the detector did or didn't declare an event between two times.
 import ./averages
+import ./bands { Band }
 import ./detection { Detection, Hearing, Trigger }
 import ./recording { Recording }
+import ./station { Station }
+import ./thresholds { Thresholds }
 
 // A time that's picked by eye, or with other thresholds, may be this much after a trigger.
 pub const slack = 2s
@@ -47,12 +50,13 @@ pub fn of_no_event(found: Detection, from: Moment, to: Moment) -> Cause {
   if shortest is some(spread) { :too_far_apart(spread) } else { :too_few(latest.size) }
 }
 
-// What one station did. `peak` is its highest ratio. The last three cases say that the shaking
+// What one station did. `peak` is its highest ratio. The last four cases say that the shaking
 // wasn't enough, so they're only for a station that could hear throughout.
 pub type Finding =
   | triggered(Trigger)
   | still_triggered(Trigger, Hearing)
   | deaf(Hearing, peak: F64?)
+  | filtered_out(peak: F64, without_band: F64)
   | too_slow(peak: F64)  // It would have triggered if the long-term average had stayed as it was.
   | masked(peak: F64)    // An earlier trigger's shaking was in the long-term average.
   | too_weak(peak: F64)
@@ -68,7 +72,7 @@ pub fn at_station(
   from: Moment,
   to: Moment,
 ) -> Finding {
-  claim if result is :too_slow(_) | :masked(_) | :too_weak(_) {
+  claim if result is :filtered_out(_, _) | :too_slow(_) | :masked(_) | :too_weak(_) {
     found.hearing(readings, index, from, to) is :throughout
   }
 
@@ -89,13 +93,19 @@ pub fn at_station(
   earlier = triggers.first()
   if earlier is some(it) and min(from + slack, to) < it.end { return :still_triggered(it, hearing) }
 
-  heard = levels(readings, found, index, earlier?.end else from, to)
+  free_from = earlier?.end else from
+  heard = levels(readings, found, index, free_from, to)
   if hearing is not :throughout { return :deaf(hearing, heard?.peak) }
 
   // A time that's short enough falls between two readings.
   it = heard else return :deaf(:gap, none)
-  if earlier is not none { return :masked(it.peak) }
   limits = found.limits
+  if not limits.band.is_off()
+      and peak_without_band(readings.stations[index], limits, free_from, to) is some(peak) {
+    return :filtered_out(it.peak, peak)
+  }
+
+  if earlier is not none { return :masked(it.peak) }
   if it.long_at_loudest > it.first_long * slow_growth
       and it.loudest > it.first_long * limits.trigger_as_float() {
     return :too_slow(it.peak)
@@ -122,4 +132,16 @@ fn levels(readings: Recording, found: Detection, index: Size, from: Moment, to: 
   }
 
   result
+}
+
+// The station's highest ratio with both cuts off, if that's above the trigger.
+fn peak_without_band(source: Station, limits: Thresholds, from: Moment, to: Moment) -> F64? {
+  var peak: F64? = none
+  for stretch in source.stretches_during(from, to) {
+    averages.each_during(stretch, Thresholds { ..limits, band: Band {} }, from, to, (_, sums) => {
+      if sums.is_above(limits.trigger) { peak = max(peak else 0.0, sums.ratio()) }
+    })
+  }
+
+  peak
 }

@@ -1,3 +1,4 @@
+import ./bands { Band }
 import ./model
 import ./posts
 import ./scenes { Second, at, generated_rows, quick, scene }
@@ -126,10 +127,31 @@ test "an untidy station is called weak only if it heard everything, and was weak
         :still_triggered(trigger, reason) =>
           expect during == [trigger] and trigger.start < from and not is_free and reason == hearing
         :deaf(reason, _) => expect is_free and reason == hearing and hearing is not :throughout
-        :too_weak(peak) | :too_slow(peak) | :masked(peak) => {
+        :too_weak(peak) | :too_slow(peak) | :masked(peak) | :filtered_out(peak, _) => {
           expect is_free and hearing is :throughout
           expect peak < post.limits.trigger_as_float() + 0.0001
         }
+      }
+    }
+  }
+}
+
+test "the band is blamed exactly when the plain model's peak without it is above the trigger" (
+  seed: u64,
+) {
+  post = posts.post(seed, has_band: true)
+  readings = post.recording()
+  (found, trigger) = (Detection.new(readings, post.limits), post.limits.trigger_as_float())
+  for index, log in post.logs {
+    unfiltered = model.runs(log, Thresholds { ..post.limits, band: Band {} })
+    for from in post.moments(seed, 20) {
+      earlier = found.by_station[index].first_where(it => it.start < from < it.end)
+      expected = model.peak(unfiltered, earlier?.end else from, from + 3s)
+      match at_station(readings, found, index, from, from + 3s) {
+        :filtered_out(_, peak) =>
+          expect expected > trigger and (1.0 / peak - 1.0 / expected).abs() < 1e-12
+        :too_weak(_) | :too_slow(_) | :masked(_) => expect expected <= trigger
+        :triggered(_) | :still_triggered(_, _) | :deaf(_, _) => {}
       }
     }
   }

@@ -423,6 +423,30 @@ test "a low cut finds the quake under a swell, and a high cut leaves out the tru
   expect press(edit state, "r").contains("Events 0  Changes 0")
 }
 
+test "a truck that a high cut loses is put down to the band" {
+  run_as_written()
+  Sheet {}.write(time => quake_and_truck(time))
+  expect declarations(opened_with("")) == [at(60.29), at(90.23)]
+
+  var state = opened_with("--high 15")
+  expect about_mark(state, 1).starts_with("Noise counted. Event 2 at 00:01:30.77")
+
+  expect press(edit state, "8-").contains("1 lost") and state.count(:changes) == 1
+  expect declarations(state) == [at(60.31)]
+  expect about_mark(state, 1).count("peak 1.82×, but 12.29× without the band") == 3
+}
+
+test "a quake that's slower than the band is put down to it, and calm isn't" {
+  run_as_written()
+  Sheet {}.write(
+    time => wave(10.0, 8.0, time) + if 60.0 <= time < 63.0 { wave(100.0, 1.0, time) } else { 0.0 }
+  )
+  var state = opened_with("--low 5")
+  expect state.explanation.starts_with("Missed:")
+  expect press(edit state, "").count("peak 1.08×, but 9.67× without the band") == 3
+  expect about_mark(state, 1).count("peak 1.00×, not above 3.5×") == 3
+}
+
 // The readings are blank from 40 s up to 49 s, and `gain` times as large before that.
 fn write_gapped(gain: F64) {
   Sheet {}.write(time => if 40.0 <= time < 49.0 {

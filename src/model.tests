@@ -158,6 +158,20 @@ pub fn hearing(all: [Run], from: Moment, to: Moment) -> Hearing {
   if run.means(run.count_at(from)) is none { :warming_up } else { :throughout }
 }
 
+// The highest ratio at any reading from `from` through `to`.
+pub fn peak(all: [Run], from: Moment, to: Moment) -> F64 {
+  var highest = 0.0
+  for run in all {
+    for index, time in run.times {
+      if from <= time <= to and run.means(index + 1) is some((short, long)) and short.total > 0 {
+        highest = max(highest, F64(short.total * long.count) / F64(long.total * short.count))
+      }
+    }
+  }
+
+  highest
+}
+
 pub fn triggers(post: Post) -> List<Trigger> {
   var found = List<Trigger>()
   for station, log in post.logs {

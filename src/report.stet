@@ -135,6 +135,7 @@ fn describe(finding: Finding, limits: Thresholds) -> Text {
 
       if heard is some(peak) { "{reason}, else peak {ratio(peak)}" } else { Text(reason) }
     }
+    :filtered_out(peak, whole) => "peak {ratio(peak)}, but {ratio(whole)} without the band"
     :too_slow(peak) => "peak {ratio(peak)}, long average rose with it"
     :masked(peak) => "peak {ratio(peak)}, just after another trigger"
     :too_weak(peak) => "peak {ratio(peak)}, not above {limits.text(:trigger)}"
