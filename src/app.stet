@@ -154,10 +154,10 @@ pub fn App.turn_knob(edit self, direction: Direction) {
 }
 
 // Filtering takes seconds and as much memory as the readings, so a band that's in use is shared.
-fn App.heard_through(self, band: Band) -> Frozen<Filtered> {
+fn App.heard_through(self, band: Band) -> Filtered {
   if band == @found.heard.band { return @found.heard }
   if band == @baseline.heard.band { return @baseline.heard }
-  Frozen.of(Filtered.new(@readings.value, band))
+  Filtered.new(@readings.value, band)
 }
 
 pub fn App.keep_thresholds(edit self) { @compare(@found, @found) }

@@ -55,7 +55,7 @@ spec fn precedes(a: Trigger, b: Trigger) -> Bool {
 
 pub type Detection {
   pub readonly limits: Thresholds,
-  pub readonly heard: Frozen<Filtered>,
+  pub readonly heard: Filtered,
   pub readonly by_station: List<List<Trigger>>,
   pub readonly triggers: List<Trigger>,
   pub readonly grouping: Catalog,
@@ -109,15 +109,11 @@ pub spec fn Detection.is_from(self, readings: Recording) -> Bool {
 pub fn Detection.new(readings: Recording, limits: Thresholds) -> Detection {
   claim result.limits == limits and result.is_from(readings)
 
-  Detection.of(readings, Frozen.of(Filtered.new(readings, limits.band)), limits)
+  Detection.of(readings, Filtered.new(readings, limits.band), limits)
 }
 
 // The same, for readings that have already been filtered.
-pub fn Detection.of(
-  readings: Recording,
-  take heard: Frozen<Filtered>,
-  limits: Thresholds,
-) -> Detection {
+pub fn Detection.of(readings: Recording, take heard: Filtered, limits: Thresholds) -> Detection {
   var by_station = List<List<Trigger>>()
   for index in 0..readings.stations.size {
     by_station.push(triggers_at(heard.stretches(readings, index), index, limits))

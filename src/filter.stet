@@ -27,6 +27,26 @@ fn Pace.step_for(self, corner: Hertz) -> F64? {
   if cycles < 0.5 { (pi * cycles).tan() } else { none }
 }
 
+// Each cut's step. A low cut that's off is at zero hertz, and a high one is past half of the rate.
+data Tuning { low: F64?, high: F64? }
+
+fn Pace.tuning(self, first: Interval, band: Band) -> Tuning {
+  low: F64? = match band.low {
+    :off => 0.0
+    :at(_) if not band.can_be_heard(first) => none
+    // The first spacing alone decides that the station can hear, so it's the one to fall back on.
+    :at(corner) => @step_for(corner) else Pace { count: 1, elapsed: first }.step_for(corner)
+  }
+
+  high = if band.high is :at(corner) and not band.high.is_too_fast_for(first) {
+    @step_for(corner)
+  } else {
+    none
+  }
+
+  Tuning { low, high }
+}
+
 // This is what makes two poles a Butterworth filter.
 const damping = F64(2).sqrt()
 
@@ -36,7 +56,7 @@ const damping = F64(2).sqrt()
 data Poles { fast: F64 = 0.0, near: F64 = 0.0, slow: F64 = 0.0 }
 
 // With no step, the corner is too fast for the readings, and so all of the input is slower.
-fn Poles.next(self, input: F64, step_if_any: F64?) -> Poles {
+inline fn Poles.next(self, input: F64, step_if_any: F64?) -> Poles {
   step = step_if_any else return Poles { slow: input }
   (near_so_far, slow_so_far) = (@near + step * @fast, @slow + step * @near)
   fast = (input - (damping + step) * near_so_far - slow_so_far) / (1.0 + step * (damping + step))
@@ -54,21 +74,10 @@ data Filter {
   left_over: F64 = 0.0,
 }
 
-fn Filter.next(self, motion: Motion, pace: Pace, first: Interval, band: Band) -> Filter {
-  var low = @low, high = @high, passed = F64(motion)
-  if band.low is :at(corner) {
-    // The first spacing alone decides whether the station can hear, so it's the one to fall back
-    // on.
-    step = pace.step_for(corner) else Pace { count: 1, elapsed: first }.step_for(corner)
-    low = low.next(passed, if band.low.is_too_fast_for(first) { none } else { step })
-    passed = low.fast
-  }
-
-  if band.high is :at(corner) and not band.high.is_too_fast_for(first) {
-    high = high.next(passed, pace.step_for(corner))
-    passed = high.slow
-  }
-
+inline fn Filter.next(self, motion: Motion, tuning: Tuning) -> Filter {
+  low = @low.next(F64(motion), tuning.low)
+  high = @high.next(low.fast, tuning.high)
+  passed = high.slow
   due = passed.abs() + @left_over
   size = due.round().to_int_clamped(0, max_motion)
   Filter { low, high, motion: if passed < 0.0 { -size } else { size }, left_over: due - F64(size) }
@@ -77,8 +86,12 @@ fn Filter.next(self, motion: Motion, pace: Pace, first: Interval, band: Band) ->
 pub fn apply(samples: [Sample], first: Interval, band: Band) -> List<Sample> {
   var filtered = List<Sample>(), state = Filter {}
   filtered.reserve(samples.size)
+  var pace = Pace { count: 1, elapsed: first }, tuning = pace.tuning(first, band)
   for index, sample in samples {
-    state = state.next(sample.motion, pace_at(samples, first, index), first, band)
+    // Tuning is most of the work, and with even times the pace soon stops changing.
+    latest = pace_at(samples, first, index)
+    if latest != pace { (pace, tuning) = (latest, latest.tuning(first, band)) }
+    state = state.next(sample.motion, tuning)
     filtered.push(Sample { time: sample.time, motion: state.motion })
   }
 

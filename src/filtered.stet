@@ -5,17 +5,20 @@ import ./station { Stretch }
 
 // `by_station` is as large as the recording. With both cuts off it's empty, and the recording is
 // heard as it is.
-pub type Filtered { pub readonly band: Band, by_station: List<List<Stretch>> = [] }
+pub type Filtered { pub readonly band: Band, by_station: List<Frozen<List<Stretch>>> = [] }
 
 pub fn Filtered.new(readings: Recording, band: Band) -> Filtered {
   if band.is_off() { return Filtered { band } }
-  by_station = readings.stations.map(source => source.stretches.map(it => it.through(band)))
+
+  // While a key is being handled, freezing a value copies it, so this takes a station at a time.
+  by_station =
+    readings.stations.map(source => Frozen.of(source.stretches.map(it => it.through(band))))
   Filtered { band, by_station }
 }
 
 // A station's stretches. They have the times and the gaps of the recorded ones.
 pub fn Filtered.stretches(self, readings: Recording, index: Size) -> [Stretch] {
-  if @band.is_off() { readings.stations[index].stretches } else { @by_station[index] }
+  if @band.is_off() { readings.stations[index].stretches } else { @by_station[index].value }
 }
 
 pub fn Filtered.stretches_during(

@@ -1,6 +1,6 @@
 #!/usr/bin/env python3
-"""Times the keys in $PROGRAM with a long mark, on seven hours of six stations at 100 readings a
-second."""
+"""Times the keys in $PROGRAM with a long mark and with a band, on seven hours of six stations at
+100 readings a second."""
 import os
 import random
 import re
@@ -56,6 +56,10 @@ with Screen("hours.csv", "--marks", "marks.csv") as screen:
     # A change of threshold shows the changes, and Tab goes on to the marks.
     os.write(screen.keyboard, b"+\t")
     screen.wait_until(lambda output: output.count("notabove3.6×".encode()) >= 6, "3.6×")
+
+    # The readings are filtered when a cut changes, and not as they're drawn.
+    screen.expect_after(b"7+8-\t", "7:low 0.5 Hz 8:high 20 Hz", "tremor", "not above 3.6×")
+    expect_as_quick(screen, usual)
     screen.quit()
 
 # With so low a release, the jolt's event lasts to the end, and losing it takes hours to explain.
