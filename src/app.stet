@@ -155,6 +155,8 @@ pub fn App.turn_knob(edit self, direction: Direction) {
 
 // Filtering takes seconds and as much memory as the readings, so a band that's in use is shared.
 fn App.heard_through(self, band: Band) -> Filtered {
+  claim result.band == band and result.is_from(@readings.value)
+
   if band == @found.heard.band { return @found.heard }
   if band == @baseline.heard.band { return @baseline.heard }
   Filtered.new(@readings.value, band)

@@ -83,9 +83,17 @@ pub proof fn each_average_covers_its_span(heard: [Sample], spans: Spans) {
         <= covered(heard, spans, first, split)
   }
 
+  // Neither average has a reading that covers any of the settling, or that's out of band.
+  claim if can_cover_both(heard, spans) {
+    spans.is_in_band
+      and every at in first..heard.size { covered(heard, spans, 0, at) >= spans.settling }
+  }
+
   // Warming up lasts no longer than it has to.
-  claim every at in 0..heard.size {
-    if covered(heard, spans, 0, at) >= spans.long
+  claim every settled in 0..heard.size, at in 0..heard.size {
+    if spans.is_in_band
+        and covered(heard, spans, 0, settled) >= spans.settling
+        and covered(heard, spans, settled, at) >= spans.long
         and covered(heard, spans, at, heard.size) >= spans.short {
       can_cover_both(heard, spans)
     }

@@ -36,10 +36,24 @@ pub fn Cut.is_too_fast_for(self, spacing: Interval) -> Bool {
 }
 
 // Whether a stretch with this first spacing has enough readings a second to hear any of the band.
-pub fn Band.can_be_heard(self, first: Interval) -> Bool { not @low.is_too_fast_for(first) }
+pub fn Band.can_be_heard(self, first: Interval) -> Bool {
+  // Low is below half of the rate if two spacings are less than its period.
+  claim result == (@low is not :at(hertz) or 2 * first.micros() * hertz.units < 10s.micros())
+
+  not @low.is_too_fast_for(first)
+}
+
+spec fn has_two_periods(time: Duration, cut: Cut) -> Bool {
+  cut is not :at(hertz) or time.micros() * hertz.units >= 20_000_000
+}
 
 // Two periods of the lowest cut that's on.
 pub fn Band.settling(self) -> Duration {
+  claim every time: Duration {
+    (time >= result)
+      == (time >= 0s and has_two_periods(time, @low) and has_two_periods(time, @high))
+  }
+
   lowest = if @low is :off { @high } else { @low }
   if lowest is :at(hertz) { 1us * 20s.micros().ceil_div(hertz.units) } else { 0s }
 }

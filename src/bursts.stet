@@ -20,7 +20,7 @@ pub spec fn begins(heard: [Sample], spans: Spans, limits: Thresholds) -> Bool {
   is_triggered(heard, spans, limits) and not is_triggered(heard[..heard.size - 1], spans, limits)
 }
 
-spec fn covers(found: [Burst], index: Int) -> Bool {
+pub spec fn covers(found: [Burst], index: Int) -> Bool {
   any burst in found { burst.first <= index < burst.end }
 }
 

@@ -4,7 +4,7 @@ import ./bursts
 import ./catalog { Catalog, Onset }
 import ./filtered { Filtered }
 import ./recording { Recording }
-import ./station { Station, Stretch }
+import ./station { Sample, Station, Stretch }
 import ./thresholds { Thresholds }
 
 // A trigger `is_cut` if the readings stopped before the ground calmed down.
@@ -18,7 +18,11 @@ pub data Event { start: Moment, declared: Moment, end: Moment }
 pub spec fn begins_in(stretch: Stretch, limits: Thresholds, time: Moment) -> Bool {
   any i, sample in stretch.samples {
     sample.time == time
-      and bursts.begins(stretch.samples[..i + 1], Spans.new(limits, stretch.interval), limits)
+      and bursts.begins(
+        stretch.heard(limits.band)[..i + 1],
+        Spans.new(limits, stretch.interval),
+        limits,
+      )
   }
 }
 
@@ -28,7 +32,7 @@ pub spec fn begins_at(source: Station, limits: Thresholds, time: Moment) -> Bool
 
 // Whether the rule for the two averages has the station triggered at this time.
 spec fn is_on_in(stretch: Stretch, limits: Thresholds, time: Moment) -> Bool {
-  heard = stretch.samples[..stretch.count_at(time)]
+  heard = stretch.heard(limits.band)[..stretch.count_at(time)]
   stretch.is_on_during(time, time)
     and bursts.is_triggered(heard, Spans.new(limits, stretch.interval), limits)
 }
@@ -61,6 +65,8 @@ pub type Detection {
   pub readonly grouping: Catalog,
   pub readonly events: List<Event>,
 }
+  claim @heard.band == @limits.band
+
   // The stations' triggers are all passed on to be grouped, once each, with the chosen thresholds.
   claim every index, own in @by_station { are_apart(own, index) }
   claim merges(@triggers, @by_station)
@@ -92,18 +98,17 @@ spec fn has_onsets(grouping: Catalog, triggers: [Trigger]) -> Bool {
 }
 
 // Whether these triggers begin and end exactly when the station's readings say so.
-spec fn are_from(triggers: [Trigger], stretches: [Stretch], limits: Thresholds) -> Bool {
+spec fn are_from(triggers: [Trigger], source: Station, limits: Thresholds) -> Bool {
   every time: Moment {
-    (any it in triggers { it.start == time })
-        == (any it in stretches { begins_in(it, limits, time) })
-      and covers(triggers, time) == any it in stretches { is_on_in(it, limits, time) }
+    (any it in triggers { it.start == time }) == begins_at(source, limits, time)
+      and covers(triggers, time) == is_on_at(source, limits, time)
   }
 }
 
 pub spec fn Detection.is_from(self, readings: Recording) -> Bool {
-  @by_station.size == readings.stations.size and every index, own in @by_station {
-    are_from(own, @heard.stretches(readings, index), @limits)
-  }
+  @heard.is_from(readings)
+    and @by_station.size == readings.stations.size
+    and every index, source in readings.stations { are_from(@by_station[index], source, @limits) }
 }
 
 pub fn Detection.new(readings: Recording, limits: Thresholds) -> Detection {
@@ -114,9 +119,12 @@ pub fn Detection.new(readings: Recording, limits: Thresholds) -> Detection {
 
 // The same, for readings that have already been filtered.
 pub fn Detection.of(readings: Recording, take heard: Filtered, limits: Thresholds) -> Detection {
+  proved require heard.band == limits.band and heard.is_from(readings)
+  claim result.limits == limits and result.is_from(readings)
+
   var by_station = List<List<Trigger>>()
-  for index in 0..readings.stations.size {
-    by_station.push(triggers_at(heard.stretches(readings, index), index, limits))
+  for index, source in readings.stations {
+    by_station.push(triggers_at(source, heard.stretches(readings, index), index, limits))
   }
 
   triggers = in_order(by_station)
@@ -125,28 +133,40 @@ pub fn Detection.of(readings: Recording, take heard: Filtered, limits: Threshold
   Detection { limits, heard, by_station, triggers, grouping, events }
 }
 
-fn triggers_at(stretches: [Stretch], index: Size, limits: Thresholds) -> List<Trigger> {
-  claim are_apart(result, index) and are_from(result, stretches, limits)
+fn triggers_at(
+  source: Station,
+  heard: [Stretch],
+  index: Size,
+  limits: Thresholds,
+) -> List<Trigger> {
+  proved require station.are_through(heard, source.stretches, limits.band)
+  claim are_apart(result, index) and are_from(result, source, limits)
 
   var triggers = List<Trigger>()
-  for at, stretch in stretches {
-    invariant every it in triggers { at > 0 and it.end <= stretches[at - 1].end }
+  for at, stretch in source.stretches {
+    invariant every it in triggers { at > 0 and it.end <= source.stretches[at - 1].end }
     invariant every time: Moment {
       (any it in triggers { it.start == time })
-        == any done in stretches[..at] { begins_in(done, limits, time) }
+        == any done in source.stretches[..at] { begins_in(done, limits, time) }
     }
 
     invariant every time: Moment {
-      covers(triggers, time) == any done in stretches[..at] { is_on_in(done, limits, time) }
+      covers(triggers, time) == any done in source.stretches[..at] { is_on_in(done, limits, time) }
     }
 
-    triggers.extend(triggers_in(stretch, index, limits))
+    triggers.extend(triggers_in(stretch, heard[at].samples, index, limits))
   }
 
   triggers
 }
 
-fn triggers_in(stretch: Stretch, index: Size, limits: Thresholds) -> List<Trigger> {
+fn triggers_in(
+  stretch: Stretch,
+  heard: [Sample],
+  index: Size,
+  limits: Thresholds,
+) -> List<Trigger> {
+  proved require heard == stretch.heard(limits.band)
   claim are_apart(result, index)
   claim every it in result { stretch.start() <= it.start and it.end <= stretch.end }
   claim every time: Moment {
@@ -155,11 +175,26 @@ fn triggers_in(stretch: Stretch, index: Size, limits: Thresholds) -> List<Trigge
 
   claim every time: Moment { covers(result, time) == is_on_in(stretch, limits, time) }
 
-  bursts.find(stretch.samples, Spans.new(limits, stretch.interval), limits).map(burst => {
+  found = bursts.find(heard, Spans.new(limits, stretch.interval), limits)
+  triggers = found.map(burst => {
     is_cut = burst.end == stretch.samples.size
     end = if is_cut { stretch.end } else { stretch.samples[burst.end].time }
     Trigger { station: index, start: stretch.samples[burst.first].time, end, is_cut }
   })
+
+  // A trigger is on for just the time in which the latest sample is one of its burst's.
+  prove every at in 0..found.size, time: Moment {
+    (triggers[at].start <= time < triggers[at].end)
+      == (stretch.is_on_during(time, time)
+        and found[at].first < stretch.count_at(time) <= found[at].end)
+  }
+
+  prove every time: Moment {
+    covers(triggers, time)
+      == (stretch.is_on_during(time, time) and bursts.covers(found, stretch.count_at(time) - 1))
+  }
+
+  triggers
 }
 
 fn in_order(by_station: [List<Trigger>]) -> List<Trigger> {
@@ -231,25 +266,32 @@ pub fn Detection.status(self, readings: Recording, index: Size, now: Moment) -> 
   claim (result is :no_data)
     == every stretch in readings.stations[index].stretches { not stretch.is_on_during(now, now) }
 
+  claim (result is :out_of_band) == any stretch in readings.stations[index].stretches {
+    stretch.is_on_during(now, now) and not @limits.band.can_be_heard(stretch.interval)
+  }
+
   claim if @is_from(readings) {
     (result is :triggered(_)) == is_on_at(readings.stations[index], @limits, now)
   }
 
-  // The averages that are shown are full, and are of the present stretch's readings up to now.
-  claim if result is :listening(sums) | :triggered(sums) {
+  // The averages that are shown are full, and are of the present stretch's filtered motion up to
+  // now.
+  claim if @is_from(readings) and result is :listening(sums) | :triggered(sums) {
     any stretch in readings.stations[index].stretches {
       stretch.is_on_during(now, now)
         and sums.spans == Spans.new(@limits, stretch.interval)
         and sums.count == stretch.count_at(now)
         and sums.is_ready
-        and sums.describes(stretch.samples)
+        and sums.describes(stretch.heard(@limits.band))
     }
   }
 
-  stretch = @heard.stretches_during(readings, index, now, now).first() else return :no_data
+  (at, end) = readings.stations[index].positions_during(now, now)
+  if at == end { return :no_data }
+  stretch = readings.stations[index].stretches[at]
   if not @limits.band.can_be_heard(stretch.interval) { return :out_of_band }
   spans = Spans.new(@limits, stretch.interval)
-  heard = stretch.samples[..stretch.count_at(now)]
+  heard = @heard.stretches(readings, index)[at].samples[..stretch.count_at(now)]
   sums = Averages.after(heard, spans)
   if not sums.is_ready { return :warming_up(spans.warm_up_left(heard)) }
 

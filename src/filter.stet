@@ -83,11 +83,48 @@ inline fn Filter.next(self, motion: Motion, tuning: Tuning) -> Filter {
   Filter { low, high, motion: if passed < 0.0 { -size } else { size }, left_over: due - F64(size) }
 }
 
+// The size limit is that of any list in the program, and lets this call ordinary code.
+spec fn filter_after(heard: [Sample], first: Interval, band: Band) -> Filter {
+  last = heard.size - 1
+  if not 0 <= last < 1 << 48 { return Filter {} }
+  filter_after(heard[..last], first, band)
+    .next(heard[last].motion, pace_at(heard, first, last).tuning(first, band))
+}
+
+// What comes out of the band. Each sample's motion is worked out from just the samples up to it.
+pub spec fn output(heard: [Sample], first: Interval, band: Band) -> [Sample] {
+  claim result.size == heard.size
+  claim every i in 0..heard.size { result[i].time == heard[i].time }
+
+  if band.is_off() { return heard }
+  latest = heard.last() else return []
+  output(heard[..heard.size - 1], first, band)
+    + [Sample { time: latest.time, motion: filter_after(heard, first, band).motion }]
+}
+
+pub proof fn later_samples_change_nothing(
+  samples: [Sample],
+  first: Interval,
+  band: Band,
+  count: Int,
+) {
+  require 0 <= count <= samples.size
+  claim output(samples, first, band)[..count] == output(samples[..count], first, band)
+}
+
 pub fn apply(samples: [Sample], first: Interval, band: Band) -> List<Sample> {
+  claim result.size == samples.size
+    and every i in 0..samples.size { result[i].time == samples[i].time }
+  claim band.is_off() or result == output(samples, first, band)
+
   var filtered = List<Sample>(), state = Filter {}
   filtered.reserve(samples.size)
   var pace = Pace { count: 1, elapsed: first }, tuning = pace.tuning(first, band)
   for index, sample in samples {
+    invariant identical(tuning, pace.tuning(first, band))
+    invariant identical(state, filter_after(samples[..index], first, band))
+    invariant band.is_off() or filtered == output(samples[..index], first, band)
+
     // Tuning is most of the work, and with even times the pace soon stops changing.
     latest = pace_at(samples, first, index)
     if latest != pace { (pace, tuning) = (latest, latest.tuning(first, band)) }

@@ -2,8 +2,9 @@
 // stations' readings and of what `Detection.new` makes of them, which is what `is_from` says.
 import ./catalog { Onset, stations_of }
 import ./detection { Detection, begins_at }
+import ./filter
 import ./recording { Recording }
-import ./station { Station }
+import ./station { Station, Stretch }
 import ./thresholds { Thresholds }
 
 part proofs/rules
@@ -112,4 +113,19 @@ pub proof fn later_readings_change_nothing(
   } by {
     catalog.later_triggers_change_nothing(mine.grouping, theirs.grouping, count, index)
   }
+}
+
+// Rule 12, for triggers. A stretch's first reading is one spacing before its first sample.
+pub proof fn a_trigger_needs_a_settled_filter(stretch: Stretch, limits: Thresholds, time: Moment) {
+  require detection.begins_in(stretch, limits, time)
+  claim limits.band.can_be_heard(stretch.interval)
+  claim time - stretch.start() + stretch.interval
+    >= limits.band.settling() + limits.long + limits.short
+}
+
+// Rule 13. The app's detections are always `is_from` its readings, whichever bands came before.
+pub proof fn no_band_changes_nothing(stretch: Stretch, limits: Thresholds) {
+  require limits.band.low is :off, limits.band.high is :off
+  claim stretch.heard(limits.band) == stretch.samples
+  claim limits.band.settling() == 0s and limits.band.can_be_heard(stretch.interval)
 }

@@ -79,8 +79,21 @@ pub fn Stretch.during(self, from: Moment, to: Moment) -> [Sample] {
   heard[heard.partition_point(sample => sample.time < from)..]
 }
 
-// The stretch as it's heard through a band. The filter is given nothing from before the gap.
+// What the detector is given of this stretch. Nothing from before its gap has any part in that.
+pub spec fn Stretch.heard(self, band: Band) -> [Sample] { filter.output(@samples, @interval, band) }
+
+pub spec fn Stretch.is_through(self, recorded: Stretch, band: Band) -> Bool {
+  @samples == recorded.heard(band) and @interval == recorded.interval and @end == recorded.end
+}
+
+pub spec fn are_through(heard: [Stretch], recorded: [Stretch], band: Band) -> Bool {
+  heard.size == recorded.size
+    and every at in 0..heard.size { heard[at].is_through(recorded[at], band) }
+}
+
 pub fn Stretch.through(self, band: Band) -> Stretch {
+  claim band.is_off() or result.is_through(self, band)
+
   Stretch { interval: @interval, samples: filter.apply(@samples, @interval, band), end: @end }
 }
 
@@ -332,6 +345,11 @@ pub fn Station.stretches_during(self, from: Moment, to: Moment) -> [Stretch] {
 
 // Where those stretches start and end in the list of them all.
 pub fn Station.positions_during(self, from: Moment, to: Moment) -> (Size, Size) {
+  claim result.0 <= result.1 <= @stretches.size
+  claim every at, stretch in @stretches {
+    (result.0 <= at < result.1) == stretch.is_on_during(from, to)
+  }
+
   end = @stretches.partition_point(stretch => stretch.start() <= to)
   (@stretches[..end].partition_point(stretch => stretch.end <= from), end)
 }

@@ -28,6 +28,14 @@ proof fn is_triggering(
   prove range_list(0, readings.stations.size)[onset.station] == onset.station
 }
 
+proof fn hears_only_the_past(source: Station, limits: Thresholds) {
+  claim every it in source.stretches, i in 0..it.samples.size {
+    it.heard(limits.band)[..i + 1] == filter.output(it.samples[..i + 1], it.interval, limits.band)
+  } by {
+    filter.later_samples_change_nothing(it.samples, it.interval, limits.band, i + 1)
+  }
+}
+
 proof fn keeps_beginning(
   one: Station,
   other: Station,
@@ -37,6 +45,9 @@ proof fn keeps_beginning(
 ) {
   require station.agree_until(one, other, now), time <= now, begins_at(one, limits, time)
   claim begins_at(other, limits, time)
+
+  hears_only_the_past(one, limits)
+  hears_only_the_past(other, limits)
 }
 
 proof fn keeps_onsets(
