@@ -447,6 +447,21 @@ test "a quake that's slower than the band is put down to it, and calm isn't" {
   expect about_mark(state, 1).count("peak 1.00×, not above 3.5×") == 3
 }
 
+// A high cut leaves nothing at all of a buzz at half of the rate.
+test "both kinds of chart show the filtered motion" {
+  run_as_written()
+  (options, keys) = (each("", "--high 8"), each("", "v"))
+  var charts = List<Text>()
+  for buzz in [0.0, 500.0] {
+    Sheet {}.write(time => quake(time) + buzz * (tau * 50.0 * time).cos())
+    var state = opened_with(options)
+    state.go_to(at(65.0))
+    charts.push(press(edit state, keys).lines()[2..12].join("\n"))
+  }
+
+  expect (charts[0] == charts[1]) == (options != "")
+}
+
 // The readings are blank from 40 s up to 49 s, and `gain` times as large before that.
 fn write_gapped(gain: F64) {
   Sheet {}.write(time => if 40.0 <= time < 49.0 {
