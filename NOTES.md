@@ -47,6 +47,7 @@
 - A mark matches an event if any of the time from that event's first trigger to its declaration is in the mark or the 2 s before it.
 - A mark with no event is NO DATA, and not missed or ignored, if fewer stations than needed could hear all of it and the 2 s before it.
 - A station is called still triggered only if it was when the mark began. An earlier event is given as the reason for no event only if it took all of the triggers, or they'd otherwise have been enough.
+- Thresholds that don't fit in one row share the next with a shorter hint of the keys, or with a notice.
 - A gap is shaded in at least the bottom row of a station's chart, however short it is.
 - The stations and the window show only what was known at the replay's moment. The top row, the lists and the explanations cover the whole recording.
 - Two marks that are the same in every way are moved or deleted as one.
