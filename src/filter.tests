@@ -1,4 +1,3 @@
-import arrays
 import math { tau }
 import random
 import ./bands { Cut }
@@ -90,15 +89,15 @@ test "near half of the rate, a cut neither runs away nor goes silent" (seed: u64
 
 test "shaking that comes out below the last decimal place isn't lost" {
   (times, band) = (steady(10ms, 30s), Band { high: :at(0.5) })
-  [faint, strong] = arrays.map([20.0, 20e9], size => {
+  totals = [20.0, 20e9].map(size => {
     F64(through(wave(4.0, times, size: size), band).last_items(1000).sum(it => it.motion.abs()))
   })
 
-  expect (faint * 1e9 / strong - 1.0).abs() < 0.02
+  expect (totals[0] * 1e9 / totals[1] - 1.0).abs() < 0.02
 }
 
 test "shaking that comes out above the largest motion isn't lost" {
-  [largest, smaller] = arrays.map([max_motion, max_motion / 1000], size => {
+  totals = [max_motion, max_motion / 1000].map(size => {
     samples = List.filled_by(140, step => Sample {
       time: Moment.from_ms(step * 10),
       motion: if step / 50 == 1 { size } else { -size },
@@ -107,7 +106,7 @@ test "shaking that comes out above the largest motion isn't lost" {
     math.sum_of(through(samples, Band { low: :at(2.0) }), it => F64(it.motion.abs()))
   })
 
-  expect (largest / smaller - 1000.0).abs() < 1e-6
+  expect (totals[0] / totals[1] - 1000.0).abs() < 1e-6
 }
 
 // The two-pole Butterworth biquad, as textbooks give it. `cycles` is the corner over the rate.
