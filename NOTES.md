@@ -1,8 +1,7 @@
 # Notes
 
 ## Open questions
-- Is 1.48× right for the gained quake in the band ticket's case 1, which says 1.47×? The unfiltered peak is 1.469× over the mark, which ends at 63 s. But a gained event is explained up to its own end, as for every threshold. That's 63.62 s, and the ratio is 1.480× at 63.61 s. So the mark gives 1.47×, and the change gives 1.48×.
-- Should a station be out of band when low is at least half of its true rate, though not of the rate that its first spacing gives? That takes uneven times, as with `--low 20` at 40 readings a second and a first spacing of 0.02 s. The ticket goes by the first spacing, so the station listens. No filter has such a corner, so there the low cut goes by the first spacing too, and is lower than it says.
+- Should `x` replace the `--events` file even if it's the `--marks` file or a file of readings? The ticket says that it replaces whatever is there, but that would break rule 7. So the rule wins: nothing is written, and the notice says why.
 
 ## Rules that must always hold
 1. An event needs the required number of different stations to trigger within the window. One station that triggers again and again is still one station.
@@ -18,6 +17,8 @@
 11. Nothing from before a gap affects the filtered motion after it.
 12. A station that's settling or out of band is never treated as quiet ground.
 13. With both cuts off, every answer is as it was before there were bands, and about as fast, whichever bands I tried first.
+14. The events file has exactly the events that were listed when I pressed `x`. Nothing is written to it until I do.
+15. If writing the events fails or is interrupted, the file is as it was or complete, never half written.
 
 ## Other rules
 - Motion is a reading's signed distance from a resting level that follows the last second or so, by the readings' own times. It goes through each cut that's on, and shaking is the size of what comes out. Gaps and filler are judged from the readings as recorded.
@@ -26,6 +27,7 @@
 - The filter starts from rest at the first reading and after every gap, and settles for two periods of the lowest cut that's on. No reading that covers any of that time enters an average. Settling is shown as warming up, and `v` shows its motion.
 - Filtered motion has nine decimal places and is within ±8,600,000,000, like any other. Shaking that doesn't fit in one reading is carried to the next, so the averages don't lose it.
 - A station is OUT OF BAND where low is at least half of its rate, by its first spacing since the gap. It has no averages or motion, can't trigger, and counts among those that couldn't hear. A trigger or a gap comes first in its explanation. That time is marked `╳` in its chart and in the top row.
+- With uneven times, low can be at least half of the true rate but not of the first spacing's. The station then listens, and its low cut goes by the first spacing, so it's lower than it says.
 - The high cut passes everything where it's at least half of the rate, by the first spacing or by the latest ones. The settling time stays the same.
 - Weak, slow or masked shaking is put down to the band if the station's peak over the same time, with both cuts off, is above the trigger. Both peaks leave out any time in which an earlier trigger was still on.
 - A reading covers the time since the one before it. The short-term average is the plain mean over the fewest latest readings that cover its span, and the long-term one over the fewest before those that cover its span. It keeps moving during a trigger.
@@ -43,6 +45,7 @@
 - An event lasts until its last trigger ends or the next event starts. An event with nothing on the other side that overlaps it is lost or gained.
 - An old and a new event coincide unless one starts over 2 s after the other was declared. Of the events that overlap one, the nearest is one that coincides, if any does, and then the one with the closest start.
 - Two events that are each other's nearest are the same event if they coincide, and otherwise one is lost and the other gained. Any other that overlaps is split from, or merged into, its nearest.
+- A gained or lost event is explained up to its own end, so its peaks can differ from those of a mark on it.
 - Changes are measured from the thresholds at the start, or those last kept with `k`. Thresholds aren't saved.
 - A mark matches an event if any of the time from that event's first trigger to its declaration is in the mark or the 2 s before it.
 - A mark with no event is NO DATA, and not missed or ignored, if fewer stations than needed could hear all of it and the 2 s before it.
@@ -53,4 +56,8 @@
 - Two marks that are the same in every way are moved or deleted as one.
 - If the marks file is removed, emptied or cut off in its header during a run, the next save loses none of the marks. Rows that go missing from under the header count as deleted.
 - A marks file with any other column is refused, since saving would drop it. So is one that's also given as readings.
-- It exits with 2 for a bad option or file, 1 if there's no terminal or the marks can't be saved, and 130 after Ctrl-C.
+- An event that several marks match is named by the one that starts first, in the list and in the events file.
+- Names and notes go into the events file unaltered, even a station's name that has a `;`.
+- `x` writes nothing if the events file is a file of readings or the marks file, by any name or link, even if the marks file hasn't been made yet. That's judged at each press.
+- The notice from `x` stays until the next key. If the marks can't be saved meanwhile, that notice follows it.
+- It exits with 2 for a bad option or file, 1 if there's no terminal or the marks can't be saved, and 130 after Ctrl-C. Events that can't be written don't change that.
