@@ -411,7 +411,7 @@ test "a low cut finds the quake under a swell, and a high cut leaves out the tru
     and declarations(state) == [at(60.40), at(90.29)]
 
   // Before is explained with no band. Its ratio is 1.47 at most during the mark, but reaches 1.48
-  // at 63.61 s, just before the first event ends. See the open questions in NOTES.md.
+  // at 63.61 s, just before the first event ends, and a gained event is explained up to its end.
   expect state.found.events[0].end == at(63.62) and state.explanation.count("peak 1.48×") == 3
   state.select(1)
   expect state.explanation.count("peak 1.47×") == 3
