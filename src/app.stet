@@ -1,7 +1,7 @@
 // The state of the replay, and what the analyst can do to it. It knows nothing about the screen.
 import ./bands { Band }
 import ./changes { Change }
-import ./detection { Detection }
+import ./detection { Detection, Event }
 import ./filtered { Filtered }
 import ./marks { Kind, Mark }
 import ./recording { Recording }
@@ -180,6 +180,11 @@ pub fn App.count(self, tab: Tab) -> Size {
     :events => @found.events.size
     :changes => @differences.value.size
   }
+}
+
+// The mark that an event is named by.
+pub fn App.mark_on(self, event: Event) -> read Mark? {
+  @marked.value.first_where(mark => mark.matches(event))
 }
 
 // The moment at which the replay best shows an item of the current list.

@@ -4,8 +4,6 @@ import extra/term_ui as ui
 import extra/tui { Run, Style }
 import ./app { App, Tab }
 import ./changes { Change }
-import ./detection { Event }
-import ./marks { Mark }
 import ./palette
 import ./times
 
@@ -56,18 +54,14 @@ fn item(state: App, index: Size) -> (Text, Style) {
     }
     :events => {
       event = state.found.events[index]
-      mark = mark_on(state, event)
+      mark = state.mark_on(event)
       text = "{times.whole_seconds(event.start)} #{index + 1} {mark?.title() else "unmarked"}"
       (text, if mark?.kind == :noise { palette.alarm } else { Style {} })
     }
     :changes => {
       change = state.differences.value[index]
-      title = mark_on(state, change.event())?.title() else "unmarked"
+      title = state.mark_on(change.event())?.title() else "unmarked"
       ("{times.whole_seconds(change.event().start)} {change.word().pad_end(6)} {title}", Style {})
     }
   }
-}
-
-fn mark_on(state: App, event: Event) -> read Mark? {
-  state.marked.value.first_where(mark => mark.matches(event))
 }
