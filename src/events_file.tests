@@ -1,7 +1,13 @@
+import file_details
+import sim
+import system { FakeDisk }
+import tasks
 import ./marks { Mark }
 import ./model
 import ./posts
 import ./scenes { at, quick, scene }
+
+with Fs, Disk, FileInfo, FileControl = FakeDisk.new()
 
 const header = "event,start,declared,end,stations,kind,note\n"
 
@@ -54,4 +60,82 @@ test "untidy stations have the plain model's events, and its stations in each" (
   }
 
   expect not rows.next()
+}
+
+const last_week = "{header}1,1,2,3,OLD,,\n"
+
+test "the readings and the marks are never replaced, by any name" {
+  run_as_written()
+  for name in ["one.csv", "two.csv", "marks.csv", "week/out.csv"] { Fs.files[name] = [1] }
+  before = copy Fs.files
+  (name, reason) =
+    each(("two.csv", "it's a file of readings"), ("marks.csv", "it's the marks file"))
+  kept: Path = if name == "two.csv" { "two.csv" } else { "marks.csv" }
+  file_details.make_symlink(kept, "soft")
+  file_details.make_hard_link(kept, "hard")
+  path: Path = match each(0..5) {
+    0 => kept
+    1 => "/here/{name}"
+    2 => "week/../{name}"
+    3 => "soft"
+    else => "hard"
+  }
+
+  expect save(one_event([]), path, ["one.csv", "two.csv"], "marks.csv") fails NotWritten { reason }
+  expect Fs.files == before
+}
+
+test "a marks file that's yet to be made keeps its place" {
+  run_as_written()
+  file_details.make_symlink("marks.csv", "soft")
+  file_details.make_symlink(".", "same")
+  (path, marks_in): (Path, Path) = match each(0..5) {
+    0 => ("marks.csv", "marks.csv")
+    1 => ("./marks.csv", "marks.csv")
+    2 => ("same/marks.csv", "marks.csv")
+    3 => ("soft", "marks.csv")
+    else => ("marks.csv", "soft")
+  }
+
+  expect save(one_event([]), path, [], marks_in) fails NotWritten { reason: "it's the marks file" }
+  expect not Fs.files.has("marks.csv")
+}
+
+test "a full disk leaves the old file, and no other" {
+  run_as_written()
+  Fs.files["out.csv"] = copy last_week.bytes
+  Fs.free_bytes = each(0, header.size)
+  expect save(one_event([]), "out.csv", [], none) fails NotWritten { .. }
+  expect Fs.files.keys() == ["out.csv"] and Fs.files["out.csv"] == last_week
+}
+
+test "a crash or a failing disk leaves the old events or the new ones" {
+  Fs.files["out.csv"] = copy last_week.bytes
+  state = one_event([])
+  simulate(() => sim.with_crashes(() => {
+    save(state, "out.csv", ["post.csv"], "marks.csv") catch _ { return }
+    expect Fs.files["out.csv"] == format(state)
+  }))
+
+  expect Fs.files["out.csv"] == last_week or Fs.files["out.csv"] == format(state)
+}
+
+test "so does a power cut at any point" {
+  run_as_written()
+  io.save("out.csv", last_week)
+  state = one_event([])
+  Disk.power_loss_after = each(0..10)
+  save(state, "out.csv", [], none) catch _ {}
+  Disk.restart(each(0..10))
+  expect Fs.files["out.csv"] == last_week or Fs.files["out.csv"] == format(state)
+}
+
+test "runs that write at the same time leave the whole of one's events" {
+  run_as_written()
+  states = ["a", "bb", "ccc"].map(note => {
+    one_event([Mark { start: at(5.0), end: at(6.0), kind: :quake, note }])
+  })
+
+  _ = tasks.map(states, states.size, state => save(state, "out.csv", [], none))
+  expect states.any(state => Fs.files["out.csv"] == format(state))
 }
