@@ -19,6 +19,7 @@ const help = """
   LISTS
   Tab  marks, events or changes            ↑ ↓ Enter  go to one
   w    the whole explanation
+  x    write the events to the --events file
 
   THRESHOLDS
   1-8  choose one      + -  change it

@@ -1,4 +1,4 @@
-// tremor [FILE...] [--marks FILE]
+// tremor [FILE...] [--marks FILE] [--events PATH]
 //
 // Replays ground vibration readings through an earthquake detector.
 import cli
@@ -9,6 +9,7 @@ import terminal
 import extra/term_ui as ui
 import ./app { App }
 import ./bands { Band, Cut }
+import ./events_file
 import ./fills { Fills }
 import ./keeper
 import ./loader { BadReadings, Loader, Source }
@@ -24,6 +25,7 @@ import ./view
 data Options {
   files: List<cli.File>,
   marks: cli.File?,                // the CSV that your marks are loaded from and saved in
+  events: cli.File?,               // the CSV that the key x writes the events to
   fill: List<Text>,                // a value that means no reading, at all stations or at NAME
   trigger: Ratio = usual.trigger,  // the ratio of the averages above which a station triggers
   release: Ratio = usual.release,  // the ratio at which its trigger ends
@@ -38,7 +40,11 @@ data Options {
     bands.are_in_order(low, high), "--low must be below --high"
 
 Options is cli.Cli {
-  files as "FILE", fill as "--fill [NAME=]VALUE", low as "--low HERTZ", high as "--high HERTZ"
+  files as "FILE",
+  events as "--events PATH",
+  fill as "--fill [NAME=]VALUE",
+  low as "--low HERTZ",
+  high as "--high HERTZ"
 }
 
 const usual = Thresholds {}
@@ -143,15 +149,28 @@ fn print_marks(state: State) {
   Console.print(marks_file.format(state.shown.marked.value).trim_end())
 }
 
+// Returns the notice. After a failure the analyst can carry on, and try again.
+fn write_events(shown: App, options: Options) -> Text {
+  file = options.events else return "Give --events PATH to write them"
+  readings = options.files.map(it => it.path())
+  events_file.save(shown, file.path(), readings, options.marks?.path()) catch e {
+    return "Events not written: {file.text()}: {e.reason}"
+  }
+
+  count = shown.count(:events)
+  "Wrote {count} event{if count == 1 { "" } else { "s" }}"
+}
+
 // How long the program has to finish after a signal such as SIGTERM.
 const time_to_stop = 5s
 
 // Takes over the terminal, runs the view until it ends, and then puts the terminal back.
-fn run_on_screen(edit state: State, marks_in: cli.File?) -> ui.Ending {
+fn run_on_screen(edit state: State, options: Options) -> ui.Ending {
   (ending, received) = terminal.full_screen(time_to_stop, screen => with ScreenIo = screen.io() {
     ui.run(edit state, (edit draft, edit provider) => with ui.View = edit provider {
       view.show(edit draft.shown)
-      if marks_in is some(file) { autosave(edit draft, file) }
+      if ui.is_pressed(:char('x')) { draft.shown.notice = write_events(draft.shown, options) }
+      if options.marks is some(file) { autosave(edit draft, file) }
     })
   })
 
@@ -168,7 +187,7 @@ fn main() -> u8 {
   options = cli.read<Options>("tremor") catch e { return cli.report(e) }
   shown = start(options) catch e { return complain(2, e.message) }
   var state = State { shown, saved: shown.marked }
-  code: u8 = match run_on_screen(edit state, options.marks) {
+  code: u8 = match run_on_screen(edit state, options) {
     :quit => 0
     :interrupted => 130  // as a shell reports Ctrl-C
   } catch e {

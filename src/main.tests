@@ -4,6 +4,7 @@ import sockets { FakeSignals }
 import system { FakeDisk, FakeEnv, FakeLog, FakeStdin, FakeStdout }
 import tasks
 import unix { FakeTerminal }
+import extra/tui
 import ./detection { Status }
 import ./report
 import ./scenes { at }
@@ -563,4 +564,155 @@ test "a cut's option is off or any tenth, and the keys go on from there" {
 
   var state = opened(options)
   expect press(edit state, keys).contains(shown)
+}
+
+const header = "event,start,declared,end,stations,kind,note\n"
+
+const both_events =
+  header + "1,60.29,60.29,63.56,A;B;C,quake,\"felt, faintly\"\n2,90.23,90.23,93.57,A;B;C,noise,\n"
+
+const last_week = "{header}1,1,2,3,OLD,,\n2,4,5,6,OLD,,\n"
+const usual_files = "post.csv --marks marks.csv --events out.csv"
+
+fn write_post() {
+  Sheet {}.write(time => quake_and_truck(time))
+  Fs.files["marks.csv"] =
+    copy "start,end,kind,note\n60,63,quake,\"felt, faintly\"\n90,93,noise,\n".bytes
+}
+
+// The screen at 80 by 24, and what out.csv holds.
+data Seen { screen: Text, written: Text? }
+
+fn seen_after(delay: Duration) -> Seen {
+  _ = tasks.sleep(delay)
+  var pane = tui.Pane.new(80, 24, 0)
+  _ = pane.push(Stdout.out)
+  Seen { screen: pane.frame(0).text(), written: Fs.files.get("out.csv")?.utf8_lossy() }
+}
+
+// Runs main, types one run of keys each second and then q, and returns what was seen after each.
+fn run_typing(arguments: Str, keys: [Text]) -> List<Seen> {
+  Env.arguments = arguments.words().map(word => Text(word))
+  for index, run in keys + ["q"] { Stdin.after(1s * index + 100ms, run) }
+  (code, seen) = tasks.all(() => main(), () => keys.map(_ => seen_after(1s)))
+  expect code == 0
+  seen
+}
+
+test "x writes the events, and leaves the replay and the selection where they are" {
+  run_as_written()
+  write_post()
+  seen = run_typing(usual_files, ["\x1b[H", "x"])
+  expect seen[0].written is none and seen[0].screen.contains("00:00:00.00")
+  expect seen[1].written == both_events and seen[1].screen.ends_with("Wrote 2 events")
+  expect seen[1].screen.lines()[..23] == seen[0].screen.lines()[..23]
+}
+
+test "each press writes the events of the present thresholds, even among other keys" {
+  run_as_written()
+  write_post()
+  seen = run_typing(usual_files, ["x8---", "x", "rx"])
+  expect seen[0].written == both_events and seen[0].screen.contains("8:high 10 Hz")
+  expect seen[1].written == "{header}1,60.31,60.31,63.59,A;B;C,quake,\"felt, faintly\"\n"
+  expect seen[1].screen.ends_with("Wrote 1 event") and seen[1].screen.contains("lost   noise")
+  expect seen[2].written == both_events
+}
+
+test "x and then q at once still writes the events" {
+  run_as_written()
+  write_post()
+  expect run_typing(usual_files, ["x{each("q", "?xqq")}"])[0].written == both_events
+}
+
+test "no events replace last week's" {
+  run_as_written()
+  write_post()
+  Fs.files["out.csv"] = copy last_week.bytes
+  seen = run_typing("{usual_files} --trigger 100", ["x"])
+  expect seen[0].written == header and seen[0].screen.ends_with("Wrote 0 events")
+}
+
+test "an event's stations are named once each, by their first triggers, and its dates stay dates" {
+  run_as_written()
+  loud: List<List<(Int, Int)>> = [
+    [(6150, 6250)],
+    [(6000, 6050), (6350, 6400)],
+    [(6150, 6250)],
+    [(6400, 6500)],
+    [],
+  ]
+  var text = "time,A,B,C,D,E\n"
+  for step in 0..12_000 {
+    cells = loud.map(spans => {
+      size = if spans.any(((from, to)) => from <= step < to) { 100.0 } else { 10.0 }
+      wave(size, 4.0, F64(step) / 100.0).to_fixed(6)
+    })
+
+    clock = "06:0{step / 6000}:{(step / 100 % 60).zero_pad(2)}.{(step % 100).zero_pad(2)}"
+    text.add("2027-01-06T{clock}Z,{cells.join(",")}\n")
+  }
+
+  Fs.files["post.csv"] = text.into_bytes()
+  expect run_typing("post.csv --events out.csv", ["x"])[0].written
+    == header
+      + "1,2027-01-06T06:01:00.290Z,2027-01-06T06:01:01.790Z,2027-01-06T06:01:05.820Z,B;A;C;D,,\n"
+}
+
+test "an x in a note writes nothing, and the new mark is in the next file" {
+  run_as_written()
+  write_post()
+  (note, rest) = each(("mnext to \"x\"\r", "x"), ("mnext to \"x\"", "\rx"))
+  seen = run_typing("post.csv --events out.csv", [note, rest])
+  expect seen[0].written is none
+  expect seen[1].written
+    == header
+      + "1,60.29,60.29,63.56,A;B;C,quake,\"next to \"\"x\"\"\"\n2,90.23,90.23,93.57,A;B;C,,\n"
+}
+
+test "without x, or with one in a dialog, the file is left alone" {
+  run_as_written()
+  write_post()
+  if each(false, true) { Fs.files["out.csv"] = copy last_week.bytes }
+  before = copy Fs.files
+  _ = run_typing(usual_files, [each("+k", "?xq", "wxq", "dx\x1b")])
+  expect Fs.files == before
+}
+
+test "without --events, x asks for it" {
+  run_as_written()
+  expect run_typing("", ["x"])[0].screen.ends_with("Give --events PATH to write them")
+  expect Fs.files.is_empty()
+}
+
+const not_written = "Events not written: week/out.csv: no such file or folder"
+
+test "events that can't be written say why, and don't change the exit code" {
+  run_as_written()
+  expect run_typing("--events week/out.csv", ["x"])[0].screen.ends_with(not_written)
+}
+
+test "events that can't be written can be tried again" {
+  run_as_written()
+  write_post()
+  arguments = "post.csv --marks marks.csv --events week/out.csv"
+  (seen, _) = tasks.all(
+    () => run_typing(arguments, ["x", "x"]),
+    () => {
+      _ = tasks.sleep(1s)
+      io.make_folders("week")
+    },
+  )
+
+  expect seen[0].screen.ends_with(not_written) and seen[1].screen.ends_with("Wrote 2 events")
+  expect Fs.files["week/out.csv"] == both_events
+}
+
+test "x doesn't write over the readings or the marks" {
+  run_as_written()
+  write_post()
+  before = copy Fs.files
+  (file, reason) = each(("./post.csv", "a file of readings"), ("marks.csv", "the marks file"))
+  seen = run_typing("post.csv --marks marks.csv --events {file}", ["x"])
+  expect seen[0].screen.ends_with("Events not written: {file}: it's {reason}")
+  expect Fs.files == before
 }

@@ -36,7 +36,7 @@ fn list_rows(rows: Int) -> Size {
   min(((rows + 1) / 3).clamp(3, 7) + max(rows - 30, 0) / 4, 12)
 }
 
-// Returns false if the key means nothing.
+// Returns false if the key means nothing here. x is left to main, which has the files.
 fn press(edit state: App, key: Key, mods: Mods) -> Bool {
   if mods.has_ctrl or mods.has_alt { return false }
   state.notice.clear()

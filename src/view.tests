@@ -343,6 +343,7 @@ test "w shows an explanation that the screen had no room for" {
 
 test "the help scrolls to its end, and closes" {
   expect screen_after("?").contains("next or previous trigger")
+  expect screen_after("?").contains("x    write the events")
   expect screen_after("?{end}").contains("warming up after one")
   expect screen_after("?q") == screen_after("")
 }
