@@ -49,6 +49,8 @@ pub type App {
   pub draft_note: Text = "",
   // A message that's shown until the next key.
   pub notice: Text = "",
+  // The same for writing the events. It's kept apart, so that saving the marks can't replace it.
+  pub events_notice: Text = "",
 }
   claim @readings.start <= @now <= @readings.end
   // What's shown was detected from these readings.
@@ -226,6 +228,10 @@ fn App.choose(edit self, tab: Tab, index: Size) {
   if @explained == subject { return }
   @explanation = report.about(subject, @readings.value, @baseline.value, @found.value)
   @explained = subject
+}
+
+pub fn App.notices(self) -> Text {
+  [@events_notice, @notice].filter(text => not text.is_empty()).join(". ")
 }
 
 pub fn App.open(edit self, dialog: Dialog) {

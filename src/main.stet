@@ -169,7 +169,10 @@ fn run_on_screen(edit state: State, options: Options) -> ui.Ending {
   (ending, received) = terminal.full_screen(time_to_stop, screen => with ScreenIo = screen.io() {
     ui.run(edit state, (edit draft, edit provider) => with ui.View = edit provider {
       view.show(edit draft.shown)
-      if ui.is_pressed(:char('x')) { draft.shown.notice = write_events(draft.shown, options) }
+      if ui.is_pressed(:char('x')) {
+        draft.shown.events_notice = write_events(draft.shown, options)
+      }
+
       if options.marks is some(file) { autosave(edit draft, file) }
     })
   })

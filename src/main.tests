@@ -716,3 +716,33 @@ test "x doesn't write over the readings or the marks" {
   expect seen[0].screen.ends_with("Events not written: {file}: it's {reason}")
   expect Fs.files == before
 }
+
+test "saving a new mark doesn't take away the notice from x, but the next key does" {
+  run_as_written()
+  write_post()
+  seen = run_typing(usual_files, ["\x1b[Hmnew\rx", "."])
+  expect seen[0].screen.ends_with("Wrote 2 events") and not seen[1].screen.contains("Wrote")
+  expect Fs.files["marks.csv"].contains("new")
+}
+
+test "on a full disk, it says both that the events weren't written and that the marks weren't saved" {
+  run_as_written()
+  Fs.free_bytes = 0
+  Env.arguments = ["--marks", "marks.csv", "--events", "out.csv"]
+  Stdin.after(100ms, "mnew\rx")
+  Stdin.after(2s, "q")
+  (code, seen) = tasks.all(() => main(), () => seen_after(1s))
+  why = "{system.FsError.full}"
+  expect code == 1 and seen.written is none
+  expect seen.screen.words()
+    .list()
+    .join(" ")
+    .ends_with("Events not written: out.csv: {why}. Marks not saved: marks.csv: {why}")
+}
+
+test "why the events weren't written can be read whole, whatever the path's length or letters" {
+  run_as_written()
+  path = "{each("w", "週").repeat(each(1, 10, 20, 60))}/o"
+  shown = run_typing("--events {path}", ["x"])[0].screen.words().list().join("")
+  expect shown.ends_with("Eventsnotwritten:{path}:nosuchfileorfolder")
+}

@@ -40,6 +40,7 @@ fn list_rows(rows: Int) -> Size {
 fn press(edit state: App, key: Key, mods: Mods) -> Bool {
   if mods.has_ctrl or mods.has_alt { return false }
   state.notice.clear()
+  state.events_notice.clear()
   match key {
     :left => state.step(if mods.has_shift { -1s } else { -100ms })
     :right => state.step(if mods.has_shift { 1s } else { 100ms })
@@ -118,12 +119,13 @@ fn footer(state: App, columns: Size) {
   ui.styled_text(first, wraps: false)
   if not second.is_empty() { second.push(Run { text: " " }) }
   room = max(columns - width(second), 0)
-  if state.notice.char_count() <= room {
-    return ui.styled_text(second + [status(state, room)], wraps: false)
+  notice = state.notices()
+  if tui.display_width(notice) <= room {
+    return ui.styled_text(second + [status(notice, room)], wraps: false)
   }
 
   if not second.is_empty() { ui.styled_text(second, wraps: false) }
-  ui.text(state.notice, style: palette.strong)
+  ui.text(notice, style: palette.strong)
 }
 
 fn width(runs: [Run]) -> Int { runs.sum(run => run.text.char_count()) }
@@ -146,8 +148,8 @@ const hints: List<Text> = [
 ]
 
 // The notice, or else the fullest hint that there's room for.
-fn status(state: App, room: Int) -> Run {
-  if not state.notice.is_empty() { return Run { text: state.notice, style: palette.strong } }
+fn status(notice: Str, room: Int) -> Run {
+  if not notice.is_empty() { return Run { text: notice, style: palette.strong } }
   Run {
     text: hints.first_where(hint => hint.char_count() <= room) else "? help  q quit",
     style: palette.faint,
