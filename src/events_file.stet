@@ -8,22 +8,24 @@ import ./times
 
 const columns: List<Text> = ["event", "start", "declared", "end", "stations", "kind", "note"]
 
-pub data NotWritten { reason: Text }
+pub data NotWritten { message: Text }
 
 // Replaces the file, all at once, unless it's one of the analyst's readings or her marks.
 pub fn save(state: App, path: Path, readings: [Path], marks_in: Path?) {
   {
     for file in readings {
-      if io.is_same_file(path, file) { fail NotWritten { reason: "it's a file of readings" } }
+      if io.is_same_file(path, file) {
+        fail NotWritten { message: "{path}: it's a file of readings" }
+      }
     }
 
     if marks_in is some(file) and (io.is_same_file(path, file) or leads_to_same_place(path, file)) {
-      fail NotWritten { reason: "it's the marks file" }
+      fail NotWritten { message: "{path}: it's the marks file" }
     }
 
     io.save(path, format(state))
   } catch io.Error(problem) {
-    fail NotWritten { reason: "{problem.reason}" }
+    fail NotWritten { message: problem.unquoted() }
   }
 }
 

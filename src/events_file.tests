@@ -81,7 +81,10 @@ test "the readings and the marks are never replaced, by any name" {
     else => "hard"
   }
 
-  expect save(one_event([]), path, ["one.csv", "two.csv"], "marks.csv") fails NotWritten { reason }
+  expect save(one_event([]), path, ["one.csv", "two.csv"], "marks.csv") fails NotWritten {
+    message: "{path}: {reason}",
+  }
+
   expect Fs.files == before
 }
 
@@ -97,8 +100,23 @@ test "a marks file that's yet to be made keeps its place" {
     else => ("marks.csv", "soft")
   }
 
-  expect save(one_event([]), path, [], marks_in) fails NotWritten { reason: "it's the marks file" }
+  expect save(one_event([]), path, [], marks_in) fails NotWritten {
+    message: "{path}: it's the marks file",
+  }
+
   expect not Fs.files.has("marks.csv")
+}
+
+test "readings that can't be looked at might be the same file, so the failure names them" {
+  run_as_written()
+  Fs.files["old/post.csv"] = [1]
+  Fs.files["out.csv"] = copy last_week.bytes
+  file_details.chmod("old", 0)
+  expect save(one_event([]), "out.csv", ["old/post.csv"], none) fails NotWritten {
+    message: "old/post.csv: {system.FsError.denied}",
+  }
+
+  expect Fs.files["out.csv"] == last_week
 }
 
 test "a full disk leaves the old file, and no other" {

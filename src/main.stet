@@ -154,7 +154,7 @@ fn write_events(shown: App, options: Options) -> Text {
   file = options.events else return "Give --events PATH to write them"
   readings = options.files.map(it => it.path())
   events_file.save(shown, file.path(), readings, options.marks?.path()) catch e {
-    return "Events not written: {file.text()}: {e.reason}"
+    return "Events not written: {e.message}"
   }
 
   count = shown.count(:events)
