@@ -21,6 +21,22 @@ fn station_count(onsets: [Onset]) -> Size {
   Set.of(onsets.map(onset => onset.station)).size
 }
 
+// Each station once, in the order of their first triggers.
+fn stations_in_order(onsets: [Onset]) -> List<Size> {
+  claim result.size == stations_of(onsets).size()
+  claim every station: Size {
+    result.has(station) == any it in onsets { it.station == station }
+  }
+
+  claim every a in 0..result.size, b in a + 1..result.size, j in 0..onsets.size {
+    if onsets[j].station == result[b] {
+      any i in 0..j { onsets[i].station == result[a] }
+    }
+  }
+
+  Set.of(onsets.map(onset => onset.station)).keys()
+}
+
 pub type Catalog {
   pub readonly window: Span,
   pub readonly needed: StationCount,
@@ -125,6 +141,16 @@ pub fn Catalog.count_at(self, now: Moment) -> Size {
 pub fn Catalog.group_of(self, trigger: Size) -> Size? {
   index = @groups.partition_point(group => group.end <= trigger)
   if (try @groups.get(index)).first <= trigger { index } else { none }
+}
+
+// The stations that have a trigger in the event at this position.
+pub fn Catalog.stations_in(self, index: Size) -> List<Size> {
+  claim result == stations_in_order(@onsets[@groups[index].first..@groups[index].end])
+  claim result.size >= @needed
+
+  group = @groups[index]
+  proof a_part_has_no_more(@onsets, group.first, group.first, group.deciding + 1, group.end)
+  stations_in_order(@onsets[group.first..group.end])
 }
 
 // When enough stations trigger within the window, the event isn't kept waiting.

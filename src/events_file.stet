@@ -3,7 +3,6 @@ import csv
 import file_details
 import io
 import ./app { App }
-import ./detection { Detection }
 import ./times
 
 const columns: List<Text> = ["event", "start", "declared", "end", "stations", "kind", "note"]
@@ -12,6 +11,20 @@ pub data NotWritten { message: Text }
 
 // Replaces the file, all at once, unless it's one of the analyst's readings or her marks.
 pub fn save(state: App, path: Path, readings: [Path], marks_in: Path?) {
+  // Nothing is written but this state's events, and only by a save, which is all or nothing.
+  claim never uses files except [files.read, io.save]
+  claim before io.save(to, bytes, _) { to == path and bytes == format(state).bytes }
+  claim if succeeds { io.save returned _ }
+
+  // The readings and the marks are never written over.
+  claim before io.save(to, _, _) {
+    every file in readings { io.is_same_file(to, file) returned false }
+  }
+
+  claim before io.save(to, _, _) {
+    if marks_in is some(file) { io.is_same_file(to, file) returned false }
+  }
+
   {
     for file in readings {
       if io.is_same_file(path, file) {
@@ -39,7 +52,7 @@ fn format(state: App) -> Text {
   var out = csv.Writer.for_programs(',', line_ending: :lf)
   out.write_row(columns)
   for index, event in state.found.events {
-    names = stations_in(state.found.value, index).map(at => state.readings.stations[at].name)
+    names = state.found.grouping.stations_in(index).map(at => state.readings.stations[at].name)
     mark = state.mark_on(event)
     out.write_row([
       "{index + 1}",
@@ -53,10 +66,4 @@ fn format(state: App) -> Text {
   }
 
   out.take_text()
-}
-
-// The stations that have a trigger in this event, in the order of their first ones.
-fn stations_in(found: Detection, index: Size) -> List<Size> {
-  group = found.grouping.groups[index]
-  Set.of(found.triggers[group.first..group.end].map(trigger => trigger.station)).keys()
 }
