@@ -35,7 +35,7 @@ test "any note reads back as it was" (note: Text) {
 }
 
 test "untidy stations have the plain model's events, and its stations in each" (seed: u64) {
-  post = posts.post(seed)
+  post = posts.post(seed, has_band: each(false, true))
   (readings, triggers) = (post.recording(), model.triggers(post))
   var rows = csv.named_reader(format(App.new(readings, [], post.limits)), ',')
   for index, event in model.events(triggers, post.limits) {
