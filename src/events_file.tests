@@ -119,6 +119,23 @@ test "readings that can't be looked at might be the same file, so the failure na
   expect Fs.files["out.csv"] == last_week
 }
 
+test "a file that can't be read is left alone, though it could be written" {
+  run_as_written()
+  Fs.files["out.csv"] = copy last_week.bytes
+  file_details.chmod("out.csv", 0o200)
+  expect save(one_event([]), "out.csv", [], none) fails NotWritten {
+    message: "out.csv: {system.FsError.denied}",
+  }
+
+  expect Fs.files["out.csv"] == last_week
+}
+
+test "a folder is refused as one" {
+  run_as_written()
+  io.make_folders("week")
+  expect save(one_event([]), "week", [], none) fails NotWritten { message: "week: it's a folder" }
+}
+
 test "a full disk leaves the old file, and no other" {
   run_as_written()
   Fs.files["out.csv"] = copy last_week.bytes

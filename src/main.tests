@@ -1,4 +1,5 @@
 // These tests run the real main on a fake terminal. Time is simulated, so waiting takes no time.
+import file_details
 import math { tau }
 import sockets { FakeSignals }
 import system { FakeDisk, FakeEnv, FakeLog, FakeStdin, FakeStdout }
@@ -715,6 +716,50 @@ test "x doesn't write over the readings or the marks" {
   seen = run_typing("post.csv --marks marks.csv --events {file}", ["x"])
   expect seen[0].screen.ends_with("Events not written: {file}: it's {reason}")
   expect Fs.files == before
+}
+
+// The path was forgotten in `--events d*.csv`, so the first file of readings is taken for it.
+fn write_two_days() {
+  for file in ["d1.csv", "d2.csv"] { Sheet { file }.write(time => quake(time)) }
+}
+
+test "x doesn't write over readings or marks that this run wasn't given" {
+  run_as_written()
+  write_two_days()
+  file_details.make_symlink("d1.csv", "link")
+  before = copy Fs.files
+  file = each("d1.csv", "marks.csv", "link")
+  seen = run_typing("--events {file} d2.csv", ["x"])
+  expect Fs.files == before
+  expect seen[0].screen.ends_with("Events not written: {file}: it isn't a file of events")
+}
+
+test "whether x may replace the file is judged at each press" {
+  run_as_written()
+  write_two_days()
+  (seen, _) = tasks.all(
+    () => run_typing("--events d1.csv d2.csv", ["x", "x", "x", "x"]),
+    () => {
+      _ = tasks.sleep(1s)
+      io.save("d1.csv", "")
+      _ = tasks.sleep(2s)
+      io.copy_file("d2.csv", "d1.csv")
+    },
+  )
+
+  refusal = "Events not written: d1.csv: it isn't a file of events"
+  for at, notice in [refusal, "Wrote 1 event", "Wrote 1 event", refusal] {
+    expect seen[at].screen.ends_with(notice)
+  }
+
+  expect Fs.files["d1.csv"] == Fs.files["d2.csv"]
+}
+
+test "last week's events are replaced, even with a byte-order mark and CRLF" {
+  run_as_written()
+  write_post()
+  Fs.files["out.csv"] = "\u{feff}{last_week.replace("\n", "\r\n")}".into_bytes()
+  expect run_typing(usual_files, ["x"])[0].written == both_events
 }
 
 test "saving a new mark doesn't take away the notice from x, but the next key does" {
