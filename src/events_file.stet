@@ -2,12 +2,26 @@
 import csv
 import file_details
 import io
+import system { FileKind }
 import ./app { App }
 import ./times
 
 const columns: List<Text> = ["event", "start", "declared", "end", "stations", "kind", "note"]
+const header_line: Text = columns.join(",")
+const byte_order_mark = "\u{feff}"
 
 pub data NotWritten { message: Text }
+
+// Whether a file with these bytes is empty, or has the header as its first line.
+fn is_replaceable(contents: [u8]) -> Bool {
+  if contents.is_empty() { return true }
+  text = contents.strip_prefix(byte_order_mark) else contents
+  rest = text.strip_prefix(header_line) else return false
+  rest.is_empty() or rest.starts_with("\n") or rest.starts_with("\r\n")
+}
+
+// A save to anything else is refused or passes through it, and so replaces nothing.
+fn can_hold_data(kind: FileKind) -> Bool { kind is not :folder | :pipe | :socket | :char_device }
 
 // Replaces the file, all at once, unless it's one of the analyst's readings or her marks.
 pub fn save(state: App, path: Path, readings: [Path], marks_in: Path?) {
@@ -23,6 +37,16 @@ pub fn save(state: App, path: Path, readings: [Path], marks_in: Path?) {
 
   claim before io.save(to, _, _) {
     if marks_in is some(file) { io.is_same_file(to, file) returned false }
+  }
+
+  // Nor is anything else but a file of events, going by what this call found at the path.
+  claim before io.save(to, _, _) {
+    (any io.stat(at) returned found {
+      at == to and (found is not some(it) or not can_hold_data(it.kind))
+    })
+      or every contents: List<u8> {
+        if io.holds(to.display(), contents) { is_replaceable(contents) }
+      }
   }
 
   {

@@ -119,6 +119,49 @@ test "readings that can't be looked at might be the same file, so the failure na
   expect Fs.files["out.csv"] == last_week
 }
 
+// A file is made of these, in any order. Its first line is the header only by chance.
+const pieces: List<Text> = [
+  "event,start,declared,end,stations,kind,note",
+  "\n",
+  "\r",
+  "\u{feff}",
+  "event,start",
+  ",felt",
+  " ",
+  "time,A,B,C\n0,1,2,3",
+]
+
+test "a file is replaced exactly when it's empty or its first line is the header" (
+  choices: List<u8>,
+) {
+  run_as_written()
+  text = each("", "\u{feff}")
+    + each("", pieces[0])
+    + choices.map(choice => pieces[choice % pieces.size]).join("")
+  Fs.files["out.csv"] = copy text.bytes
+  state = one_event([])
+  (line, rest) = text.trim_prefix("\u{feff}").cut('\n')
+  if text.is_empty() or line == pieces[0] or (line == "{pieces[0]}\r" and rest is not none) {
+    save(state, "out.csv", [], none)
+    expect Fs.files["out.csv"] == format(state)
+  } else {
+    expect save(state, "out.csv", [], none) fails NotWritten {
+      message: "out.csv: it isn't a file of events",
+    }
+
+    expect Fs.files["out.csv"] == text
+  }
+}
+
+test "readings are left alone even if the disk fails as they're looked at" {
+  Fs.files["out.csv"] = copy "time,A\n0,1\n".bytes
+  simulate(() => {
+    save(one_event([]), "out.csv", [], none) catch _ {}
+  })
+
+  expect Fs.files["out.csv"] == "time,A\n0,1\n"
+}
+
 test "a file that can't be read is left alone, though it could be written" {
   run_as_written()
   Fs.files["out.csv"] = copy last_week.bytes
