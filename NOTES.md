@@ -1,7 +1,7 @@
 # Notes
 
 ## Open questions
-- Should `x` replace the `--events` file even if it's the `--marks` file or a file of readings? The ticket says that it replaces whatever is there, but that would break rule 7. So the rule wins: nothing is written, and the notice says why.
+None.
 
 ## Rules that must always hold
 1. An event needs the required number of different stations to trigger within the window. One station that triggers again and again is still one station.
@@ -19,6 +19,7 @@
 13. With both cuts off, every answer is as it was before there were bands, and about as fast, whichever bands I tried first.
 14. The events file has exactly the events that were listed when I pressed `x`. Nothing is written to it until I do.
 15. If writing the events fails or is interrupted, the file is as it was or complete, never half written.
+16. `x` never replaces a file that has anything in it, unless it's a file of events.
 
 ## Other rules
 - Motion is a reading's signed distance from a resting level that follows the last second or so, by the readings' own times. It goes through each cut that's on, and shaking is the size of what comes out. Gaps and filler are judged from the readings as recorded.
@@ -58,6 +59,8 @@
 - A marks file with any other column is refused, since saving would drop it. So is one that's also given as readings.
 - An event that several marks match is named by the one that starts first, in the list and in the events file.
 - Names and notes go into the events file unaltered, even a station's name that has a `;`.
-- `x` writes nothing if the events file is a file of readings or the marks file, by any name or link, even if the marks file hasn't been made yet. That's judged at each press.
+- `x` writes nothing if the events file is a file of readings or the marks file, by any name or link, even if the marks file hasn't been made yet. That refusal comes before any other, and all are judged at each press.
+- A file of events has exactly the header as its first line, after at most one byte-order mark, and then LF, CRLF or nothing. A file with only a byte-order mark or a blank line isn't empty.
+- `x` refuses a folder or a named pipe without reading it. A device that stores nothing, such as /dev/null, is written to, and a disk is judged like a file.
 - The notice from `x` stays until the next key. If the marks can't be saved meanwhile, that notice follows it.
 - It exits with 2 for a bad option or file, 1 if there's no terminal or the marks can't be saved, and 130 after Ctrl-C. Events that can't be written don't change that.

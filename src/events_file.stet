@@ -23,7 +23,8 @@ fn is_replaceable(contents: [u8]) -> Bool {
 // A save to anything else is refused or passes through it, and so replaces nothing.
 fn can_hold_data(kind: FileKind) -> Bool { kind is not :folder | :pipe | :socket | :char_device }
 
-// Replaces the file, all at once, unless it's one of the analyst's readings or her marks.
+// Replaces the file, all at once, unless it's one of the analyst's readings or her marks, or has
+// anything but events in it.
 pub fn save(state: App, path: Path, readings: [Path], marks_in: Path?) {
   // Nothing is written but this state's events, and only by a save, which is all or nothing.
   claim never uses files except [files.read, io.save]
@@ -60,10 +61,23 @@ pub fn save(state: App, path: Path, readings: [Path], marks_in: Path?) {
       fail NotWritten { message: "{path}: it's the marks file" }
     }
 
+    if not may_replace(path) {
+      fail NotWritten { message: "{path}: it isn't a file of events" }
+    }
+
     io.save(path, format(state))
   } catch io.Error(problem) {
     fail NotWritten { message: problem.unquoted() }
   }
+}
+
+// Only the start is read, since the file may be days of readings. Reading a pipe would wait.
+fn may_replace(path: Path) -> Bool {
+  found = io.stat(path) else return true
+  if not can_hold_data(found.kind) { return true }
+  var start = List.filled(byte_order_mark.size + header_line.size + "\r\n".size, u8(0))
+  size = io.open(path).read_at(0, edit start)
+  is_replaceable(start[..size])
 }
 
 // This holds even for a file that hasn't been made yet, as the marks file may not have.
