@@ -356,7 +356,7 @@ fn quake_and_truck(time: F64) -> F64 {
 
 fn swell(time: F64) -> F64 { wave(300.0, 0.2, time) }
 
-// Two minutes in which these stations have the same readings. Times have `places` decimal places.
+// Two minutes of these stations' readings. Times have `places` decimal places.
 data Sheet {
   file: Text = "post.csv",
   names: Text = "A,B,C",
@@ -365,14 +365,17 @@ data Sheet {
   first_row: Int = 0,
 }
 
-fn Sheet.write(self, reading: fn(F64) -> F64?) {
+// Every station has the same readings.
+fn Sheet.write(self, reading: fn(F64) -> F64?) { @write_each((_, time) => reading(time)) }
+
+fn Sheet.write_each(self, reading: fn(Str, F64) -> F64?) {
   var text = "time,{@names}\n"
   for step in @first_row..120 * @rate {
     time = F64(step) / F64(@rate)
-    cell = if reading(time) is some(value) { value.to_fixed(6) } else { "" }
+    cells = @names.split(',').map(name => reading(name, time)?.to_fixed(6) else "")
 
     // A time that's halfway is rounded up.
-    text.add("{(time + 1e-9).to_fixed(@places)}{",{cell}".repeat(@names.count(",") + 1)}\n")
+    text.add("{(time + 1e-9).to_fixed(@places)},{cells.join(",")}\n")
   }
 
   Fs.files[@file] = text.into_bytes()
@@ -790,4 +793,77 @@ test "why the events weren't written can be read whole, whatever the path's leng
   path = "{each("w", "週").repeat(each(1, 10, 20, 60))}/o"
   shown = run_typing("--events {path}", ["x"])[0].screen.words().list().join("")
   expect shown.ends_with("Eventsnotwritten:{path}:nosuchfileorfolder")
+}
+
+fn wave_between(from: F64, to: F64, size: F64, hertz: F64, time: F64) -> F64 {
+  if from <= time < to { wave(size, hertz, time) } else { 0.0 }
+}
+
+// A quake at A, B and C from 54 s overlaps one from 60 s, which is felt at the stations
+// `second_at`.
+fn write_two_quakes(first_hertz: F64, second_hertz: F64, second_at: Str = "DEF") {
+  Sheet { names: "A,B,C,D,E,F" }.write_each((name, time) => {
+    first = if "ABC".contains(name) {
+      wave_between(54.0, 62.0, 100.0, first_hertz, time)
+    } else {
+      0.0
+    }
+
+    second = if second_at.contains(name) {
+      wave_between(60.0, 63.0, 100.0, second_hertz, time)
+    } else {
+      0.0
+    }
+
+    wave(10.0, 8.0, time) + wave(10.0, 1.0, time) + first + second
+  })
+}
+
+fn changes_after(edit state: App, keys: Str) -> List<(Text, Moment)> {
+  _ = press(edit state, keys)
+  state.differences.value.map(change => (Text(change.word()), change.event().start))
+}
+
+test "a quake that a band removes is lost, and not merged into the next" {
+  run_as_written()
+  write_two_quakes(1.0, 8.0)
+  var state = opened("post.csv")
+  expect state.found.events.map(event => event.start) == [at(54.32), at(60.33)]
+  expect changes_after(edit state, "7+++++") == [("lost", at(54.32))]
+  for name in ["A", "B", "C"] {
+    expect state.explanation.contains("\n{name}       peak 1.08×, but 8.41× without the band")
+  }
+
+  expect changes_after(edit state, "k-----") == [("gained", at(54.32))]
+}
+
+test "it's lost even if its stations go on to trigger in the next" {
+  run_as_written()
+  write_two_quakes(1.0, 8.0, second_at: "ABCDEF")
+  var state = opened("post.csv")
+  expect changes_after(edit state, "7+++++") == [("lost", at(54.32))]
+}
+
+test "a quake that a band removes isn't merged into the one before either" {
+  run_as_written()
+  write_two_quakes(8.0, 1.0)
+  var state = opened("post.csv")
+  expect changes_after(edit state, "7+++++") == [("lost", at(60.32))]
+  expect state.explanation.contains("this event is gone: no station triggered.")
+  expect state.explanation.count("without the band") == 3
+}
+
+test "a quake whose triggers join an earlier event is merged" {
+  run_as_written()
+  write_two_quakes(1.0, 8.0)
+  var state = opened("post.csv")
+  expect changes_after(edit state, "5++++") == [("merged", at(60.33))]
+}
+
+test "so is one through which the earlier triggers stay on" {
+  run_as_written()
+  steps = [(60.0, 10.0), (61.0, 100.0), (66.0, 25.0), (67.0, 400.0)]
+  Sheet {}.write(time => wave(steps.first_where(((end, _)) => time < end)?.1 else 10.0, 4.0, time))
+  var state = opened("post.csv")
+  expect changes_after(edit state, "2-------") == [("merged", at(66.18))]
 }
