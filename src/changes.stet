@@ -192,6 +192,18 @@ pub proof fn a_split_or_merge_takes_two(piece: Event, whole: Event, own: [Event]
   claim any other in own { other != piece and overlap(other, whole) }
 }
 
+// What's listed as merged or split is still there on the other side. It's detected at that time, or
+// the event that it's said to be part of has one of its stations triggered within 2 s of when it
+// did.
+pub proof fn a_piece_is_still_there(before: [Event], after: [Event], piece: Event, whole: Event) {
+  require are_apart(before), are_apart(after)
+  require between(before, after).has(:merged(piece, whole))
+    or between(before, after).has(:split(piece, whole))
+  claim is_detected_in([whole], piece) or any own in piece.triggers, other in whole.triggers {
+    own.station == other.station and own.start < other.end and other.start - own.start <= 2s
+  }
+}
+
 fn departures(before: [Event], after: [Event]) -> List<Change> {
   proved require are_apart(before) and are_apart(after)
   claim every it: Change { result.has(it) == (went(it) and happened(it, before, after)) }

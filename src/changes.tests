@@ -1,11 +1,12 @@
-import ./detection { Detection }
+import ./detection { Detection, Trigger }
 import ./made_up
 import ./scenes { Second, generated_rows, quick, scene }
 import ./thresholds { Thresholds }
 
-fn span(from: Int, to: Int) -> Event {
-  start = Moment.from_seconds(from)
-  Event { start, declared: start, end: Moment.from_seconds(to) }
+// An event that's one station's trigger.
+fn span(from: Int, to: Int, station: Size = 0) -> Event {
+  (start, end) = (Moment.from_seconds(from), Moment.from_seconds(to))
+  Event { start, declared: start, end, triggers: [Trigger { station, start, end, is_cut: false }] }
 }
 
 test "an event that only moves a little hasn't changed" {

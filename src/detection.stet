@@ -12,7 +12,7 @@ pub data Trigger { station: Size, start: Moment, end: Moment, is_cut: Bool }
 
 // An event starts with its first trigger, and is `declared` once enough stations have agreed. It
 // lasts until all of its triggers have ended, or the next event starts.
-pub data Event { start: Moment, declared: Moment, end: Moment }
+pub data Event { start: Moment, declared: Moment, end: Moment, triggers: List<Trigger> }
 
 // Whether the rule for the two averages starts a trigger at this time.
 pub spec fn begins_in(stretch: Stretch, limits: Thresholds, time: Moment) -> Bool {
@@ -78,6 +78,10 @@ pub type Detection {
   claim every index, event in @events {
     event.start == @grouping.onsets[@grouping.groups[index].first].time
       and event.declared == @grouping.onsets[@grouping.groups[index].deciding].time
+  }
+
+  claim every index, event in @events {
+    event.triggers == @triggers[@grouping.groups[index].first..@grouping.groups[index].end]
   }
 
   claim every event in @events { event.start <= event.declared < event.end }
@@ -230,10 +234,16 @@ fn grouped(triggers: [Trigger], limits: Thresholds) -> Catalog {
 
 fn event_at(grouping: Catalog, triggers: [Trigger], index: Size) -> Event {
   group = grouping.groups[index]
+  own = triggers[group.first..group.end]
   var end = triggers[group.first].end
-  for trigger in triggers[group.first..group.end] { end = max(end, trigger.end) }
+  for trigger in own { end = max(end, trigger.end) }
   if grouping.groups.get(index + 1) is some(next) { end = min(end, triggers[next.first].start) }
-  Event { start: triggers[group.first].start, declared: triggers[group.deciding].start, end }
+  Event {
+    start: triggers[group.first].start,
+    declared: triggers[group.deciding].start,
+    end,
+    triggers: own,
+  }
 }
 
 // A station's triggers that are on at any time from `from` through `to`.
