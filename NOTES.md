@@ -45,7 +45,8 @@ None.
 - Stations agree by when their triggers begin. The window opens at the earliest free trigger and includes its far edge, and later triggers join the event until it closes.
 - An event lasts until its last trigger ends or the next event starts. An event with nothing on the other side that overlaps it is lost or gained.
 - An old and a new event coincide unless one starts over 2 s after the other was declared. Of the events that overlap one, the nearest is one that coincides, if any does, and then the one with the closest start.
-- Two events that are each other's nearest are the same event if they coincide, and otherwise one is lost and the other gained. Any other that overlaps is split from, or merged into, its nearest.
+- Two events that are each other's nearest are the same event if they coincide, and otherwise one is lost and the other gained. Any other that overlaps is split from, or merged into, its nearest if they coincide, or if that took in one of its triggers. Otherwise it's gained or lost.
+- An event took in a trigger if it has one at the same station that's on when that one began, or begins at most 2 s later.
 - A gained or lost event is explained up to its own end, so its peaks can differ from those of a mark on it.
 - Changes are measured from the thresholds at the start, or those last kept with `k`. Thresholds aren't saved.
 - A mark matches an event if any of the time from that event's first trigger to its declaration is in the mark or the 2 s before it.

@@ -1,7 +1,9 @@
 // What became of the events when the thresholds changed.
 //
 // An event's counterpart in the other list is the nearest one that overlaps it in time. Two events
-// that are each other's counterparts are the same event if they coincide. All others are listed.
+// that are each other's counterparts are the same event if they coincide. All others are listed:
+// as part of their counterpart if that still has something of them, and otherwise as lost or
+// gained.
 import ./causes { slack }
 import ./detection { Event }
 
@@ -46,6 +48,19 @@ fn coincide(a: Event, b: Event) -> Bool {
   max(a.start, b.start) - min(a.declared, b.declared) <= slack
 }
 
+// Whether `whole` has a trigger that's on when one of the piece's began at the same station, or
+// that begins just after.
+fn took_in(whole: Event, piece: Event) -> Bool {
+  piece.triggers.any(own => whole.triggers.any(other => {
+    other.station == own.station and own.start < other.end and other.start - own.start <= slack
+  }))
+}
+
+// Overlap doesn't show this either, since quakes at different stations can overlap.
+fn lives_on_in(piece: Event, whole: Event) -> Bool {
+  coincide(piece, whole) or took_in(whole, piece)
+}
+
 // Events that coincide are nearer than any that don't.
 fn distance(a: Event, b: Event) -> (Bool, Duration) {
   (not coincide(a, b), (a.start - b.start).abs())
@@ -72,14 +87,18 @@ spec fn is_paired(event: Event, own: [Event], others: [Event]) -> Bool {
 spec fn is_absent(event: Event, own: [Event], others: [Event]) -> Bool {
   is_alone(event, others) or any other in others {
     is_counterpart(other, event, others)
-      and is_counterpart(event, other, own)
       and not coincide(event, other)
+      and (is_counterpart(event, other, own) or not took_in(other, event))
   }
 }
 
-// Whether `piece`, which is one of `own`, has a counterpart that belongs more to another of them.
+// Whether `piece`, which is one of `own`, lives on in a counterpart that belongs more to another of
+// them.
 spec fn is_piece_of(piece: Event, whole: Event, own: [Event], others: [Event]) -> Bool {
-  own.has(piece) and is_counterpart(whole, piece, others) and not is_counterpart(piece, whole, own)
+  own.has(piece)
+    and is_counterpart(whole, piece, others)
+    and not is_counterpart(piece, whole, own)
+    and lives_on_in(piece, whole)
 }
 
 spec fn happened(change: Change, before: [Event], after: [Event]) -> Bool {
@@ -218,7 +237,8 @@ fn departures(before: [Event], after: [Event]) -> List<Change> {
 
     match counterpart(event, after) {
       none => found.push(:lost(event))
-      some(whole) if counterpart(whole, before) != event => found.push(:merged(event, whole))
+      some(whole) if counterpart(whole, before) != event and lives_on_in(event, whole) =>
+        found.push(:merged(event, whole))
       some(other) => if not coincide(event, other) { found.push(:lost(event)) }
     }
   }
@@ -244,7 +264,8 @@ fn arrivals(before: [Event], after: [Event]) -> List<Change> {
 
     match counterpart(event, before) {
       none => found.push(:gained(event))
-      some(whole) if counterpart(whole, after) != event => found.push(:split(event, whole))
+      some(whole) if counterpart(whole, after) != event and lives_on_in(event, whole) =>
+        found.push(:split(event, whole))
       some(other) => if not coincide(event, other) { found.push(:gained(event)) }
     }
   }

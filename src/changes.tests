@@ -43,6 +43,36 @@ test "an event is paired with one that was declared with it, though another star
   expect between([span(8, 14)], [slow, span(12, 14)]) == [:split(span(12, 14), span(8, 14))]
 }
 
+// The second event's nearest is the new one, which belongs more to the first.
+test "a trigger is taken in by one at its station that's on as it begins, or begins within 2 s" {
+  (station, start, end, is_taken_in) = each(
+    (1, 11s, 20s + 1us, true),
+    (1, 11s, 20s, false),
+    (1, 20s, 21s, true),
+    (1, 22s, 23s, true),
+    (1, 22s + 1us, 23s, false),
+    (2, 20s, 21s, false),
+  )
+
+  other = Trigger {
+    station,
+    start: Moment.epoch() + start,
+    end: Moment.epoch() + end,
+    is_cut: false,
+  }
+
+  whole = Event { ..span(10, 30), triggers: span(10, 30).triggers + [other] }
+  piece = Event { ..span(20, 25, 3), triggers: span(20, 25, 3).triggers + span(20, 25, 1).triggers }
+  two = [span(10, 15), piece]
+  expect between(two, [whole]) == [if is_taken_in { :merged(piece, whole) } else { :lost(piece) }]
+  expect between([whole], two) == [if is_taken_in { :split(piece, whole) } else { :gained(piece) }]
+}
+
+test "an event that coincides with another is merged into it, whatever their stations" {
+  (whole, piece) = (span(10, 30), span(12, 14, 1))
+  expect between([span(10, 11), piece], [whole]) == [:merged(piece, whole)]
+}
+
 fn in_made_up(before: Thresholds, after: Thresholds) -> List<Text> {
   readings = made_up.recording()
   found = between(Detection.new(readings, before).events, Detection.new(readings, after).events)
