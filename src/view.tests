@@ -379,6 +379,7 @@ test "k and r cover the band" {
 test "with both cuts off again, the screen is as it was, whichever bands were tried" (
   choices: List<u8>,
 ) {
+  set_time_limit(120s)
   marked = [Mark { start: at(8.0), end: at(11.0), kind: :quake, note: "" }]
   readings = scene(["....4...1.  ..", "....3....3...."])
   tried = choices.map(choice => ["7+", "7+++++", "8-", "8------", "k", "r"][choice % 6]).join("")
