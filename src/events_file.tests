@@ -6,6 +6,7 @@ import ./marks { Mark }
 import ./model
 import ./posts
 import ./scenes { at, quick, scene }
+import ./thresholds { Thresholds }
 
 with Fs, Disk, FileInfo, FileControl = FakeDisk.new()
 
@@ -60,6 +61,30 @@ test "untidy stations have the plain model's events, and its stations in each" (
   }
 
   expect not rows.next()
+}
+
+test "each event has the plain model's mark, and every caught quake is written as one" (seed: u64) {
+  post = posts.post(seed)
+  var state = App.new(post.recording(), [], Thresholds { ..post.limits, stations: each(1, 2) })
+  marked = posts.marks_around(seed, state.found.events)
+  state.set_marks(marked)
+  var rows = csv.named_reader(format(state), ','), written = List<(Text, Text)>()
+  while rows.next() {
+    written.push((rows.get("kind") else "", rows.get("note") else ""))
+  }
+
+  for mark in marked {
+    if mark.verdict(state.readings.value, state.found.value) is not :caught { continue }
+    var kinds = List<Text>()
+    for index, event in state.found.events {
+      if model.matches(mark, event) { kinds.push(written[index].0) }
+    }
+
+    expect kinds.has("quake")
+  }
+
+  expect written == model.names(marked, state.found.events)
+    .map(mark => (Text(mark?.kind.name else ""), Text(mark?.note else "")))
 }
 
 const last_week = "{header}1,1,2,3,OLD,,\n"

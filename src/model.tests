@@ -3,6 +3,7 @@
 import math { pi }
 import ./bands { Cut }
 import ./detection { Event, Hearing, Trigger }
+import ./marks { Mark }
 import ./posts { Entry, Post }
 import ./thresholds { Thresholds }
 
@@ -219,4 +220,25 @@ pub fn events(all: [Trigger], limits: Thresholds) -> List<Event> {
   }
 
   found
+}
+
+pub fn matches(mark: Mark, event: Event) -> Bool {
+  mark.start - 2s <= event.declared and event.start <= mark.end
+}
+
+// The mark that names each event.
+pub fn names(marked: [Mark], all: [Event]) -> List<Mark?> {
+  var winners = List<Size?>()
+  for at, event in all {
+    matching = List.filled_by(marked.size, it => it).filter(it => matches(marked[it], event))
+    unused = matching.filter(it => not winners.has(it))
+    rest = if unused.is_empty() { matching } else { unused }
+    first = rest.filter(it => {
+      marked[it].kind is :quake and not all[at + 1..].any(later => matches(marked[it], later))
+    })
+
+    winners.push((if first.is_empty() { rest } else { first }).min_by(it => marked[it].start))
+  }
+
+  winners.map(winner => winner.map(it => marked[it]))
 }

@@ -2,6 +2,8 @@
 // clock and offset, and their recorders go wrong in all the ways that real ones do.
 import random { Rng }
 import ./bands { Band, Cut }
+import ./detection { Event }
+import ./marks { Kind, Mark }
 import ./recording { Recording }
 import ./station { Station, billionths }
 import ./thresholds { Thresholds }
@@ -125,5 +127,21 @@ pub fn Post.moments(self, seed: u64, count: Size) -> List<Moment> {
     log = @logs[rng.below(@logs.size)]
     nudge = pick(edit rng, [-1us, 0s, 1us, up_to(edit rng, 1500ms)])
     min(max(pick(edit rng, log).time + nudge, Moment.epoch()), Moment.epoch() + length)
+  })
+}
+
+// Marks that overlap, in no order, each with its own note. Many only just match one of the events,
+// or only just don't.
+pub fn marks_around(seed: u64, events: [Event]) -> List<Mark> {
+  var rng = random.new(seed)
+  List.filled_by(rng.below(9), index => {
+    var start = Moment.epoch() + 1s * rng.below(length / 1s)
+    var end = start + up_to(edit rng, 10s)
+    if events.get(rng.below(events.size * 2 + 1)) is some(event) {
+      nudge = pick(edit rng, [0s, 1us])
+      if rng.below(2) == 0 { start = event.declared + 2s + nudge } else { end = event.start - nudge }
+    }
+
+    Mark { start: min(start, end), end: max(start, end), kind: pick(edit rng, Kind.all), note: "mark {index}" }
   })
 }
