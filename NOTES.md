@@ -20,6 +20,7 @@ None.
 14. The events file has exactly the events that were listed when I pressed `x`. Nothing is written to it until I do.
 15. If writing the events fails or is interrupted, the file is as it was or complete, never half written.
 16. `x` never replaces a file that has anything in it, unless it's a file of events.
+17. Whenever a quake mark is caught, at least one event that it matches is written as a quake.
 
 ## Other rules
 - Motion is a reading's signed distance from a resting level that follows the last second or so, by the readings' own times. It goes through each cut that's on, and shaking is the size of what comes out. Gaps and filler are judged from the readings as recorded.
@@ -58,7 +59,8 @@ None.
 - Two marks that are the same in every way are moved or deleted as one.
 - If the marks file is removed, emptied or cut off in its header during a run, the next save loses none of the marks. Rows that go missing from under the header count as deleted.
 - A marks file with any other column is refused, since saving would drop it. So is one that's also given as readings.
-- An event that several marks match is named by the one that starts first, in the list and in the events file.
+- Events are named in order, in both lists and in the events file. Of the marks that match one, those that named an earlier event are set aside, unless all of them did. Of the rest, quake marks that match no later event come first, and then the one that starts first wins. A tie goes to the one that's listed first, and two marks that are alike count as two.
+- In the list of changes, a lost or merged event has the name that it has among the old events, and a gained or split one among the new.
 - Names and notes go into the events file unaltered, even a station's name that has a `;`.
 - `x` writes nothing if the events file is a file of readings or the marks file, by any name or link, even if the marks file hasn't been made yet. That refusal comes before any other, and all are judged at each press.
 - A file of events has exactly the header as its first line, after at most one byte-order mark, and then LF, CRLF or nothing. A file with only a byte-order mark or a blank line isn't empty.

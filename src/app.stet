@@ -1,9 +1,10 @@
 // The state of the replay, and what the analyst can do to it. It knows nothing about the screen.
 import ./bands { Band }
 import ./changes { Change }
-import ./detection { Detection, Event }
+import ./detection { Detection }
 import ./filtered { Filtered }
 import ./marks { Kind, Mark }
+import ./naming
 import ./recording { Recording }
 import ./report { Subject }
 import ./thresholds { Direction, Knob, Thresholds }
@@ -34,6 +35,9 @@ pub type App {
   pub readonly differences: Frozen<List<Change>>,
   // In order of their starts.
   pub readonly marked: Frozen<List<Mark>>,
+  // The mark that names each of the events that were found, and each of the baseline's.
+  pub readonly names: Frozen<List<Mark?>>,
+  baseline_names: Frozen<List<Mark?>>,
   pub readonly now: Moment,
   pub readonly is_playing: Bool = false,
   zoom: Size = 1,
@@ -57,6 +61,10 @@ pub type App {
   claim @found.is_from(@readings.value) and @baseline.is_from(@readings.value)
   // The list of changes is never out of date.
   claim @differences.value == changes.between(@baseline.events, @found.events)
+  // Nor are the events' names.
+  claim naming.in_order(@marked.value)
+  claim @names.value == naming.of_events(@found.events, @marked.value)
+  claim @baseline_names.value == naming.of_events(@baseline.events, @marked.value)
   // Nor is the explanation.
   claim if @explained is some(subject) {
     @explanation == report.about(subject, @readings.value, @baseline.value, @found.value)
@@ -80,6 +88,7 @@ pub fn App.new(take readings: Recording, marked: [Mark], limits: Thresholds) -> 
   found = Frozen.of(Detection.new(readings, limits))
   differences = Frozen.of(changes.between(found.events, found.events))
   in_order = marked.sorted_by(mark => mark.start)
+  names = Frozen.of(naming.of_events(found.events, in_order))
   first_wrong = in_order.find_where(mark => not mark.verdict(readings, found.value).is_right)
   var state = App {
     now: readings.start,
@@ -88,6 +97,8 @@ pub fn App.new(take readings: Recording, marked: [Mark], limits: Thresholds) -> 
     baseline: found,
     differences,
     marked: Frozen.of(in_order),
+    names,
+    baseline_names: names,
     tab: if marked.is_empty() { :events } else { :marks },
   }
 
@@ -172,6 +183,8 @@ fn App.compare(edit self, take baseline: Frozen<Detection>, take found: Frozen<D
   proved require baseline.is_from(@readings.value) and found.is_from(@readings.value)
 
   @differences = Frozen.of(changes.between(baseline.events, found.events))
+  @names = Frozen.of(naming.of_events(found.events, @marked.value))
+  @baseline_names = Frozen.of(naming.of_events(baseline.events, @marked.value))
   (@baseline, @found, @explained) = (baseline, found, none)
   @show_tab(@tab)
 }
@@ -184,9 +197,13 @@ pub fn App.count(self, tab: Tab) -> Size {
   }
 }
 
-// The mark that an event is named by.
-pub fn App.mark_on(self, event: Event) -> read Mark? {
-  @marked.value.first_where(mark => mark.matches(event))
+// An event that came or went has the name that it has among the events of its own side.
+pub fn App.name_of(self, change: Change) -> Mark? {
+  declared = change.event().declared
+  match change {
+    :lost(_) | :merged(_, _) => @baseline_names.value[@baseline.declared_by(declared) - 1]
+    :gained(_) | :split(_, _) => @names.value[@found.declared_by(declared) - 1]
+  }
 }
 
 // The moment at which the replay best shows an item of the current list.
@@ -305,6 +322,8 @@ pub fn App.set_marks(edit self, marked: [Mark]) {
 
   chosen = @marked.value.get(@selected)
   @marked = Frozen.of(marked.sorted_by(mark => mark.start))
+  @names = Frozen.of(naming.of_events(@found.events, @marked.value))
+  @baseline_names = Frozen.of(naming.of_events(@baseline.events, @marked.value))
   if @tab is not :marks { return }
   if chosen is some(mark) and @marked.value.find(mark) is some(index) {
     @choose(:marks, index)

@@ -11,7 +11,10 @@ pub const slack = 2s
 
 // The first event whose stations were coming to agree at any time from `from` through `to`.
 pub fn event_during(found: Detection, from: Moment, to: Moment) -> Size? {
-  index = found.declared_by(from - 1us)
+  claim (result is not none)
+    == any event in found.events { from <= event.declared and event.start <= to }
+
+  index = found.events.partition_point(event => event.declared < from)
   if (try found.events.get(index)).start <= to { index } else { none }
 }
 

@@ -37,7 +37,7 @@ spec fn is_alone(event: Event, others: [Event]) -> Bool {
   every other in others { not overlap(event, other) }
 }
 
-spec fn are_apart(events: [Event]) -> Bool {
+pub spec fn are_apart(events: [Event]) -> Bool {
   (every event in events { event.start <= event.declared < event.end })
     and every i in 0..events.size, j in i + 1..events.size { events[i].end <= events[j].start }
 }

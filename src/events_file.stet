@@ -91,7 +91,7 @@ fn format(state: App) -> Text {
   out.write_row(columns)
   for index, event in state.found.events {
     names = state.found.grouping.stations_in(index).map(at => state.readings.stations[at].name)
-    mark = state.mark_on(event)
+    mark = state.names.value[index]
     out.write_row([
       "{index + 1}",
       times.exact(event.start),

@@ -20,11 +20,13 @@ test "with no events there's only the header" {
   expect format(App.new(scene(["......", "......"]), [], quick)) == header
 }
 
-test "an event has the kind and note of the first mark that matches it" {
+test "an event has the kind and note of a quake that matches it, or else of the first mark that does" {
   earlier = Mark { start: at(1.0), end: at(2.0), kind: :quake, note: "earlier" }
   bus = Mark { start: at(4.0), end: at(9.0), kind: :noise, note: "bus" }
   felt = Mark { start: at(5.0), end: at(6.0), kind: :quake, note: "felt" }
-  expect format(one_event([felt, bus, earlier])) == "{header}1,5,6,7.2,S0;S1,noise,bus\n"
+  expect format(one_event([felt, bus, earlier])) == "{header}1,5,6,7.2,S0;S1,quake,felt\n"
+  expect format(one_event([Mark { ..felt, kind: :noise }, bus, earlier]))
+    == "{header}1,5,6,7.2,S0;S1,noise,bus\n"
   expect format(one_event([earlier])) == "{header}1,5,6,7.2,S0;S1,,\n"
 }
 

@@ -54,13 +54,13 @@ fn item(state: App, index: Size) -> (Text, Style) {
     }
     :events => {
       event = state.found.events[index]
-      mark = state.mark_on(event)
+      mark = state.names.value[index]
       text = "{times.whole_seconds(event.start)} #{index + 1} {mark?.title() else "unmarked"}"
       (text, if mark?.kind == :noise { palette.alarm } else { Style {} })
     }
     :changes => {
       change = state.differences.value[index]
-      title = state.mark_on(change.event())?.title() else "unmarked"
+      title = state.name_of(change)?.title() else "unmarked"
       ("{times.whole_seconds(change.event().start)} {change.word().pad_end(6)} {title}", Style {})
     }
   }

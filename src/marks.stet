@@ -38,6 +38,8 @@ table verdict_for(kind: Kind, has_event: Bool, could_hear: Bool) -> Verdict {
 }
 
 pub fn Mark.verdict(self, readings: Recording, found: Detection) -> Verdict {
+  claim (result is :caught) == (@kind is :quake and any event in found.events { @matches(event) })
+
   has_event = causes.event_during(found, @judged_from(), @end) is not none
   listeners = causes.listeners(readings, found, @judged_from(), @end)
   verdict_for(@kind, has_event, listeners >= found.limits.stations)

@@ -139,9 +139,18 @@ pub fn marks_around(seed: u64, events: [Event]) -> List<Mark> {
     var end = start + up_to(edit rng, 10s)
     if events.get(rng.below(events.size * 2 + 1)) is some(event) {
       nudge = pick(edit rng, [0s, 1us])
-      if rng.below(2) == 0 { start = event.declared + 2s + nudge } else { end = event.start - nudge }
+      if rng.below(2) == 0 {
+        start = event.declared + 2s + nudge
+      } else {
+        end = event.start - nudge
+      }
     }
 
-    Mark { start: min(start, end), end: max(start, end), kind: pick(edit rng, Kind.all), note: "mark {index}" }
+    Mark {
+      start: min(start, end),
+      end: max(start, end),
+      kind: pick(edit rng, Kind.all),
+      note: "mark {index}",
+    }
   })
 }
