@@ -919,3 +919,46 @@ test "twins that are lost or gained have the same names in the list of changes" 
   gained = press(edit state, "k{"-".repeat(100)}")
   expect gained.contains("gained one") and gained.contains("gained two")
 }
+
+// A and B trigger on the quake, and C falls short. These stations are blank just after.
+fn write_weak_at_c(blank: Str) {
+  Sheet {}.write_each((name, time) => {
+    if blank.contains(name) and 62.0 <= time < 62.5 { return none }
+    if name == "C" and 60.0 <= time < 63.0 { wave(33.0, 4.0, time) } else { quake(time) }
+  })
+}
+
+test "stations that triggered before their gap aren't blamed for a weak one" {
+  run_as_written()
+  write_weak_at_c(blank: "AB")
+  var state = opened_with("")
+  expect state.explanation.starts_with("Missed: only 2 of the 3 stations needed triggered.\n")
+  expect state.explanation.ends_with("C       peak 3.29×, not above 3.5×")
+  expect press(edit state, "").contains("00:01:00 MISSED")
+
+  expect changes_after(edit state, "---").size == 1
+  expect state.explanation.contains("Before, only 2 of the 3 stations needed triggered.\n")
+}
+
+test "a weak station with a gap of its own is the only one that couldn't hear" {
+  run_as_written()
+  write_weak_at_c(blank: "ABC")
+  expect opened_with("").explanation
+    .starts_with("Too little data: only 2 of the 3 stations needed triggered, and 1 couldn't hear.")
+}
+
+test "if enough stations triggered, but too far apart, their gaps still count" {
+  run_as_written()
+  Sheet {}.write_each((name, time) => {
+    if name == "C" {
+      return wave(if 70.0 <= time < 73.0 { 100.0 } else { 10.0 }, 4.0, time)
+    }
+
+    if 62.0 <= time < 62.5 { none } else { quake(time) }
+  })
+
+  write_marks("60,73,quake,")
+  expect opened_with("").explanation.starts_with(
+    "Too little data: 3 stations took 10s to trigger, over the 5s window, and 2 couldn't hear."
+  )
+}
