@@ -1,4 +1,6 @@
+import ./posts
 import ./scenes { at, quick, scene }
+import ./thresholds { Thresholds }
 
 fn why_not(rows: [Str], from: F64, to: F64) -> Text {
   readings = scene(rows)
@@ -45,4 +47,29 @@ test "an event that gave way to another is explained by its own triggers" {
   expect truck.contains("this event is gone: no station triggered.")
   expect quake.contains("this event is new. Before, no station triggered.")
   expect quake.contains("S0      still triggered from 00:00:05.40")
+}
+
+fn says_it_was_deaf(line: Str) -> Bool {
+  ["GAP", "warming up", "too few readings"].any(reason => line.contains(reason))
+}
+
+test "when too few triggered, just the stations whose lines say so couldn't hear" (seed: u64) {
+  post = posts.post(seed, has_band: each(false, true))
+  (readings, count) = (post.recording(), post.logs.size)
+  for needed in 2..=count {
+    found = Detection.new(readings, Thresholds { ..post.limits, stations: needed })
+    for step, start in post.moments(seed, 12) {
+      it = Mark { start, end: start + 1s * (step % 4), kind: :quake, note: "" }
+      text = mark(readings, found, it)
+      if text.count("triggered at") >= needed or text.starts_with("Caught.") { continue }
+
+      deaf = text.lines()[1..].count(line => says_it_was_deaf(line))
+      expect text.starts_with(if count - deaf < needed { "Too little data:" } else { "Missed:" })
+      if deaf == 0 {
+        expect not text.contains("couldn't hear")
+      } else {
+        expect text.lines()[0].ends_with(", and {deaf} couldn't hear.")
+      }
+    }
+  }
 }
