@@ -52,6 +52,7 @@ None.
 - Changes are measured from the thresholds at the start, or those last kept with `k`. Thresholds aren't saved.
 - A mark matches an event if any of the time from that event's first trigger to its declaration is in the mark or the 2 s before it.
 - A mark with no event is NO DATA, and not missed or ignored, if fewer stations than needed could hear all of it and the 2 s before it.
+- If fewer stations than needed began a trigger in the time that's explained, those that did count as having heard, whatever gaps they had. That goes for a mark's verdict, and for the number that "couldn't hear", in the list of changes too. If enough did, only those that could hear all of the time count.
 - A station is called still triggered only if it was when the mark began. An earlier event is given as the reason for no event only if it took all of the triggers, or they'd otherwise have been enough.
 - Thresholds that don't fit in one row share the next with a shorter hint of the keys, or with a notice.
 - A gap is shaded in at least the bottom row of a station's chart, however short it is.

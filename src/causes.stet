@@ -18,11 +18,16 @@ pub fn event_during(found: Detection, from: Moment, to: Moment) -> Size? {
   if (try found.events.get(index)).start <= to { index } else { none }
 }
 
-// How many stations could have triggered at every moment from `from` through `to`.
+// How many stations could have triggered at every moment from `from` through `to`. If too few did
+// trigger, those count whatever else they missed, since the shortfall isn't theirs.
 pub fn listeners(readings: Recording, found: Detection, from: Moment, to: Moment) -> Size {
-  List
-    .filled_by(readings.stations.size, index => found.hearing(readings, index, from, to))
-    .count(hearing => hearing is :throughout)
+  stations = List.filled_by(readings.stations.size, index => index)
+  triggered =
+    stations.map(index => found.triggers_during(index, from, to).any(it => it.start >= from))
+  are_too_few = triggered.count(it => it) < found.limits.stations
+  stations.count(index => {
+    (are_too_few and triggered[index]) or found.hearing(readings, index, from, to) is :throughout
+  })
 }
 
 pub type Cause =
