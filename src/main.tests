@@ -962,3 +962,19 @@ test "if enough stations triggered, but too far apart, their gaps still count" {
     "Too little data: 3 stations took 10s to trigger, over the 5s window, and 2 couldn't hear."
   )
 }
+
+test "the top row shows how long a short gap leaves any station deaf" {
+  run_as_written()
+  (blank, options, row) = each(
+    ("ABC", "--low 0.1", "╌╌╌╌╌╌╌──░╌╌╌╌╌╌─────────"),
+    ("ABC", "", "╌╌╌──────░╌╌●────────────"),
+    ("A", "--need 2", "╌╌╌──────░╌╌●────────────"),
+  )
+
+  Sheet {}.write_each((name, time) => {
+    if blank.contains(name) and 44.0 <= time < 44.5 { none } else { quake(time) }
+  })
+
+  var state = opened("post.csv {options}")
+  expect press(edit state, "").lines()[1] == row
+}
