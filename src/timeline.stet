@@ -1,9 +1,14 @@
 // The row above the stations: the whole recording in miniature, and the marks over the charts.
 import extra/tui { Frame, Style }
 import ./app { App }
+import ./averages { Spans, can_cover_both }
 import ./causes
+import ./detection { Detection }
 import ./palette
+import ./recording { Recording }
 import ./replay
+import ./station { Station }
+import ./thresholds { Thresholds }
 
 pub fn draw(edit frame: Frame, state: App) {
   draw_overview(edit frame, state)
@@ -17,26 +22,49 @@ fn draw_overview(edit frame: Frame, state: App) {
   for cell in 0..cells {
     from = readings.start + part * cell
     to = min(from + part - 1us, readings.end)
-    has_gap = readings.stations.any(source => {
-      source.stretch_at(to) is not some(stretch) or stretch.start() - stretch.interval > from
-    })
+    sign = sign_for(readings, state.found.value, from, to)
+    frame.put(cell, 0, sign.symbol, Style { ..sign.style, reverse: from <= state.now <= to })
+  }
+}
 
-    is_out_of_band = readings.stations.any(source => {
-      source.stretch_at(to) is some(stretch)
-        and not state.found.limits.band.can_be_heard(stretch.interval)
-    })
+table Sign    | symbol: Str | style: Style {
+  event       | "●"         | palette.alarm
+  gap         | "░"         | palette.deaf
+  out_of_band | "╳"         | palette.deaf
+  calm        | "─"         | palette.faint
+}
 
-    (symbol, style) = if causes.event_during(state.found.value, from, to) is not none {
-      ("●", palette.alarm)
-    } else if has_gap {
-      ("░", palette.deaf)
-    } else if is_out_of_band {
-      ("╳", palette.deaf)
-    } else {
-      ("─", palette.faint)
+// What the overview shows for the time from `from` through `to`.
+fn sign_for(readings: Recording, found: Detection, from: Moment, to: Moment) -> Sign {
+  // Calm is shown only where every station was in band, and had full averages, at every moment.
+  claim if result is :calm {
+    every source in readings.stations, now: Moment {
+      if from <= now <= to { can_hear(source, found.limits, now) }
     }
+  }
 
-    frame.put(cell, 0, symbol, Style { ..style, reverse: from <= state.now <= to })
+  if causes.event_during(found, from, to) is not none { return :event }
+
+  has_gap = readings.stations.any(source => {
+    source.stretch_at(to) is not some(stretch) or stretch.start() - stretch.interval > from
+  })
+
+  if has_gap { return :gap }
+
+  is_out_of_band = readings.stations.any(source => {
+    source.stretch_at(to) is some(stretch) and not found.limits.band.can_be_heard(stretch.interval)
+  })
+
+  if is_out_of_band { :out_of_band } else { :calm }
+}
+
+spec fn can_hear(source: Station, limits: Thresholds, now: Moment) -> Bool {
+  any stretch in source.stretches {
+    stretch.is_on_during(now, now)
+      and can_cover_both(
+        stretch.samples[..stretch.count_at(now)],
+        Spans.new(limits, stretch.interval),
+      )
   }
 }
 

@@ -238,7 +238,9 @@ test "the overview shows the events and the gap" {
   expect screen_after("").lines()[1].starts_with("──●──░░──●──●●───────────")
 }
 
-test "the overview of untidy stations is plain only where none has a gap" (seed: u64) {
+test "the overview of untidy stations is plain just where all of them could hear throughout" (
+  seed: u64,
+) {
   post = posts.post(seed, has_band: each(false, true))
   var frame = tui.Frame.new((80, 1))
   timeline.draw(edit frame, App.new(post.recording(), [], post.limits))
@@ -250,7 +252,10 @@ test "the overview of untidy stations is plain only where none has a gap" (seed:
     to = min(from + part - 1us, Moment.epoch() + posts.length)
     is_unbroken = runs.all(own => model.run_at(own, to) is some(run) and run.began <= from)
     is_out_of_band = runs.any(own => model.run_at(own, to)?.is_out_of_band == true)
-    expect symbol == if not is_unbroken { '░' } else if is_out_of_band { '╳' } else { '─' }
+    can_all_hear = runs.all(own => model.hearing(own, from, to) is :throughout)
+    expect (symbol == '─') == can_all_hear
+    if can_all_hear { continue }
+    expect symbol == if not is_unbroken { '░' } else if is_out_of_band { '╳' } else { '╌' }
   }
 }
 
