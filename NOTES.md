@@ -21,6 +21,7 @@ None.
 15. If writing the events fails or is interrupted, the file is as it was or complete, never half written.
 16. `x` never replaces a file that has anything in it, unless it's a file of events.
 17. Whenever a quake mark is caught, at least one event that it matches is written as a quake.
+18. The top row shows `─` only where every station could hear throughout.
 
 ## Other rules
 - Motion is a reading's signed distance from a resting level that follows the last second or so, by the readings' own times. It goes through each cut that's on, and shaking is the size of what comes out. Gaps and filler are judged from the readings as recorded.
@@ -55,6 +56,7 @@ None.
 - If fewer stations than needed began a trigger in the time that's explained, those that did count as having heard, whatever gaps they had. That goes for a mark's verdict, and for the number that "couldn't hear", in the list of changes too. If enough did, only those that could hear all of the time count.
 - A station is called still triggered only if it was when the mark began. An earlier event is given as the reason for no event only if it took all of the triggers, or they'd otherwise have been enough.
 - Thresholds that don't fit in one row share the next with a shorter hint of the keys, or with a notice.
+- A cell of the top row shows the first that applies of `●` for an event, `░` for a gap, `╳` for a station that's out of band, and `╌`, in a gap's color, for one that's settling or warming up at any time in it.
 - A gap is shaded in at least the bottom row of a station's chart, however short it is.
 - The stations and the window show only what was known at the replay's moment. The top row, the lists and the explanations cover the whole recording.
 - Two marks that are the same in every way are moved or deleted as one.

@@ -31,6 +31,7 @@ table Sign    | symbol: Str | style: Style {
   event       | "●"         | palette.alarm
   gap         | "░"         | palette.deaf
   out_of_band | "╳"         | palette.deaf
+  warming_up  | "╌"         | palette.deaf
   calm        | "─"         | palette.faint
 }
 
@@ -55,7 +56,13 @@ fn sign_for(readings: Recording, found: Detection, from: Moment, to: Moment) -> 
     source.stretch_at(to) is some(stretch) and not found.limits.band.can_be_heard(stretch.interval)
   })
 
-  if is_out_of_band { :out_of_band } else { :calm }
+  if is_out_of_band { return :out_of_band }
+
+  for index in 0..readings.stations.size {
+    if found.hearing(readings, index, from, to) is not :throughout { return :warming_up }
+  }
+
+  :calm
 }
 
 spec fn can_hear(source: Station, limits: Thresholds, now: Moment) -> Bool {

@@ -234,8 +234,12 @@ test "the verdicts follow the thresholds" {
   expect screen.contains("caught  small quake") and screen.contains("ignored truck")
 }
 
-test "the overview shows the events and the gap" {
-  expect screen_after("").lines()[1].starts_with("──●──░░──●──●●───────────")
+test "the overview shows the events, the gap, and warming up in the gap's color" {
+  var frame = tui.Frame.new((25, 1))
+  timeline.draw(edit frame, sample_app())
+  expect screen_after("").lines()[1].starts_with("╌─●──░░╌─●──●●───────────")
+  warming = frame.runs()[0].filter(run => run.text.contains("╌"))
+  expect warming.map(run => run.style) == [palette.deaf, palette.deaf]
 }
 
 test "the overview of untidy stations is plain just where all of them could hear throughout" (
