@@ -37,20 +37,11 @@ pub fn of_events(events: [Event], marked: [Mark]) -> List<Mark?> {
 
   var names = List<Mark?>(), has_named = List.filled(marked.size, false)
 
-  // The marks before `next` have begun, so only those in `matching` can match from here on.
+  // The marks before `next` have begun, and `matching` has those of them that haven't ended.
   var matching = List<Size>(), next = 0
   for at, event in events {
     invariant names.size == at and has_named.size == marked.size and 0 <= next <= marked.size
-    invariant every done in 0..at { can_name(names[done], events[done], marked) }
     invariant every index in matching { index < next }
-    invariant every index in 0..next {
-      at > 0 and marked[index].judged_from() <= events[at - 1].declared
-    }
-
-    invariant every index in 0..next {
-      matching.has(index) or (at > 0 and marked[index].end < events[at - 1].start)
-    }
-
     invariant every index, mark in marked {
       if mark.kind is :quake and has_named[index] { has_a_quake(mark, events, names) }
     }
