@@ -51,7 +51,7 @@ fn coincide(a: Event, b: Event) -> Bool {
 // Whether `whole` has a trigger that's on when one of the piece's began at the same station, or
 // that begins just after.
 fn took_in(whole: Event, piece: Event) -> Bool {
-  piece.triggers.any(own => whole.triggers.any(other => {
+  piece.triggers.value.any(own => whole.triggers.value.any(other => {
     other.station == own.station and own.start < other.end and other.start - own.start <= slack
   }))
 }
@@ -218,9 +218,10 @@ pub proof fn a_piece_is_still_there(before: [Event], after: [Event], piece: Even
   require are_apart(before), are_apart(after)
   require between(before, after).has(:merged(piece, whole))
     or between(before, after).has(:split(piece, whole))
-  claim is_detected_in([whole], piece) or any own in piece.triggers, other in whole.triggers {
-    own.station == other.station and own.start < other.end and other.start - own.start <= 2s
-  }
+  claim is_detected_in([whole], piece)
+    or any own in piece.triggers.value, other in whole.triggers.value {
+      own.station == other.station and own.start < other.end and other.start - own.start <= 2s
+    }
 }
 
 fn departures(before: [Event], after: [Event]) -> List<Change> {

@@ -6,7 +6,8 @@ import ./thresholds { Thresholds }
 // An event that's one station's trigger.
 fn span(from: Int, to: Int, station: Size = 0) -> Event {
   (start, end) = (Moment.from_seconds(from), Moment.from_seconds(to))
-  Event { start, declared: start, end, triggers: [Trigger { station, start, end, is_cut: false }] }
+  triggers: List<Trigger> = [Trigger { station, start, end, is_cut: false }]
+  Event { start, declared: start, end, triggers: Frozen.of(triggers) }
 }
 
 test "an event that only moves a little hasn't changed" {
@@ -61,8 +62,12 @@ test "a trigger is taken in by one at its station that's on as it begins, or beg
     is_cut: false,
   }
 
-  whole = Event { ..span(10, 30), triggers: span(10, 30).triggers + [other] }
-  piece = Event { ..span(20, 25, 3), triggers: span(20, 25, 3).triggers + span(20, 25, 1).triggers }
+  whole = Event { ..span(10, 30), triggers: Frozen.of(span(10, 30).triggers.value + [other]) }
+  piece = Event {
+    ..span(20, 25, 3),
+    triggers: Frozen.of(span(20, 25, 3).triggers.value + span(20, 25, 1).triggers.value),
+  }
+
   two = [span(10, 15), piece]
   expect between(two, [whole]) == [if is_taken_in { :merged(piece, whole) } else { :lost(piece) }]
   expect between([whole], two) == [if is_taken_in { :split(piece, whole) } else { :gained(piece) }]

@@ -11,8 +11,9 @@ import ./thresholds { Thresholds }
 pub data Trigger { station: Size, start: Moment, end: Moment, is_cut: Bool }
 
 // An event starts with its first trigger, and is `declared` once enough stations have agreed. It
-// lasts until all of its triggers have ended, or the next event starts.
-pub data Event { start: Moment, declared: Moment, end: Moment, triggers: List<Trigger> }
+// lasts until all of its triggers have ended, or the next event starts. Its triggers are shared,
+// since the list of changes may have it many times.
+pub data Event { start: Moment, declared: Moment, end: Moment, triggers: Frozen<List<Trigger>> }
 
 // Whether the rule for the two averages starts a trigger at this time.
 pub spec fn begins_in(stretch: Stretch, limits: Thresholds, time: Moment) -> Bool {
@@ -81,7 +82,7 @@ pub type Detection {
   }
 
   claim every index, event in @events {
-    event.triggers == @triggers[@grouping.groups[index].first..@grouping.groups[index].end]
+    event.triggers.value == @triggers[@grouping.groups[index].first..@grouping.groups[index].end]
   }
 
   claim every event in @events { event.start <= event.declared < event.end }
@@ -242,7 +243,7 @@ fn event_at(grouping: Catalog, triggers: [Trigger], index: Size) -> Event {
     start: triggers[group.first].start,
     declared: triggers[group.deciding].start,
     end,
-    triggers: own,
+    triggers: Frozen.of(copy own),
   }
 }
 

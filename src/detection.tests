@@ -16,8 +16,9 @@ test "an event starts with its first trigger, and is declared at the deciding on
   found = Detection.new(scene([".....4.....", "......4...."]), quick)
 
   // The second station's ratio is about 100 / 62 at 7.1 s, and 70 / 70 at 7.2 s.
-  expect found.events
-    == [Event { start: at(5.0), declared: at(6.0), end: at(7.2), triggers: found.triggers }]
+  expect found.events == [
+    Event { start: at(5.0), declared: at(6.0), end: at(7.2), triggers: Frozen.of(found.triggers) },
+  ]
 }
 
 test "coming back from a gap or from filler isn't a trigger" {

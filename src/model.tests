@@ -212,7 +212,7 @@ pub fn events(all: [Trigger], limits: Thresholds) -> List<Event> {
 
     if declared is some(time) {
       if found.last() is some(last) { found[found.size - 1].end = min(last.end, start) }
-      found.push(Event { start, declared: time, end, triggers: inside })
+      found.push(Event { start, declared: time, end, triggers: Frozen.of(copy inside) })
       first += inside.size
     } else {
       first += 1
