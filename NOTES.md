@@ -63,6 +63,7 @@ None.
 - If the marks file is removed, emptied or cut off in its header during a run, the next save loses none of the marks. Rows that go missing from under the header count as deleted.
 - A marks file with any other column is refused, since saving would drop it. So is one that's also given as readings.
 - Events are named in order, in both lists and in the events file. Of the marks that match one, those that named an earlier event are set aside, unless all of them did. Of the rest, quake marks that match no later event come first, and then the one that starts first wins. A tie goes to the one that's listed first, and two marks that are alike count as two.
+- A mark is explained by the first event that it matches, even if it names a later one.
 - In the list of changes, a lost or merged event has the name that it has among the old events, and a gained or split one among the new.
 - Names and notes go into the events file unaltered, even a station's name that has a `;`.
 - `x` writes nothing if the events file is a file of readings or the marks file, by any name or link, even if the marks file hasn't been made yet. That refusal comes before any other, and all are judged at each press.
