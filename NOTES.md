@@ -8,20 +8,17 @@ None.
 2. When enough stations do agree, I get an event.
 3. Each trigger belongs to at most one event.
 4. With any band, decisions use only readings up to that moment. Later readings never make, move or take back an earlier trigger or event.
-5. A gap in the recording is never treated as quiet ground: not in an average, not on the screen, and not in an explanation.
+5. A station that can't hear is never treated as quiet ground: not in an average, not on the screen, and not in an explanation. That goes for one that's in a gap, out of band, settling or warming up. So the top row shows `─` only where every station could hear throughout.
 6. When I change a threshold, no event comes or goes without being listed.
 7. My marks aren't lost, and my readings are never written to.
 8. A reading that I've named as filler gives exactly the answers that a blank cell would.
 9. Each average covers the time that I chose, by the readings' own times, and never reaches into a gap.
-10. Without `--fill` or a band, evenly spaced readings that aren't refused give the same answers as they always have, and load about as fast.
-11. Nothing from before a gap affects the filtered motion after it.
-12. A station that's settling or out of band is never treated as quiet ground.
-13. With both cuts off, every answer is as it was before there were bands, and about as fast, whichever bands I tried first.
-14. The events file has exactly the events that were listed when I pressed `x`. Nothing is written to it until I do.
-15. If writing the events fails or is interrupted, the file is as it was or complete, never half written.
-16. `x` never replaces a file that has anything in it, unless it's a file of events.
-17. Whenever a quake mark is caught, at least one event that it matches is written as a quake.
-18. The top row shows `─` only where every station could hear throughout.
+10. Nothing from before a gap affects the filtered motion after it.
+11. Earlier bands leave no trace. With both cuts off, every answer is the same, and about as fast, whichever bands I tried first.
+12. The events file has exactly the events that were listed when I pressed `x`. Nothing is written to it until I do.
+13. If writing the events fails or is interrupted, the file is as it was or complete, never half written.
+14. `x` never replaces a file that has anything in it, unless it's a file of events. Nor does it write to my readings or my marks file, by any name or link, even if the marks file hasn't been made yet.
+15. Whenever a quake mark is caught, at least one event that it matches is written as a quake.
 
 ## Other rules
 - Motion is a reading's signed distance from a resting level that follows the last second or so, by the readings' own times. It goes through each cut that's on, and shaking is the size of what comes out. Gaps and filler are judged from the readings as recorded.
@@ -66,8 +63,6 @@ None.
 - A mark is explained by the first event that it matches, even if it names a later one.
 - In the list of changes, a lost or merged event has the name that it has among the old events, and a gained or split one among the new.
 - Names and notes go into the events file unaltered, even a station's name that has a `;`.
-- `x` writes nothing if the events file is a file of readings or the marks file, by any name or link, even if the marks file hasn't been made yet. That refusal comes before any other, and all are judged at each press.
-- A file of events has exactly the header as its first line, after at most one byte-order mark, and then LF, CRLF or nothing. A file with only a byte-order mark or a blank line isn't empty.
-- `x` refuses a folder or a named pipe without reading it. A device that stores nothing, such as /dev/null, is written to, and a disk is judged like a file.
+- For rule 14, the path is judged at each press, and the refusal of the readings or the marks comes before any other. A file of events has exactly the header as its first line, after at most one byte-order mark, and then LF, CRLF or nothing. One with only a byte-order mark or a blank line isn't empty. A folder or a named pipe is refused without being read, a device that stores nothing, such as /dev/null, is written to, and a disk is judged like a file.
 - The notice from `x` stays until the next key. If the marks can't be saved meanwhile, that notice follows it.
 - It exits with 2 for a bad option or file, 1 if there's no terminal or the marks can't be saved, and 130 after Ctrl-C. Events that can't be written don't change that.

@@ -115,7 +115,7 @@ pub proof fn later_readings_change_nothing(
   }
 }
 
-// Rule 12, for triggers. A stretch's first reading is one spacing before its first sample.
+// Rule 5, for triggers. A stretch's first reading is one spacing before its first sample.
 pub proof fn a_trigger_needs_a_settled_filter(stretch: Stretch, limits: Thresholds, time: Moment) {
   require detection.begins_in(stretch, limits, time)
   claim limits.band.can_be_heard(stretch.interval)
@@ -123,7 +123,7 @@ pub proof fn a_trigger_needs_a_settled_filter(stretch: Stretch, limits: Threshol
     >= limits.band.settling() + limits.long + limits.short
 }
 
-// Rule 13. The app's detections are always `is_from` its readings, whichever bands came before.
+// Rule 11. The app's detections are always `is_from` its readings, whichever bands came before.
 pub proof fn no_band_changes_nothing(stretch: Stretch, limits: Thresholds) {
   require limits.band.low is :off, limits.band.high is :off
   claim stretch.heard(limits.band) == stretch.samples
