@@ -1,22 +1,16 @@
 // These tests run the real main on a fake terminal. Time is simulated, so waiting takes no time.
 import file_details
 import math { tau }
-import sockets { FakeSignals }
-import system { FakeDisk, FakeEnv, FakeLog, FakeStdin, FakeStdout }
 import tasks
-import unix { FakeTerminal }
 import extra/tui
 import ./detection { Status }
 import ./report
 import ./scenes { at }
+import ./sheets {
+  Sheet, mark_quake_and_truck, quake, quake_and_truck, sign_at, wave, wave_between, write_marks,
+}
 
-with Env = FakeEnv.new(),
-  Fs, Disk, FileInfo, FileControl = FakeDisk.new(),
-  Log = FakeLog.new(),
-  Signals = FakeSignals.new(),
-  Stdin = FakeStdin { input: [], stays_open: true },
-  Stdout, Console = FakeStdout.new(),
-  Terminal = FakeTerminal.new()
+with main
 
 test "q quits, and the terminal is put back" {
   // If the q were lost, the program would rightly keep running.
@@ -44,20 +38,20 @@ test "it says so if there's no terminal" {
   expect main() == 1 and Log.lines.any(line => line.contains("can't use the terminal"))
 }
 
-// Twenty seconds at two stations, which both shake at 15 s. It's written as a spreadsheet would.
-fn write_readings() {
-  var text = "\u{feff}time,NORTH,EAST\r\n"
-  for step in 0..200 {
-    value = (if 150 <= step < 160 { 100 } else { 10 }) * (step % 2)
-    text.add("{step / 10}.{step % 10},{value},{value}\r\n")
-  }
-
-  Fs.files["post.csv"] = text.into_bytes()
+// Twenty seconds at two stations, which both shake at 15 s.
+fn write_short_post() {
+  Sheet {
+    names: "NORTH,EAST",
+    rate: 10,
+    end: 20s,
+    times: :seconds(1),
+    is_from_spreadsheet: true,
+  }.write_cells((_, row) => "{(if 150 <= row < 160 { 100 } else { 10 }) * (row % 2)}")
 }
 
 test "readings come from a file, and thresholds from options" {
   run_as_written()
-  write_readings()
+  write_short_post()
   Env.arguments = ["post.csv", "--trigger", "2.5", "--window", "1.5s"]
   Stdin.after(1s, "q")
   expect main() == 0
@@ -68,7 +62,7 @@ test "readings come from a file, and thresholds from options" {
 
 test "each option sets its own threshold" {
   run_as_written()
-  write_readings()
+  write_short_post()
   options = "post.csv --trigger 4 --release 2 --short 0.3s --long 7s --window 9s --need 1"
   Env.arguments = options.words().map(word => Text(word))
   Stdin.after(1s, "q")
@@ -80,7 +74,7 @@ test "each option sets its own threshold" {
 
 test "it says what's wrong with a file or an option" {
   run_as_written()
-  write_readings()
+  write_short_post()
   Fs.files["bad.csv"] = copy "time,A\n0,x".bytes
   (arguments, message) = each(
     ("bad.csv", "bad.csv: line 2: A has 'x'"),
@@ -109,7 +103,7 @@ test "readings that would pass for marks are never saved over" {
 
 test "marks are loaded, and saved however the program ends" {
   run_as_written()
-  write_readings()
+  write_short_post()
   Fs.files["marks.csv"] = copy "start,end,note\n14,16,first".bytes
   Env.arguments = ["post.csv", "--marks", "marks.csv"]
   Stdin.after(1s, "<nbus\r")
@@ -161,27 +155,13 @@ fn expect_refusal(arguments: Str, message: Str) {
   expect main() == 2 and Log.lines.any(line => line.contains(message))
 }
 
-// Stations A, B and C have the same readings. Each row is a time in hundredths of a second, and a
-// reading.
-fn write_alike(rows: [(Int, Text)], mark: Str) {
-  var text = "time,A,B,C\n"
-  for (time, cell) in rows {
-    text.add("{time / 100}.{(time % 100).zero_pad(2)},{cell},{cell},{cell}\n")
-  }
-
-  Fs.files["post.csv"] = text.into_bytes()
-  Fs.files["marks.csv"] = "start,end,kind\n{mark}\n".into_bytes()
-}
-
-fn sign_at(step: Int) -> Int { 1 - step % 2 * 2 }
-
 // Two minutes of calm at 2000, in which the recorder writes `filler` from 50 s up to `end`.
 fn write_outage(filler: Str, end: Int = 5050) {
-  rows = List.filled_by(12_000, step => {
-    (step, if 5000 <= step < end { Text(filler) } else { "{2000 + 10 * sign_at(step)}" })
+  Sheet { times: :seconds(2) }.write_cells((_, row) => {
+    if 5000 <= row < end { Text(filler) } else { "{2000 + 10 * sign_at(row)}" }
   })
 
-  write_alike(rows, "50,52,noise")
+  write_marks("50,52,noise,")
 }
 
 test "an outage is a gap, and not an event, once its filler is named" {
@@ -235,11 +215,11 @@ test "made-up readings can be named as filler too" {
 // Two minutes at 40 readings a second, with the times rounded to 0.01 s. `loud` of them are a
 // quake.
 fn write_rounded(loud: Int, first_row: Size) {
-  rows = List.filled_by(4800, step => {
-    ((step * 25 + 5) / 10, "{(if 2400 <= step < 2400 + loud { 39 } else { 10 }) * sign_at(step)}")
+  Sheet { rate: 40, times: :seconds(2), first_row }.write_cells((_, row) => {
+    "{(if 2400 <= row < 2400 + loud { 39 } else { 10 }) * sign_at(row)}"
   })
 
-  write_alike(rows[first_row..], "60,62,quake")
+  write_marks("60,62,quake,")
 }
 
 test "with rounded times, a quake is caught whichever row the file starts at" {
@@ -258,11 +238,11 @@ test "with rounded times, a shorter quake has the same peak whichever row the fi
 
 // Two minutes of ±6, with ±14 for three seconds from 60 s, all times ten to this power.
 fn write_scaled(power: Int) {
-  rows = List.filled_by(12_000, step => {
-    (step, "{(if 6000 <= step < 6300 { 14 } else { 6 }) * sign_at(step)}e{power}")
+  Sheet { times: :seconds(2) }.write_cells((_, row) => {
+    "{(if 6000 <= row < 6300 { 14 } else { 6 }) * sign_at(row)}e{power}"
   })
 
-  write_alike(rows, "60,62,quake")
+  write_marks("60,62,quake,")
 }
 
 test "a quake in too large a unit is refused, and caught in a smaller one" {
@@ -326,63 +306,36 @@ test "named filler is the same as a blank cell, however either is written" (
   if own is some(value) { options.add(" --fill B=Z={value.written()}") }
   if general is some(value) { options.add(" --fill {value.written()}") }
 
+  half = rows.size.ceil_div(2)
+  one = Sheet { file: "one.csv", names: "A,B=Z", rate: 10, end: 100ms * half, times: :seconds(1) }
+  two = Sheet { ..one, file: "two.csv", names: "C,B=Z", first_row: half, end: 100ms * rows.size }
   var outcomes = List<Text>()
   for has_blanks in [false, true] {
-    var files = [Text("time,A,B=Z\n"), Text("time,C,B=Z\n")]
-    for step, (other, b) in rows {
-      cells = [(other, general), (b, own else general)].map(((cell, fill)) => {
+    for sheet in [one, two] {
+      sheet.write_cells((name, row) => {
+        (cell, fill) = if name == "B=Z" {
+          (rows[row].1, own else general)
+        } else {
+          (rows[row].0, general)
+        }
+
         if has_blanks and cell.number() == fill?.number() { Text("") } else { cell.written() }
       })
-
-      files[step * 2 / rows.size].add("{step / 10}.{step % 10},{cells.join(",")}\n")
     }
 
-    (Fs.files["one.csv"], Fs.files["two.csv"]) = (copy files[0].bytes, copy files[1].bytes)
     outcomes.push(outcome("one.csv two.csv{if has_blanks { "" } else { options }}"))
   }
 
   expect outcomes[0] == outcomes[1]
 }
 
-fn wave(size: F64, hertz: F64, time: F64) -> F64 { size * (tau * hertz * time).sin() }
-
-fn quake(time: F64) -> F64 {
-  wave(if 60.0 <= time < 63.0 { 100.0 } else { 10.0 }, 4.0, time)
-}
-
-fn quake_and_truck(time: F64) -> F64 {
-  quake(time) + if 90.0 <= time < 93.0 { wave(150.0, 25.0, time) } else { 0.0 }
-}
-
 fn swell(time: F64) -> F64 { wave(300.0, 0.2, time) }
 
-// Two minutes of these stations' readings. Times have `places` decimal places.
-data Sheet {
-  file: Text = "post.csv",
-  names: Text = "A,B,C",
-  rate: Int = 100,
-  places: u8 = 3,
-  first_row: Int = 0,
+// The app as it opens on post.csv and marks.csv.
+fn opened_with_marks(options: Str = "") -> App {
+  expect Fs.files.has("marks.csv")
+  opened("post.csv --marks marks.csv {options}")
 }
-
-// Every station has the same readings.
-fn Sheet.write(self, reading: fn(F64) -> F64?) { @write_each((_, time) => reading(time)) }
-
-fn Sheet.write_each(self, reading: fn(Str, F64) -> F64?) {
-  var text = "time,{@names}\n"
-  for step in @first_row..120 * @rate {
-    time = F64(step) / F64(@rate)
-    cells = @names.split(',').map(name => reading(name, time)?.to_fixed(6) else "")
-
-    // A time that's halfway is rounded up.
-    text.add("{(time + 1e-9).to_fixed(@places)},{cells.join(",")}\n")
-  }
-
-  Fs.files[@file] = text.into_bytes()
-  Fs.files["marks.csv"] = copy "start,end,kind\n60,63,quake\n90,93,noise\n".bytes
-}
-
-fn opened_with(options: Str) -> App { opened("post.csv --marks marks.csv {options}") }
 
 fn press(edit state: App, keys: Str) -> Text {
   var session = ui.Session.new((80, 24))
@@ -407,8 +360,9 @@ fn status_at(state: App, station: Size, seconds: F64) -> Status {
 
 test "a low cut finds the quake under a swell, and a high cut leaves out the truck" {
   run_as_written()
+  mark_quake_and_truck()
   Sheet {}.write(time => quake_and_truck(time) + swell(time))
-  var state = opened_with("")
+  var state = opened_with_marks()
   expect declarations(state).is_empty() and state.explanation.starts_with("Missed:")
   expect state.explanation.count("peak 1.47×") == 3
 
@@ -430,10 +384,11 @@ test "a low cut finds the quake under a swell, and a high cut leaves out the tru
 
 test "a truck that a high cut loses is put down to the band" {
   run_as_written()
+  mark_quake_and_truck()
   Sheet {}.write(time => quake_and_truck(time))
-  expect declarations(opened_with("")) == [at(60.29), at(90.23)]
+  expect declarations(opened_with_marks()) == [at(60.29), at(90.23)]
 
-  var state = opened_with("--high 15")
+  var state = opened_with_marks("--high 15")
   expect about_mark(state, 1).starts_with("Noise counted. Event 2 at 00:01:30.77")
 
   expect press(edit state, "8-").contains("1 lost") and state.count(:changes) == 1
@@ -443,10 +398,11 @@ test "a truck that a high cut loses is put down to the band" {
 
 test "a quake that's slower than the band is put down to it, and calm isn't" {
   run_as_written()
+  mark_quake_and_truck()
   Sheet {}.write(
     time => wave(10.0, 8.0, time) + if 60.0 <= time < 63.0 { wave(100.0, 1.0, time) } else { 0.0 }
   )
-  var state = opened_with("--low 5")
+  var state = opened_with_marks("--low 5")
   expect state.explanation.starts_with("Missed:")
   expect press(edit state, "").count("peak 1.08×, but 9.67× without the band") == 3
   expect about_mark(state, 1).count("peak 1.00×, not above 3.5×") == 3
@@ -455,11 +411,12 @@ test "a quake that's slower than the band is put down to it, and calm isn't" {
 // A high cut leaves nothing at all of a buzz at half of the rate.
 test "both kinds of chart show the filtered motion" {
   run_as_written()
+  mark_quake_and_truck()
   (options, keys) = (each("", "--high 8"), each("", "v"))
   var charts = List<Text>()
   for buzz in [0.0, 500.0] {
     Sheet {}.write(time => quake(time) + buzz * (tau * 50.0 * time).cos())
-    var state = opened_with(options)
+    var state = opened_with_marks(options)
     state.go_to(at(65.0))
     charts.push(press(edit state, keys).lines()[2..12].join("\n"))
   }
@@ -469,6 +426,7 @@ test "both kinds of chart show the filtered motion" {
 
 // The readings are blank from 40 s up to 49 s, and `gain` times as large before that.
 fn write_gapped(gain: F64) {
+  mark_quake_and_truck()
   Sheet {}.write(time => if 40.0 <= time < 49.0 {
     none
   } else {
@@ -479,7 +437,7 @@ fn write_gapped(gain: F64) {
 test "a lower cut takes longer to settle, at the start and after a gap" {
   run_as_written()
   write_gapped(1.0)
-  (quick, slow) = (opened_with("--low 2"), opened_with("--low 0.5"))
+  (quick, slow) = (opened_with_marks("--low 2"), opened_with_marks("--low 0.5"))
   for (state, ready) in [(quick, 12.0), (quick, 61.0), (slow, 15.0), (slow, 64.0)] {
     expect status_at(state, 0, ready - 0.01) == :warming_up(10ms)
     expect status_at(state, 0, ready) is :listening(_) | :triggered(_)
@@ -495,7 +453,7 @@ test "settling isn't shaded as a gap" {
   write_gapped(1.0)
   var shaded = List<List<List<Bool>>>()
   for options in ["", "--low 0.5"] {
-    var state = opened_with(options)
+    var state = opened_with_marks(options)
     state.go_to(at(55.0))
     shaded.push(
       press(edit state, "")
@@ -511,9 +469,9 @@ test "with a band, readings before a gap change nothing after it" {
   run_as_written()
   options = each("--low 2", "--low 0.5", "--high 10")
   write_gapped(1.0)
-  calm = opened_with(options)
+  calm = opened_with_marks(options)
   write_gapped(1000.0)
-  loud = opened_with(options)
+  loud = opened_with_marks(options)
   expect loud.found.triggers == calm.found.triggers
   for mark in 0..2 { expect about_mark(loud, mark) == about_mark(calm, mark) }
   for second in 49..120 {
@@ -523,12 +481,13 @@ test "with a band, readings before a gap change nothing after it" {
 
 test "a slow station is out of band at half of its rate, where a high cut passes everything" {
   run_as_written()
+  mark_quake_and_truck()
   Sheet { names: "A,B" }.write(time => quake_and_truck(time))
   Sheet { file: "slow.csv", names: "C", rate: 10 }.write(time => quake_and_truck(time))
-  expect declarations(opened_with("slow.csv --low 3")) == [at(60.40)]
-  expect declarations(opened_with("slow.csv --high 5")) == [at(60.33)]
+  expect declarations(opened_with_marks("slow.csv --low 3")) == [at(60.40)]
+  expect declarations(opened_with_marks("slow.csv --high 5")) == [at(60.33)]
 
-  state = opened_with("slow.csv --low 5")
+  state = opened_with_marks("slow.csv --low 5")
   expect declarations(state).is_empty() and status_at(state, 2, 61.0) is :out_of_band
   expect state.explanation.starts_with(
     "Too little data: only 2 of the 3 stations needed triggered, and 1 couldn't hear."
@@ -538,9 +497,12 @@ test "a slow station is out of band at half of its rate, where a high cut passes
 
 test "a cut gives the same peak with rounded times, whichever row the file starts at" {
   run_as_written()
+  mark_quake_and_truck()
   (places, first_row) = each((3, 0), (2, 0), (2, 1))
-  Sheet { rate: 40, places: u8(places), first_row }.write(time => quake(time) + swell(time))
-  expect opened_with("--low 1 --trigger 100").explanation.count("peak 8.04×") == 3
+  Sheet { rate: 40, times: :seconds(u8(places)), first_row }.write(
+    time => quake(time) + swell(time)
+  )
+  expect opened_with_marks("--low 1 --trigger 100").explanation.count("peak 8.04×") == 3
 }
 
 test "it says what's wrong with a cut" {
@@ -580,8 +542,7 @@ const usual_files = "post.csv --marks marks.csv --events out.csv"
 
 fn write_post() {
   Sheet {}.write(time => quake_and_truck(time))
-  Fs.files["marks.csv"] =
-    copy "start,end,kind,note\n60,63,quake,\"felt, faintly\"\n90,93,noise,\n".bytes
+  write_marks("60,63,quake,\"felt, faintly\"\n90,93,noise,")
 }
 
 // The screen at 80 by 24, and what out.csv holds.
@@ -638,25 +599,18 @@ test "no events replace last week's" {
 
 test "an event's stations are named once each, by their first triggers, and its dates stay dates" {
   run_as_written()
-  loud: List<List<(Int, Int)>> = [
-    [(6150, 6250)],
-    [(6000, 6050), (6350, 6400)],
-    [(6150, 6250)],
-    [(6400, 6500)],
-    [],
+  loud = [
+    ("A", 61.5, 62.5),
+    ("B", 60.0, 60.5),
+    ("B", 63.5, 64.0),
+    ("C", 61.5, 62.5),
+    ("D", 64.0, 65.0),
   ]
-  var text = "time,A,B,C,D,E\n"
-  for step in 0..12_000 {
-    cells = loud.map(spans => {
-      size = if spans.any(((from, to)) => from <= step < to) { 100.0 } else { 10.0 }
-      wave(size, 4.0, F64(step) / 100.0).to_fixed(6)
-    })
+  Sheet { names: "A,B,C,D,E", times: :dates }.write_each((name, time) => {
+    is_loud = loud.any(((station, from, to)) => station == name and from <= time < to)
+    wave(if is_loud { 100.0 } else { 10.0 }, 4.0, time)
+  })
 
-    clock = "06:0{step / 6000}:{(step / 100 % 60).zero_pad(2)}.{(step % 100).zero_pad(2)}"
-    text.add("2027-01-06T{clock}Z,{cells.join(",")}\n")
-  }
-
-  Fs.files["post.csv"] = text.into_bytes()
   expect run_typing("post.csv --events out.csv", ["x"])[0].written
     == header
       + "1,2027-01-06T06:01:00.290Z,2027-01-06T06:01:01.790Z,2027-01-06T06:01:05.820Z,B;A;C;D,,\n"
@@ -723,6 +677,7 @@ test "x doesn't write over the readings or the marks" {
 
 // The path was forgotten in `--events d*.csv`, so the first file of readings is taken for it.
 fn write_two_days() {
+  mark_quake_and_truck()
   for file in ["d1.csv", "d2.csv"] { Sheet { file }.write(time => quake(time)) }
 }
 
@@ -795,10 +750,6 @@ test "why the events weren't written can be read whole, whatever the path's leng
   expect shown.ends_with("Eventsnotwritten:{path}:nosuchfileorfolder")
 }
 
-fn wave_between(from: F64, to: F64, size: F64, hertz: F64, time: F64) -> F64 {
-  if from <= time < to { wave(size, hertz, time) } else { 0.0 }
-}
-
 // A quake at A, B and C from 54 s overlaps one from 60 s, which is felt at the stations
 // `second_at`.
 fn write_two_quakes(first_hertz: F64, second_hertz: F64, second_at: Str = "DEF") {
@@ -868,10 +819,6 @@ test "so is one through which the earlier triggers stay on" {
   expect changes_after(edit state, "2-------") == [("merged", at(66.18))]
 }
 
-fn write_marks(rows: Str) {
-  Fs.files["marks.csv"] = "start,end,kind,note\n{rows}\n".into_bytes()
-}
-
 test "a truck that trips one station just before a marked quake doesn't name its event" {
   run_as_written()
   Sheet { names: "A,B,C,D" }.write_each((name, time) => {
@@ -913,7 +860,7 @@ test "twins that are lost or gained have the same names in the list of changes" 
   run_as_written()
   write_twins()
   write_marks("57,67,quake,one\n61,71,quake,two")
-  var state = opened_with("")
+  var state = opened_with_marks()
   lost = press(edit state, "+".repeat(100))
   expect lost.contains("lost   one") and lost.contains("lost   two")
   gained = press(edit state, "k{"-".repeat(100)}")
@@ -922,6 +869,7 @@ test "twins that are lost or gained have the same names in the list of changes" 
 
 // A and B trigger on the quake, and C falls short. These stations are blank just after.
 fn write_weak_at_c(blank: Str) {
+  mark_quake_and_truck()
   Sheet {}.write_each((name, time) => {
     if blank.contains(name) and 62.0 <= time < 62.5 { return none }
     if name == "C" and 60.0 <= time < 63.0 { wave(33.0, 4.0, time) } else { quake(time) }
@@ -931,7 +879,7 @@ fn write_weak_at_c(blank: Str) {
 test "stations that triggered before their gap aren't blamed for a weak one" {
   run_as_written()
   write_weak_at_c(blank: "AB")
-  var state = opened_with("")
+  var state = opened_with_marks()
   expect state.explanation.starts_with("Missed: only 2 of the 3 stations needed triggered.\n")
   expect state.explanation.ends_with("C       peak 3.29×, not above 3.5×")
   expect press(edit state, "").contains("00:01:00 MISSED")
@@ -943,7 +891,7 @@ test "stations that triggered before their gap aren't blamed for a weak one" {
 test "a weak station with a gap of its own is the only one that couldn't hear" {
   run_as_written()
   write_weak_at_c(blank: "ABC")
-  expect opened_with("").explanation
+  expect opened_with_marks().explanation
     .starts_with("Too little data: only 2 of the 3 stations needed triggered, and 1 couldn't hear.")
 }
 
@@ -958,7 +906,7 @@ test "if enough stations triggered, but too far apart, their gaps still count" {
   })
 
   write_marks("60,73,quake,")
-  expect opened_with("").explanation.starts_with(
+  expect opened_with_marks().explanation.starts_with(
     "Too little data: 3 stations took 10s to trigger, over the 5s window, and 2 couldn't hear."
   )
 }
