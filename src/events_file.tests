@@ -10,7 +10,8 @@ import ./thresholds { Thresholds }
 
 with Fs, Disk, FileInfo, FileControl = FakeDisk.new()
 
-const header = "event,start,declared,end,stations,kind,note\n"
+pub const header = "event,start,declared,end,stations,kind,note\n"
+pub const last_week = "{header}1,1,2,3,OLD,,\n2,4,5,6,OLD,,\n"
 
 fn one_event(marked: [Mark]) -> App {
   App.new(scene([".....4.....", "......4...."]), marked, quick)
@@ -88,8 +89,6 @@ test "each event has the plain model's mark, and every caught quake is written a
   expect written == model.names(marked, state.found.events)
     .map(mark => (Text(mark?.kind.name else ""), Text(mark?.note else "")))
 }
-
-const last_week = "{header}1,1,2,3,OLD,,\n"
 
 test "the readings and the marks are never replaced, by any name" {
   run_as_written()

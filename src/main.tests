@@ -4,8 +4,10 @@ import math { tau }
 import tasks
 import extra/tui
 import ./detection { Status }
+import ./events_file { header, last_week }
 import ./report
 import ./scenes { at }
+import ./screens { home, type_into }
 import ./sheets {
   Sheet, mark_quake_and_truck, quake, quake_and_truck, sign_at, wave, wave_between, write_marks,
 }
@@ -125,7 +127,7 @@ fn is_saved_after(delay: Duration) -> Bool {
 test "a mark is saved while the program is still running" {
   run_as_written()
   Env.arguments = ["--marks", "marks.csv"]
-  Stdin.after(1s, "\x1b[Hmx\r")
+  Stdin.after(1s, "{home}mx\r")
   Stdin.after(3s, "q")
   (code, early) = tasks.all(() => main(), () => is_saved_after(2s))
 
@@ -137,7 +139,7 @@ test "marks that can't be saved are printed" {
   Fs.free_bytes = 0
   has_file = each(true, false)
   if has_file { Env.arguments = ["--marks", "marks.csv"] }
-  Stdin.after(1s, "\x1b[Hmx\r")
+  Stdin.after(1s, "{home}mx\r")
   Stdin.after(3s, "q")
   expect main() == if has_file { 1 } else { 0 }
   expect Stdout.out.contains("0,5,quake,x")
@@ -337,12 +339,6 @@ fn opened_with_marks(options: Str = "") -> App {
   opened("post.csv --marks marks.csv {options}")
 }
 
-fn press(edit state: App, keys: Str) -> Text {
-  var session = ui.Session.new((80, 24))
-  session.send_keys(keys)
-  session.render((edit provider) => with ui.View = edit provider { view.show(edit state) }).text()
-}
-
 fn declarations(state: App) -> List<Moment> { state.found.events.map(event => event.declared) }
 
 fn about_mark(state: App, index: Size) -> Text {
@@ -366,7 +362,7 @@ test "a low cut finds the quake under a swell, and a high cut leaves out the tru
   expect declarations(state).is_empty() and state.explanation.starts_with("Missed:")
   expect state.explanation.count("peak 1.47×") == 3
 
-  expect press(edit state, "7++").contains("2 gained")
+  expect type_into(edit state, "7++").contains("2 gained")
     and declarations(state) == [at(60.40), at(90.29)]
 
   // Before is explained with no band. Its ratio is 1.47 at most during the mark, but reaches 1.48
@@ -375,11 +371,11 @@ test "a low cut finds the quake under a swell, and a high cut leaves out the tru
   state.select(1)
   expect state.explanation.count("peak 1.47×") == 3
 
-  expect press(edit state, "8----").contains("1 gained") and declarations(state) == [at(60.43)]
+  expect type_into(edit state, "8----").contains("1 gained") and declarations(state) == [at(60.43)]
   expect about_mark(state, 1).starts_with("Rightly ignored:")
   expect about_mark(state, 1).count("peak 1.41×, not above") == 3
 
-  expect press(edit state, "r").contains("Events 0  Changes 0")
+  expect type_into(edit state, "r").contains("Events 0  Changes 0")
 }
 
 test "a truck that a high cut loses is put down to the band" {
@@ -391,7 +387,7 @@ test "a truck that a high cut loses is put down to the band" {
   var state = opened_with_marks("--high 15")
   expect about_mark(state, 1).starts_with("Noise counted. Event 2 at 00:01:30.77")
 
-  expect press(edit state, "8-").contains("1 lost") and state.count(:changes) == 1
+  expect type_into(edit state, "8-").contains("1 lost") and state.count(:changes) == 1
   expect declarations(state) == [at(60.31)]
   expect about_mark(state, 1).count("peak 1.82×, but 12.29× without the band") == 3
 }
@@ -404,7 +400,7 @@ test "a quake that's slower than the band is put down to it, and calm isn't" {
   )
   var state = opened_with_marks("--low 5")
   expect state.explanation.starts_with("Missed:")
-  expect press(edit state, "").count("peak 1.08×, but 9.67× without the band") == 3
+  expect type_into(edit state, "").count("peak 1.08×, but 9.67× without the band") == 3
   expect about_mark(state, 1).count("peak 1.00×, not above 3.5×") == 3
 }
 
@@ -418,7 +414,7 @@ test "both kinds of chart show the filtered motion" {
     Sheet {}.write(time => quake(time) + buzz * (tau * 50.0 * time).cos())
     var state = opened_with_marks(options)
     state.go_to(at(65.0))
-    charts.push(press(edit state, keys).lines()[2..12].join("\n"))
+    charts.push(type_into(edit state, keys).lines()[2..12].join("\n"))
   }
 
   expect (charts[0] == charts[1]) == (options != "")
@@ -456,7 +452,7 @@ test "settling isn't shaded as a gap" {
     var state = opened_with_marks(options)
     state.go_to(at(55.0))
     shaded.push(
-      press(edit state, "")
+      type_into(edit state, "")
         .lines()[2..12]
         .map(line => line.pad_end(80).char_list().map(it => it == '░'))
     )
@@ -529,15 +525,12 @@ test "a cut's option is off or any tenth, and the keys go on from there" {
   )
 
   var state = opened(options)
-  expect press(edit state, keys).contains(shown)
+  expect type_into(edit state, keys).contains(shown)
 }
-
-const header = "event,start,declared,end,stations,kind,note\n"
 
 const both_events =
   header + "1,60.29,60.29,63.56,A;B;C,quake,\"felt, faintly\"\n2,90.23,90.23,93.57,A;B;C,noise,\n"
 
-const last_week = "{header}1,1,2,3,OLD,,\n2,4,5,6,OLD,,\n"
 const usual_files = "post.csv --marks marks.csv --events out.csv"
 
 fn write_post() {
@@ -567,7 +560,7 @@ fn run_typing(arguments: Str, keys: [Text]) -> List<Seen> {
 test "x writes the events, and leaves the replay and the selection where they are" {
   run_as_written()
   write_post()
-  seen = run_typing(usual_files, ["\x1b[H", "x"])
+  seen = run_typing(usual_files, [home, "x"])
   expect seen[0].written is none and seen[0].screen.contains("00:00:00.00")
   expect seen[1].written == both_events and seen[1].screen.ends_with("Wrote 2 events")
   expect seen[1].screen.lines()[..23] == seen[0].screen.lines()[..23]
@@ -723,7 +716,7 @@ test "last week's events are replaced, even with a byte-order mark and CRLF" {
 test "saving a new mark doesn't take away the notice from x, but the next key does" {
   run_as_written()
   write_post()
-  seen = run_typing(usual_files, ["\x1b[Hmnew\rx", "."])
+  seen = run_typing(usual_files, ["{home}mnew\rx", "."])
   expect seen[0].screen.ends_with("Wrote 2 events") and not seen[1].screen.contains("Wrote")
   expect Fs.files["marks.csv"].contains("new")
 }
@@ -771,7 +764,7 @@ fn write_two_quakes(first_hertz: F64, second_hertz: F64, second_at: Str = "DEF")
 }
 
 fn changes_after(edit state: App, keys: Str) -> List<(Text, Moment)> {
-  _ = press(edit state, keys)
+  _ = type_into(edit state, keys)
   state.differences.value.map(change => (Text(change.word()), change.event().start))
 }
 
@@ -861,9 +854,9 @@ test "twins that are lost or gained have the same names in the list of changes" 
   write_twins()
   write_marks("57,67,quake,one\n61,71,quake,two")
   var state = opened_with_marks()
-  lost = press(edit state, "+".repeat(100))
+  lost = type_into(edit state, "+".repeat(100))
   expect lost.contains("lost   one") and lost.contains("lost   two")
-  gained = press(edit state, "k{"-".repeat(100)}")
+  gained = type_into(edit state, "k{"-".repeat(100)}")
   expect gained.contains("gained one") and gained.contains("gained two")
 }
 
@@ -882,7 +875,7 @@ test "stations that triggered before their gap aren't blamed for a weak one" {
   var state = opened_with_marks()
   expect state.explanation.starts_with("Missed: only 2 of the 3 stations needed triggered.\n")
   expect state.explanation.ends_with("C       peak 3.29×, not above 3.5×")
-  expect press(edit state, "").contains("00:01:00 MISSED")
+  expect type_into(edit state, "").contains("00:01:00 MISSED")
 
   expect changes_after(edit state, "---").size == 1
   expect state.explanation.contains("Before, only 2 of the 3 stations needed triggered.\n")
@@ -924,5 +917,5 @@ test "the top row shows how long a short gap leaves any station deaf" {
   })
 
   var state = opened("post.csv {options}")
-  expect press(edit state, "").lines()[1] == row
+  expect type_into(edit state, "").lines()[1] == row
 }

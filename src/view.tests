@@ -1,4 +1,3 @@
-// A Session runs the view with no terminal.
 import ./bands { Band }
 import ./made_up
 import ./marks { Kind, Mark }
@@ -7,33 +6,10 @@ import ./posts
 import ./recording { Recording }
 import ./report
 import ./scenes { Second, at, generated_rows, quick, scene }
+import ./screens {
+  down, end, escape, home, left, render, right, sample_app, screen_after, type_into,
+}
 import ./thresholds { Thresholds }
-
-const left = "\x1b[D"
-const right = "\x1b[C"
-const down = "\x1b[B"
-const escape = "\x1b"
-const home = "\x1b[H"
-const end = "\x1b[F"
-
-fn sample_app() -> App {
-  App.new(made_up.recording(), made_up.analyst_marks(), Thresholds {})
-}
-
-fn render(edit session: ui.Session, edit state: App) -> Text {
-  session.render((edit provider) => with ui.View = edit provider { show(edit state) }).text()
-}
-
-fn type_into(edit state: App, keys: Str, size: (Int, Int) = (80, 24)) -> Text {
-  var session = ui.Session.new(size)
-  session.send_keys(keys)
-  render(edit session, edit state)
-}
-
-fn screen_after(keys: Str, size: (Int, Int) = (80, 24)) -> Text {
-  var state = sample_app()
-  type_into(edit state, keys, size)
-}
 
 test "the keys step through the recording, and stop at its ends" {
   expect screen_after("{home}>>.,.{right}{right}{left}").contains("00:00:21.10")
