@@ -1,4 +1,8 @@
+import ./main { expect_refusal, opened, refusal }
 import ./posts
+import ./sheets { Sheet, sign_at, write_marks }
+
+with main
 
 fn load(files: [Str]) -> Recording {
   var loader = Loader.new(Fills.new())
@@ -112,6 +116,38 @@ test "a station is refused exactly when most of its readings, over all files, ar
 
   expected = if balance > 0 { "B has more than half" } else { "no problem" }
   expect problem([files[0], files[1]]).starts_with(expected)
+}
+
+// Two minutes of ±6, with ±14 for three seconds from 60 s, all times ten to this power.
+fn write_scaled(power: Int) {
+  Sheet { times: :seconds(2) }.write_cells((_, row) => {
+    "{(if 6000 <= row < 6300 { 14 } else { 6 }) * sign_at(row)}e{power}"
+  })
+
+  write_marks("60,62,quake,")
+}
+
+test "a quake in too large a unit is refused, and caught in a smaller one" {
+  run_as_written()
+  arguments = "post.csv --marks marks.csv --trigger 2"
+  write_scaled(-8)
+  expect opened(arguments).explanation.starts_with("Caught.")
+
+  write_scaled(-10)
+  expect (refusal(arguments) else "").contains(
+    "A has more than half of its readings smaller than 0.000000001"
+  )
+  expect_refusal(arguments, "Use a smaller unit, such as nm/s")
+}
+
+test "a clear quake is caught or refused in every unit, and is never called weak" {
+  run_as_written()
+  write_scaled(each(-400, -30, -12, -11, -10, -9, -8, -4, 0, 8))
+  arguments = "post.csv --marks marks.csv --trigger 2"
+  match refusal(arguments) {
+    some(message) => expect message.contains("Use a smaller unit")
+    none => expect opened(arguments).explanation.starts_with("Caught.")
+  }
 }
 
 test "no text crashes the loader" (header: Text, cells: List<(Text, Text)>) {

@@ -1,4 +1,5 @@
-// These tests run the real main on a fake terminal. Time is simulated, so waiting takes no time.
+// Starting, quitting and saving marks, with the real main on a fake machine. The helpers at the top
+// are for other modules' tests too.
 import file_details
 import math { tau }
 import tasks
@@ -13,6 +14,48 @@ import ./sheets {
 }
 
 with main
+
+// The app as it opens with these arguments.
+pub fn opened(arguments: Str) -> App {
+  Env.arguments = arguments.words().map(word => Text(word))
+  start(cli.read<Options>("tremor"))
+}
+
+// The app as it opens on post.csv and marks.csv.
+pub fn opened_with_marks(options: Str = "") -> App {
+  expect Fs.files.has("marks.csv")
+  opened("post.csv --marks marks.csv {options}")
+}
+
+// Why the app doesn't open with these arguments, if it doesn't.
+pub fn refusal(arguments: Str) -> Text? {
+  _ = opened(arguments) catch Failure(e) { return e.message }
+  none
+}
+
+pub fn expect_refusal(arguments: Str, message: Str) {
+  Env.arguments = arguments.words().map(word => Text(word))
+  expect main() == 2 and Log.lines.any(line => line.contains(message))
+}
+
+// The screen at 80 by 24, and what out.csv holds.
+pub data Seen { screen: Text, written: Text? }
+
+pub fn seen_after(delay: Duration) -> Seen {
+  _ = tasks.sleep(delay)
+  var pane = tui.Pane.new(80, 24, 0)
+  _ = pane.push(Stdout.out)
+  Seen { screen: pane.frame(0).text(), written: Fs.files.get("out.csv")?.utf8_lossy() }
+}
+
+// Runs main, types one run of keys each second and then q, and returns what was seen after each.
+pub fn run_typing(arguments: Str, keys: [Text]) -> List<Seen> {
+  Env.arguments = arguments.words().map(word => Text(word))
+  for index, run in keys + ["q"] { Stdin.after(1s * index + 100ms, run) }
+  (code, seen) = tasks.all(() => main(), () => keys.map(_ => seen_after(1s)))
+  expect code == 0
+  seen
+}
 
 test "q quits, and the terminal is put back" {
   // If the q were lost, the program would rightly keep running.
@@ -146,198 +189,7 @@ test "marks that can't be saved are printed" {
   expect Stdout.out.contains("Marks not saved") == has_file
 }
 
-// The app as it opens with these arguments.
-fn opened(arguments: Str) -> App {
-  Env.arguments = arguments.words().map(word => Text(word))
-  start(cli.read<Options>("tremor"))
-}
-
-fn expect_refusal(arguments: Str, message: Str) {
-  Env.arguments = arguments.words().map(word => Text(word))
-  expect main() == 2 and Log.lines.any(line => line.contains(message))
-}
-
-// Two minutes of calm at 2000, in which the recorder writes `filler` from 50 s up to `end`.
-fn write_outage(filler: Str, end: Int = 5050) {
-  Sheet { times: :seconds(2) }.write_cells((_, row) => {
-    if 5000 <= row < end { Text(filler) } else { "{2000 + 10 * sign_at(row)}" }
-  })
-
-  write_marks("50,52,noise,")
-}
-
-test "an outage is a gap, and not an event, once its filler is named" {
-  run_as_written()
-  (filler, end, value) =
-    each(("0", 5050, "0"), ("0.0", 5050, "0"), ("0", 7000, "0"), ("-12345", 5050, "-12345"))
-  write_outage(filler, end)
-  expect opened("post.csv --marks marks.csv").explanation.starts_with("Noise counted.")
-
-  state = opened("post.csv --marks marks.csv --fill {value}")
-  expect state.found.events.is_empty() and state.explanation.starts_with("Too little data:")
-  expect state.explanation.count("GAP in the readings") == 3
-}
-
-test "a station can have a fill value of its own" {
-  run_as_written()
-  write_outage("0")
-  state =
-    opened("post.csv --marks marks.csv {each("--fill A=0 --fill B=0", "--fill 0 --fill C=-1")}")
-  expect state.found.events.is_empty()
-  expect state.explanation == """
-    Too little data: only 1 of the 3 stations needed triggered, and 2 couldn't hear.
-    A       GAP in the readings, else peak 1.00×
-    B       GAP in the readings, else peak 1.00×
-    C       triggered at 00:00:50.01
-    """
-}
-
-test "it says what's wrong with a fill value" {
-  run_as_written()
-  write_outage("0")
-  (options, message) = each(
-    ("--fill none", "--fill none: 'none' isn't a number within ±4300000000"),
-    ("--fill A=NaN", "--fill A=NaN: 'NaN' isn't a number"),
-    ("--fill 1e20", "--fill 1e20: '1e20' isn't a number"),
-    ("--fill D=0", "--fill: there's no station named 'D'"),
-    ("--fill 0 --fill 1", "--fill 1: there's already a general value"),
-    ("--fill A=0 --fill A=1", "--fill A=1: A already has a value"),
-  )
-
-  expect_refusal("post.csv {options}", message)
-}
-
-test "made-up readings can be named as filler too" {
-  run_as_written()
-  stations = opened("--fill FARM=80").readings.stations
-  expect stations.map(source => source.stretches.size > 2) == [false, false, true, false, false]
-  expect_refusal("--fill A=80", "there's no station named 'A'")
-}
-
-// Two minutes at 40 readings a second, with the times rounded to 0.01 s. `loud` of them are a
-// quake.
-fn write_rounded(loud: Int, first_row: Size) {
-  Sheet { rate: 40, times: :seconds(2), first_row }.write_cells((_, row) => {
-    "{(if 2400 <= row < 2400 + loud { 39 } else { 10 }) * sign_at(row)}"
-  })
-
-  write_marks("60,62,quake,")
-}
-
-test "with rounded times, a quake is caught whichever row the file starts at" {
-  run_as_written()
-  write_rounded(40, each(0, 1))
-  expect opened("post.csv --marks marks.csv").explanation
-    .starts_with("Caught. Event 1 at 00:01:00.85:")
-}
-
-test "with rounded times, a shorter quake has the same peak whichever row the file starts at" {
-  run_as_written()
-  write_rounded(32, each(0, 1))
-  explanation = opened("post.csv --marks marks.csv").explanation
-  expect explanation.starts_with("Missed:") and explanation.count("peak 3.32×") == 3
-}
-
-// Two minutes of ±6, with ±14 for three seconds from 60 s, all times ten to this power.
-fn write_scaled(power: Int) {
-  Sheet { times: :seconds(2) }.write_cells((_, row) => {
-    "{(if 6000 <= row < 6300 { 14 } else { 6 }) * sign_at(row)}e{power}"
-  })
-
-  write_marks("60,62,quake,")
-}
-
-test "a quake in too large a unit is refused, and caught in a smaller one" {
-  run_as_written()
-  arguments = "post.csv --marks marks.csv --trigger 2"
-  write_scaled(-8)
-  expect opened(arguments).explanation.starts_with("Caught.")
-
-  write_scaled(-10)
-  expect outcome(arguments)
-    .contains("A has more than half of its readings smaller than 0.000000001")
-  expect_refusal(arguments, "Use a smaller unit, such as nm/s")
-}
-
-test "a clear quake is caught or refused in every unit, and is never called weak" {
-  run_as_written()
-  write_scaled(each(-400, -30, -12, -11, -10, -9, -8, -4, 0, 8))
-  state = opened("post.csv --marks marks.csv --trigger 2") catch Failure(e) {
-    expect e.message.contains("Use a smaller unit")
-    return
-  }
-
-  expect state.explanation.starts_with("Caught.")
-}
-
-// Each list has ways to write one number. Some of the numbers differ by less than readings are
-// rounded to, or than a float can hold.
-const spellings: List<List<Text>> = [
-  ["0", "0.0", "-0", "+0e5", ".0"],
-  ["3e-10", "0.0000000003"],
-  ["1e-400", "10E-401"],
-  ["-12345", "-12345.000", "-1.2345e4"],
-  ["12345", "+012345"],
-  ["-.5", "-0.50", "-5e-1"],
-  ["4299999999", "4.299999999e9"],
-  ["4299999999.00000001"],
-]
-
-type Choice = Int where 0 <= it < 40
-
-fn Choice.number(self) -> Int { self % spellings.size }
-
-fn Choice.written(self) -> Text { spellings[@number()][self % spellings[@number()].size] }
-
-// All that the app is given by these arguments, or else why it's refused.
-fn outcome(arguments: Str) -> Text {
-  state = opened(arguments) catch Failure(e) { return e.message }
-  readings = state.readings.value
-  heard = readings.stations.map(source => source.stretches.map(it => (it.samples, it.end)))
-  "{readings.start} {readings.end} {heard}"
-}
-
-// Only B can have a value of its own. It's in both files, and its name has an equals sign.
-test "named filler is the same as a blank cell, however either is written" (
-  rows: List<(Choice, Choice)>,
-  general: Choice?,
-  own: Choice?,
-) {
-  run_as_written()
-  var options = ""
-  if own is some(value) { options.add(" --fill B=Z={value.written()}") }
-  if general is some(value) { options.add(" --fill {value.written()}") }
-
-  half = rows.size.ceil_div(2)
-  one = Sheet { file: "one.csv", names: "A,B=Z", rate: 10, end: 100ms * half, times: :seconds(1) }
-  two = Sheet { ..one, file: "two.csv", names: "C,B=Z", first_row: half, end: 100ms * rows.size }
-  var outcomes = List<Text>()
-  for has_blanks in [false, true] {
-    for sheet in [one, two] {
-      sheet.write_cells((name, row) => {
-        (cell, fill) = if name == "B=Z" {
-          (rows[row].1, own else general)
-        } else {
-          (rows[row].0, general)
-        }
-
-        if has_blanks and cell.number() == fill?.number() { Text("") } else { cell.written() }
-      })
-    }
-
-    outcomes.push(outcome("one.csv two.csv{if has_blanks { "" } else { options }}"))
-  }
-
-  expect outcomes[0] == outcomes[1]
-}
-
 fn swell(time: F64) -> F64 { wave(300.0, 0.2, time) }
-
-// The app as it opens on post.csv and marks.csv.
-fn opened_with_marks(options: Str = "") -> App {
-  expect Fs.files.has("marks.csv")
-  opened("post.csv --marks marks.csv {options}")
-}
 
 fn declarations(state: App) -> List<Moment> { state.found.events.map(event => event.declared) }
 
@@ -536,25 +388,6 @@ const usual_files = "post.csv --marks marks.csv --events out.csv"
 fn write_post() {
   Sheet {}.write(time => quake_and_truck(time))
   write_marks("60,63,quake,\"felt, faintly\"\n90,93,noise,")
-}
-
-// The screen at 80 by 24, and what out.csv holds.
-data Seen { screen: Text, written: Text? }
-
-fn seen_after(delay: Duration) -> Seen {
-  _ = tasks.sleep(delay)
-  var pane = tui.Pane.new(80, 24, 0)
-  _ = pane.push(Stdout.out)
-  Seen { screen: pane.frame(0).text(), written: Fs.files.get("out.csv")?.utf8_lossy() }
-}
-
-// Runs main, types one run of keys each second and then q, and returns what was seen after each.
-fn run_typing(arguments: Str, keys: [Text]) -> List<Seen> {
-  Env.arguments = arguments.words().map(word => Text(word))
-  for index, run in keys + ["q"] { Stdin.after(1s * index + 100ms, run) }
-  (code, seen) = tasks.all(() => main(), () => keys.map(_ => seen_after(1s)))
-  expect code == 0
-  seen
 }
 
 test "x writes the events, and leaves the replay and the selection where they are" {
