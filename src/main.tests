@@ -1,9 +1,8 @@
 // Starting, quitting and saving marks, with the real main on a fake machine. The helpers at the top
 // are for other modules' tests too.
-import file_details
 import tasks
 import extra/tui
-import ./events_file { header, last_week }
+import ./events_file { header }
 import ./scenes { at }
 import ./screens { home, type_into }
 import ./sheets {
@@ -35,10 +34,12 @@ pub fn expect_refusal(arguments: Str, message: Str) {
   expect main() == 2 and Log.lines.any(line => line.contains(message))
 }
 
+pub const usual_files = "post.csv --marks marks.csv --events out.csv"
+
 // The screen at 80 by 24, and what out.csv holds.
 pub data Seen { screen: Text, written: Text? }
 
-pub fn seen_after(delay: Duration) -> Seen {
+fn seen_after(delay: Duration) -> Seen {
   _ = tasks.sleep(delay)
   var pane = tui.Pane.new(80, 24, 0)
   _ = pane.push(Stdout.out)
@@ -186,180 +187,6 @@ test "marks that can't be saved are printed" {
   expect Stdout.out.contains("Marks not saved") == has_file
 }
 
-const both_events =
-  header + "1,60.29,60.29,63.56,A;B;C,quake,\"felt, faintly\"\n2,90.23,90.23,93.57,A;B;C,noise,\n"
-
-const usual_files = "post.csv --marks marks.csv --events out.csv"
-
-fn write_post() {
-  Sheet {}.write(time => quake_and_truck(time))
-  write_marks("60,63,quake,\"felt, faintly\"\n90,93,noise,")
-}
-
-test "x writes the events, and leaves the replay and the selection where they are" {
-  run_as_written()
-  write_post()
-  seen = run_typing(usual_files, [home, "x"])
-  expect seen[0].written is none and seen[0].screen.contains("00:00:00.00")
-  expect seen[1].written == both_events and seen[1].screen.ends_with("Wrote 2 events")
-  expect seen[1].screen.lines()[..23] == seen[0].screen.lines()[..23]
-}
-
-test "each press writes the events of the present thresholds, even among other keys" {
-  run_as_written()
-  write_post()
-  seen = run_typing(usual_files, ["x8---", "x", "rx"])
-  expect seen[0].written == both_events and seen[0].screen.contains("8:high 10 Hz")
-  expect seen[1].written == "{header}1,60.31,60.31,63.59,A;B;C,quake,\"felt, faintly\"\n"
-  expect seen[1].screen.ends_with("Wrote 1 event") and seen[1].screen.contains("lost   noise")
-  expect seen[2].written == both_events
-}
-
-test "x and then q at once still writes the events" {
-  run_as_written()
-  write_post()
-  expect run_typing(usual_files, ["x{each("q", "?xqq")}"])[0].written == both_events
-}
-
-test "no events replace last week's" {
-  run_as_written()
-  write_post()
-  Fs.files["out.csv"] = copy last_week.bytes
-  seen = run_typing("{usual_files} --trigger 100", ["x"])
-  expect seen[0].written == header and seen[0].screen.ends_with("Wrote 0 events")
-}
-
-test "an event's stations are named once each, by their first triggers, and its dates stay dates" {
-  run_as_written()
-  loud = [
-    ("A", 61.5, 62.5),
-    ("B", 60.0, 60.5),
-    ("B", 63.5, 64.0),
-    ("C", 61.5, 62.5),
-    ("D", 64.0, 65.0),
-  ]
-  Sheet { names: "A,B,C,D,E", times: :dates }.write_each((name, time) => {
-    is_loud = loud.any(((station, from, to)) => station == name and from <= time < to)
-    wave(if is_loud { 100.0 } else { 10.0 }, 4.0, time)
-  })
-
-  expect run_typing("post.csv --events out.csv", ["x"])[0].written
-    == header
-      + "1,2027-01-06T06:01:00.290Z,2027-01-06T06:01:01.790Z,2027-01-06T06:01:05.820Z,B;A;C;D,,\n"
-}
-
-test "an x in a note writes nothing, and the new mark is in the next file" {
-  run_as_written()
-  write_post()
-  (note, rest) = each(("mnext to \"x\"\r", "x"), ("mnext to \"x\"", "\rx"))
-  seen = run_typing("post.csv --events out.csv", [note, rest])
-  expect seen[0].written is none
-  expect seen[1].written
-    == header
-      + "1,60.29,60.29,63.56,A;B;C,quake,\"next to \"\"x\"\"\"\n2,90.23,90.23,93.57,A;B;C,,\n"
-}
-
-test "without x, or with one in a dialog, the file is left alone" {
-  run_as_written()
-  write_post()
-  if each(false, true) { Fs.files["out.csv"] = copy last_week.bytes }
-  before = copy Fs.files
-  _ = run_typing(usual_files, [each("+k", "?xq", "wxq", "dx\x1b")])
-  expect Fs.files == before
-}
-
-test "without --events, x asks for it" {
-  run_as_written()
-  expect run_typing("", ["x"])[0].screen.ends_with("Give --events PATH to write them")
-  expect Fs.files.is_empty()
-}
-
-const not_written = "Events not written: week/out.csv: no such file or folder"
-
-test "events that can't be written say why, and don't change the exit code" {
-  run_as_written()
-  expect run_typing("--events week/out.csv", ["x"])[0].screen.ends_with(not_written)
-}
-
-test "events that can't be written can be tried again" {
-  run_as_written()
-  write_post()
-  arguments = "post.csv --marks marks.csv --events week/out.csv"
-  (seen, _) = tasks.all(
-    () => run_typing(arguments, ["x", "x"]),
-    () => {
-      _ = tasks.sleep(1s)
-      io.make_folders("week")
-    },
-  )
-
-  expect seen[0].screen.ends_with(not_written) and seen[1].screen.ends_with("Wrote 2 events")
-  expect Fs.files["week/out.csv"] == both_events
-}
-
-test "x doesn't write over the readings or the marks" {
-  run_as_written()
-  write_post()
-  before = copy Fs.files
-  (file, reason) = each(("./post.csv", "a file of readings"), ("marks.csv", "the marks file"))
-  seen = run_typing("post.csv --marks marks.csv --events {file}", ["x"])
-  expect seen[0].screen.ends_with("Events not written: {file}: it's {reason}")
-  expect Fs.files == before
-}
-
-// The path was forgotten in `--events d*.csv`, so the first file of readings is taken for it.
-fn write_two_days() {
-  mark_quake_and_truck()
-  for file in ["d1.csv", "d2.csv"] { Sheet { file }.write(time => quake(time)) }
-}
-
-test "x doesn't write over readings or marks that this run wasn't given" {
-  run_as_written()
-  write_two_days()
-  file_details.make_symlink("d1.csv", "link")
-  before = copy Fs.files
-  file = each("d1.csv", "marks.csv", "link")
-  seen = run_typing("--events {file} d2.csv", ["x"])
-  expect Fs.files == before
-  expect seen[0].screen.ends_with("Events not written: {file}: it isn't a file of events")
-}
-
-test "whether x may replace the file is judged at each press" {
-  run_as_written()
-  write_two_days()
-  (seen, _) = tasks.all(
-    () => run_typing("--events d1.csv d2.csv", ["x", "x", "x", "x"]),
-    () => {
-      _ = tasks.sleep(1s)
-      io.save("d1.csv", "")
-      _ = tasks.sleep(2s)
-      io.copy_file("d2.csv", "d1.csv")
-    },
-  )
-
-  refusal = "Events not written: d1.csv: it isn't a file of events"
-  for at, notice in [refusal, "Wrote 1 event", "Wrote 1 event", refusal] {
-    expect seen[at].screen.ends_with(notice)
-  }
-
-  expect Fs.files["d1.csv"] == Fs.files["d2.csv"]
-}
-
-test "last week's events are replaced, even with a byte-order mark and CRLF" {
-  run_as_written()
-  write_post()
-  Fs.files["out.csv"] = "\u{feff}{last_week.replace("\n", "\r\n")}".into_bytes()
-  expect run_typing(usual_files, ["x"])[0].written == both_events
-}
-
-test "saving a new mark doesn't take away the notice from x, but the next key does" {
-  run_as_written()
-  write_post()
-  seen = run_typing(usual_files, ["{home}mnew\rx", "."])
-  expect seen[0].screen.ends_with("Wrote 2 events") and not seen[1].screen.contains("Wrote")
-  expect Fs.files["marks.csv"].contains("new")
-}
-
 test "on a full disk, it says both that the events weren't written and that the marks weren't saved" {
   run_as_written()
   Fs.free_bytes = 0
@@ -373,13 +200,6 @@ test "on a full disk, it says both that the events weren't written and that the 
     .list()
     .join(" ")
     .ends_with("Events not written: out.csv: {why}. Marks not saved: marks.csv: {why}")
-}
-
-test "why the events weren't written can be read whole, whatever the path's length or letters" {
-  run_as_written()
-  path = "{each("w", "週").repeat(each(1, 10, 20, 60))}/o"
-  shown = run_typing("--events {path}", ["x"])[0].screen.words().list().join("")
-  expect shown.ends_with("Eventsnotwritten:{path}:nosuchfileorfolder")
 }
 
 // A quake at A, B and C from 54 s overlaps one from 60 s, which is felt at the stations
