@@ -1,7 +1,13 @@
+import ./app { App }
 import ./detection { Detection, Trigger }
 import ./made_up
-import ./scenes { Second, generated_rows, quick, scene }
+import ./main { opened }
+import ./scenes { Second, at, generated_rows, quick, scene }
+import ./screens { type_into }
+import ./sheets { Sheet, wave, wave_between }
 import ./thresholds { Thresholds }
+
+with main
 
 // An event that's one station's trigger.
 fn span(from: Int, to: Int, station: Size = 0) -> Event {
@@ -108,4 +114,73 @@ test "the changes account for every event that came or went" (
   came = found.count(change => change is :gained(_) | :split(_, _))
   expect events[1].size == events[0].size + came - (found.size - came)
   if one == other { expect found.is_empty() }
+}
+
+// A quake at A, B and C from 54 s overlaps one from 60 s, which is felt at the stations
+// `second_at`.
+fn write_two_quakes(first_hertz: F64, second_hertz: F64, second_at: Str = "DEF") {
+  Sheet { names: "A,B,C,D,E,F" }.write_each((name, time) => {
+    first = if "ABC".contains(name) {
+      wave_between(54.0, 62.0, 100.0, first_hertz, time)
+    } else {
+      0.0
+    }
+
+    second = if second_at.contains(name) {
+      wave_between(60.0, 63.0, 100.0, second_hertz, time)
+    } else {
+      0.0
+    }
+
+    wave(10.0, 8.0, time) + wave(10.0, 1.0, time) + first + second
+  })
+}
+
+fn changes_after(edit state: App, keys: Str) -> List<(Text, Moment)> {
+  _ = type_into(edit state, keys)
+  state.differences.value.map(change => (Text(change.word()), change.event().start))
+}
+
+test "a quake that a band removes is lost, and not merged into the next" {
+  run_as_written()
+  write_two_quakes(1.0, 8.0)
+  var state = opened("post.csv")
+  expect state.found.events.map(event => event.start) == [at(54.32), at(60.33)]
+  expect changes_after(edit state, "7+++++") == [("lost", at(54.32))]
+  for name in ["A", "B", "C"] {
+    expect state.explanation.contains("\n{name}       peak 1.08×, but 8.41× without the band")
+  }
+
+  expect changes_after(edit state, "k-----") == [("gained", at(54.32))]
+}
+
+test "it's lost even if its stations go on to trigger in the next" {
+  run_as_written()
+  write_two_quakes(1.0, 8.0, second_at: "ABCDEF")
+  var state = opened("post.csv")
+  expect changes_after(edit state, "7+++++") == [("lost", at(54.32))]
+}
+
+test "a quake that a band removes isn't merged into the one before either" {
+  run_as_written()
+  write_two_quakes(8.0, 1.0)
+  var state = opened("post.csv")
+  expect changes_after(edit state, "7+++++") == [("lost", at(60.32))]
+  expect state.explanation.contains("this event is gone: no station triggered.")
+  expect state.explanation.count("without the band") == 3
+}
+
+test "a quake whose triggers join an earlier event is merged" {
+  run_as_written()
+  write_two_quakes(1.0, 8.0)
+  var state = opened("post.csv")
+  expect changes_after(edit state, "5++++") == [("merged", at(60.33))]
+}
+
+test "so is one through which the earlier triggers stay on" {
+  run_as_written()
+  steps = [(60.0, 10.0), (61.0, 100.0), (66.0, 25.0), (67.0, 400.0)]
+  Sheet {}.write(time => wave(steps.first_where(((end, _)) => time < end)?.1 else 10.0, 4.0, time))
+  var state = opened("post.csv")
+  expect changes_after(edit state, "2-------") == [("merged", at(66.18))]
 }

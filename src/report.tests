@@ -1,6 +1,11 @@
+import ./main { opened_with_marks }
 import ./posts
 import ./scenes { at, quick, scene }
+import ./screens { type_into }
+import ./sheets { Sheet, mark_quake_and_truck, quake, wave, write_marks }
 import ./thresholds { Thresholds }
+
+with main
 
 fn why_not(rows: [Str], from: F64, to: F64) -> Text {
   readings = scene(rows)
@@ -72,4 +77,49 @@ test "when too few triggered, just the stations whose lines say so couldn't hear
       }
     }
   }
+}
+
+// A and B trigger on the quake, and C falls short. These stations are blank just after.
+fn write_weak_at_c(blank: Str) {
+  mark_quake_and_truck()
+  Sheet {}.write_each((name, time) => {
+    if blank.contains(name) and 62.0 <= time < 62.5 { return none }
+    if name == "C" and 60.0 <= time < 63.0 { wave(33.0, 4.0, time) } else { quake(time) }
+  })
+}
+
+test "stations that triggered before their gap aren't blamed for a weak one" {
+  run_as_written()
+  write_weak_at_c(blank: "AB")
+  var state = opened_with_marks()
+  expect state.explanation.starts_with("Missed: only 2 of the 3 stations needed triggered.\n")
+  expect state.explanation.ends_with("C       peak 3.29×, not above 3.5×")
+  expect type_into(edit state, "").contains("00:01:00 MISSED")
+
+  _ = type_into(edit state, "---")
+  expect state.count(:changes) == 1
+  expect state.explanation.contains("Before, only 2 of the 3 stations needed triggered.\n")
+}
+
+test "a weak station with a gap of its own is the only one that couldn't hear" {
+  run_as_written()
+  write_weak_at_c(blank: "ABC")
+  expect opened_with_marks().explanation
+    .starts_with("Too little data: only 2 of the 3 stations needed triggered, and 1 couldn't hear.")
+}
+
+test "if enough stations triggered, but too far apart, their gaps still count" {
+  run_as_written()
+  Sheet {}.write_each((name, time) => {
+    if name == "C" {
+      return wave(if 70.0 <= time < 73.0 { 100.0 } else { 10.0 }, 4.0, time)
+    }
+
+    if 62.0 <= time < 62.5 { none } else { quake(time) }
+  })
+
+  write_marks("60,73,quake,")
+  expect opened_with_marks().explanation.starts_with(
+    "Too little data: 3 stations took 10s to trigger, over the 5s window, and 2 couldn't hear."
+  )
 }
