@@ -14,7 +14,7 @@ test "a station triggers above the ratio, and not at it" {
   expect found_in([10, -10, 10, -10, 30, -31]) == [(5, 6)]
 }
 
-test "it stays triggered until the ratio falls to the release" {
+test "a station stays triggered until the ratio falls to the release" {
   expect found_in([10, 10, 10, 10, 10, 60, 20, 14, 10, 10]) == [(5, 7)]
   expect found_in([10, 10, 10, 10, 10, 60, 40, 40, 10, 10]) == [(5, 8)]
 }

@@ -154,14 +154,14 @@ test "a quake that a band removes is lost, and not merged into the next" {
   expect changes_after(edit state, "k-----") == [("gained", at(54.32))]
 }
 
-test "it's lost even if its stations go on to trigger in the next" {
+test "a quake that a band removes is lost even if its stations go on to trigger in the next" {
   run_as_written()
   write_two_quakes(1.0, 8.0, second_at: "ABCDEF")
   var state = opened("post.csv")
   expect changes_after(edit state, "7+++++") == [("lost", at(54.32))]
 }
 
-test "a quake that a band removes isn't merged into the one before either" {
+test "a quake that a band removes is lost, and not merged into the one before" {
   run_as_written()
   write_two_quakes(8.0, 1.0)
   var state = opened("post.csv")
@@ -177,7 +177,7 @@ test "a quake whose triggers join an earlier event is merged" {
   expect changes_after(edit state, "5++++") == [("merged", at(60.33))]
 }
 
-test "so is one through which the earlier triggers stay on" {
+test "a quake is merged if an earlier event's triggers stay on through it" {
   run_as_written()
   steps = [(60.0, 10.0), (61.0, 100.0), (66.0, 25.0), (67.0, 400.0)]
   Sheet {}.write(time => wave(steps.first_where(((end, _)) => time < end)?.1 else 10.0, 4.0, time))

@@ -202,7 +202,7 @@ test "a file that can't be read is left alone, though it could be written" {
   expect Fs.files["out.csv"] == last_week
 }
 
-test "a folder is refused as one" {
+test "a folder is refused, and the failure says that it's a folder" {
   run_as_written()
   io.make_folders("week")
   expect save(one_event([]), "week", [], none) fails NotWritten { message: "week: it's a folder" }
@@ -227,7 +227,7 @@ test "a crash or a failing disk leaves the old events or the new ones" {
   expect Fs.files["out.csv"] == last_week or Fs.files["out.csv"] == format(state)
 }
 
-test "so does a power cut at any point" {
+test "a power cut at any point leaves the old events or the new ones" {
   run_as_written()
   io.save("out.csv", last_week)
   state = one_event([])
@@ -282,7 +282,7 @@ test "x and then q at once still writes the events" {
   expect run_typing(usual_files, ["x{each("q", "?xqq")}"])[0].written == both_events
 }
 
-test "no events replace last week's" {
+test "with no events, x still replaces last week's file" {
   run_as_written()
   write_post()
   Fs.files["out.csv"] = copy last_week.bytes
