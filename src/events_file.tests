@@ -309,6 +309,21 @@ test "an event's stations are named once each, by their first triggers, and its 
       + "1,2027-01-06T06:01:00.290Z,2027-01-06T06:01:01.790Z,2027-01-06T06:01:05.820Z,B;A;C;D,,\n"
 }
 
+test "an event that a gap cuts off ends where the gap begins" {
+  run_as_written()
+  Sheet {}.write(time => if 61.0 <= time < 80.0 { none } else { quake(time) })
+  [seen] = run_typing("post.csv --events out.csv", ["x"]) else panic("there's one run of keys")
+  expect seen.screen.contains("A       +0s, readings stop after 0.8s")
+  expect seen.written == "{header}1,60.29,60.29,61.005001,A;B;C,,\n"
+}
+
+test "a station's name is written as it is, even if it has a semicolon" {
+  run_as_written()
+  Sheet { names: "A;Z,B,C" }.write(time => quake(time))
+  expect run_typing("post.csv --events out.csv", ["x"])[0].written
+    == "{header}1,60.29,60.29,63.56,A;Z;B;C,,\n"
+}
+
 test "an x in a note writes nothing, and the new mark is in the next file" {
   run_as_written()
   write_post()
@@ -327,6 +342,12 @@ test "without x, or with one in a dialog, the file is left alone" {
   before = copy Fs.files
   _ = run_typing(usual_files, [each("+k", "?xq", "wxq", "dx\x1b")])
   expect Fs.files == before
+}
+
+test "Ctrl-X and Alt-X write nothing" {
+  run_as_written()
+  expect run_typing("--events out.csv", [each("\x18", "\x1bx")])[0].written is none
+  expect Fs.files.is_empty()
 }
 
 test "without --events, x asks for it" {

@@ -54,3 +54,23 @@ test "twins that are lost or gained have the same names in the list of changes" 
   gained = type_into(edit state, "k{"-".repeat(100)}")
   expect gained.contains("gained one") and gained.contains("gained two")
 }
+
+test "a mark is explained by the first event that it matches, even if it names a later one" {
+  run_as_written()
+  write_twins()
+  write_marks("57,67,quake,one\n61,71,quake,two")
+  var state = opened_with_marks()
+  state.select(1)
+  expect state.explanation.starts_with("Caught. Event 1 at 00:01:00.29")
+  expect type_into(edit state, "\t").contains("#2 two")
+}
+
+test "two marks that are alike each name an event, and are deleted as one" {
+  run_as_written()
+  write_twins()
+  write_marks("57,67,quake,one\n57,67,quake,one\n61,71,quake,two")
+  notes = run_typing(usual_files, ["x", "dyx"])
+    .map(seen => (seen.written else "").lines()[1..].map(row => Text(row.last_bytes(3))))
+  expect notes == [["one", "one"], ["two", "two"]]
+  expect Fs.files["marks.csv"] == "start,end,kind,note\n61,71,quake,two\n"
+}

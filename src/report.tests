@@ -1,4 +1,4 @@
-import ./main { opened_with_marks }
+import ./main { opened, opened_with_marks }
 import ./posts
 import ./scenes { at, quick, scene }
 import ./screens { type_into }
@@ -122,4 +122,14 @@ test "if enough stations triggered, but too far apart, their gaps still count" {
   expect opened_with_marks().explanation.starts_with(
     "Too little data: 3 stations took 10s to trigger, over the 5s window, and 2 couldn't hear."
   )
+}
+
+test "an event says so if one station is enough, and an empty list says that it's empty" {
+  run_as_written()
+  Sheet {}.write(time => quake(time))
+  var state = opened("post.csv --need 1")
+  expect state.explanation.starts_with("Event 1 at 00:01:00.29: one station is enough.")
+  _ = type_into(edit state, "\t\t")
+  expect state.explanation == "There are no marks. Press m to mark a quake here, or n for noise."
+  expect opened("post.csv --trigger 100").explanation == "The detector found no events."
 }

@@ -7,6 +7,8 @@ import ./view
 
 pub const left = "\x1b[D"
 pub const right = "\x1b[C"
+pub const shift_left = "\x1b[1;2D"
+pub const shift_right = "\x1b[1;2C"
 pub const down = "\x1b[B"
 pub const escape = "\x1b"
 pub const home = "\x1b[H"

@@ -50,3 +50,23 @@ test "the top row shows how long a short gap leaves any station deaf" {
   var state = opened("post.csv {options}")
   expect type_into(edit state, "").lines()[1] == row
 }
+
+test "the top row doesn't call a recording's first reading a gap, but does a station's late start" {
+  run_as_written()
+  (c_from, row) = each((0.0, "╌╌╌─────────●────────────"), (30.0, "░░░░░░░╌╌───●────────────"))
+  Sheet {}.write_each((name, time) => if name == "C" and time < c_from {
+    none
+  } else {
+    quake(time)
+  })
+
+  var state = opened("post.csv")
+  expect type_into(edit state, "").lines()[1] == row
+}
+
+test "the top row shows no gap past the end of a recording that's too short to fill it" {
+  run_as_written()
+  Sheet { rate: 1_000_000, end: 2us, times: :seconds(6) }.write_cells((_, row) => "{row}")
+  var state = opened("post.csv")
+  expect type_into(edit state, "").lines()[1].starts_with("░{"╌".repeat(24)}")
+}

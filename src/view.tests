@@ -7,7 +7,8 @@ import ./recording { Recording }
 import ./report
 import ./scenes { Second, at, generated_rows, quick, scene }
 import ./screens {
-  down, end, escape, home, left, render, right, sample_app, screen_after, type_into,
+  down, end, escape, home, left, render, right, sample_app, screen_after, shift_left, shift_right,
+  type_into,
 }
 import ./thresholds { Thresholds }
 
@@ -15,6 +16,10 @@ test "the keys step through the recording, and stop at its ends" {
   expect screen_after("{home}>>.,.{right}{right}{left}").contains("00:00:21.10")
   expect screen_after("{home}<").contains("00:00:00.00")
   expect screen_after("{end}>").contains("00:05:00.00")
+}
+
+test "with Shift, an arrow steps a second" {
+  expect screen_after("{home}{shift_right.repeat(3)}{shift_left}").contains("00:00:02.00")
 }
 
 test "stepping from trigger to trigger fills the window" {
@@ -39,6 +44,13 @@ test "playing moves on by itself, and stops at the end" {
   }
 
   expect state.now == state.readings.end and not state.is_playing
+}
+
+test "at the end, Space plays again from the start, at a speed that follows the zoom" {
+  (zooms, speed) = each(("", 3), ("Z", 1), ("ZZ", 1), ("z", 12), ("zz", 60), ("zzz", 60))
+  var state = sample_app()
+  expect type_into(edit state, "{end} {zooms}").contains("playing {speed}×")
+  expect state.now == state.readings.start
 }
 
 test "stations that don't fit can be scrolled to" {
@@ -167,6 +179,11 @@ test "changing a threshold lists what became of the events" {
   expect screen_after("2+").contains("no events changed")
 }
 
+test "= and _ change a threshold, as + and - do" {
+  expect details_after("=") == ["With trigger 3.5× → 3.6×, the events are the same."]
+  expect screen_after("=__").contains("1:trigger 3.4×")
+}
+
 test "r goes back to the thresholds that were kept" {
   screen = screen_after("5--k++++r")
   expect screen.contains("window 4s") and screen.contains("Events 3  Changes 0")
@@ -232,6 +249,11 @@ test "a mark is deleted only after y, and only while it's shown as selected" {
   expect marks_after("ma\r>>mb\rdy") == [(0, 5, "a")]
   expect marks_after("ma\rd{escape}").size == 1
   expect marks_after("ma\r\tdy").size == 1
+}
+
+test "in the list of events, the keys that edit a mark ask for one" {
+  screen = screen_after("\t{each("b", "e", "d")}")
+  expect screen.ends_with("Choose a mark in the list of marks first.")
 }
 
 test "no run of keys breaks the screen or moves the selection off its list" (choices: List<u8>) {
