@@ -1,7 +1,7 @@
 // Works out why the detector did or didn't declare an event between two times.
 import ./averages
 import ./bands { Band }
-import ./detection { Detection, Hearing, Trigger }
+import ./detection { Deafness, Detection, Hearing, Trigger }
 import ./recording { Recording }
 import ./station { Station }
 import ./thresholds { Thresholds }
@@ -63,7 +63,7 @@ pub fn of_no_event(found: Detection, from: Moment, to: Moment) -> Cause {
 pub type Finding =
   | triggered(Trigger)
   | still_triggered(Trigger, Hearing)
-  | deaf(Hearing, peak: F64?)
+  | deaf(Deafness, peak: F64?)
   | filtered_out(peak: F64, without_band: F64)
   | too_slow(peak: F64)  // It would have triggered if the long-term average had stayed as it was.
   | masked(peak: F64)    // An earlier trigger's shaking was in the long-term average.
@@ -90,8 +90,12 @@ pub fn at_station(
   }
 
   // Unless the station triggered anyway, a gap is always reported.
-  claim if result is :still_triggered(_, hearing) | :deaf(hearing, _) {
-    hearing is :gap or hearing == found.hearing(readings, index, from, to)
+  claim if result is :still_triggered(_, hearing) {
+    hearing is :deaf(:gap) or hearing == found.hearing(readings, index, from, to)
+  }
+
+  claim if result is :deaf(reason, _) {
+    reason is :gap or found.hearing(readings, index, from, to) == :deaf(reason)
   }
 
   triggers = found.triggers_during(index, from, to)
@@ -103,7 +107,7 @@ pub fn at_station(
 
   free_from = earlier?.end else from
   heard = levels(readings, found, index, free_from, to)
-  if hearing is not :throughout { return :deaf(hearing, heard?.peak) }
+  if hearing is :deaf(reason) { return :deaf(reason, heard?.peak) }
 
   // A time that's short enough falls between two readings.
   it = heard else return :deaf(:gap, none)

@@ -132,7 +132,7 @@ test "an untidy station is called weak only if it heard everything, and was weak
         :triggered(trigger) => expect during.first_where(it => it.start >= from) == trigger
         :still_triggered(trigger, reason) =>
           expect during == [trigger] and trigger.start < from and not is_free and reason == hearing
-        :deaf(reason, _) => expect is_free and reason == hearing and hearing is not :throughout
+        :deaf(reason, _) => expect is_free and hearing == :deaf(reason)
         :too_weak(peak) | :too_slow(peak) | :masked(peak) | :filtered_out(peak, _) => {
           expect is_free and hearing is :throughout
           expect peak < post.limits.trigger_as_float() + 0.0001

@@ -49,9 +49,9 @@ pub fn draw(edit frame: Frame, axis: Axis, top: Int, rows: Size, state: App, ind
   for cell in max(axis.cell_at(state.readings.start), 0)..=axis.cell_at(state.now) {
     to = min(axis.cell_start(cell + 1) - 1us, state.now)
     match state.found.hearing(state.readings.value, index, axis.cell_start(cell), to) {
-      :gap => gap_columns.push(axis.left + cell)
-      :out_of_band => frame.put(axis.left + cell, top + rows - 1, "╳", palette.deaf)
-      :warming_up => frame.put(axis.left + cell, top + rows - 1, "╌", palette.deaf)
+      :deaf(:gap) => gap_columns.push(axis.left + cell)
+      :deaf(:out_of_band) => frame.put(axis.left + cell, top + rows - 1, "╳", palette.deaf)
+      :deaf(:warming_up) => frame.put(axis.left + cell, top + rows - 1, "╌", palette.deaf)
       :throughout => {}
     }
   }

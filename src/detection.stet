@@ -309,9 +309,13 @@ pub fn Detection.status(self, readings: Recording, index: Size, now: Moment) -> 
   if @triggers_during(index, now, now).is_empty() { :listening(sums) } else { :triggered(sums) }
 }
 
-// The worst state that a station's readings were in over some time.
-pub type Hearing = gap | out_of_band | warming_up | throughout
+// Why a station couldn't hear. If there are several reasons, the first of these is the one given.
+pub type Deafness = gap | out_of_band | warming_up
 
+// Whether a station could have triggered at every moment of some time.
+pub type Hearing = throughout | deaf(Deafness)
+
+// The charts, the top row and the explanations all go by this.
 pub fn Detection.hearing(
   self,
   readings: Recording,
@@ -321,7 +325,7 @@ pub fn Detection.hearing(
 ) -> Hearing {
   // There's no gap only if one stretch covers all of the time.
   claim if from <= to {
-    (result is :gap) == every stretch in readings.stations[index].stretches {
+    (result is :deaf(:gap)) == every stretch in readings.stations[index].stretches {
       from < stretch.start() or stretch.end <= to
     }
   }
@@ -336,11 +340,15 @@ pub fn Detection.hearing(
     }
   }
 
-  stretch = readings.stations[index].stretch_at(from) else return :gap
-  if to >= stretch.end { return :gap }
-  if not @limits.band.can_be_heard(stretch.interval) { return :out_of_band }
+  stretch = readings.stations[index].stretch_at(to) else return :deaf(:gap)
+  if from < stretch.start() { return :deaf(:gap) }
+  if not @limits.band.can_be_heard(stretch.interval) { return :deaf(:out_of_band) }
   heard = stretch.samples[..stretch.count_at(from)]
-  if Spans.new(@limits, stretch.interval).are_covered_by(heard) { :throughout } else { :warming_up }
+  if Spans.new(@limits, stretch.interval).are_covered_by(heard) {
+    :throughout
+  } else {
+    :deaf(:warming_up)
+  }
 }
 
 // The window that's open at some moment: when it opened, the stations that have triggered in it so

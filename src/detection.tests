@@ -132,7 +132,7 @@ fn speeding_up() -> Recording {
 test "a change of rate ends a trigger, and doesn't hide the gap that follows" {
   readings = speeding_up()
   found = Detection.new(readings, Thresholds { short: 100ms, long: 100ms })
-  expect found.hearing(readings, 0, at(4.0), at(5.9)) is :gap
+  expect found.hearing(readings, 0, at(4.0), at(5.9)) is :deaf(:gap)
   expect found.status(readings, 0, at(5.3)) is :listening(_)
   expect found.triggers == [Trigger { station: 0, start: at(5.0), end: at(5.01), is_cut: true }]
   expect readings.stations[0].stretches_during(at(5.5), at(6.0)).is_empty()
@@ -270,8 +270,8 @@ test "a station is out of band for a slow stretch, and hears again in a faster o
   found =
     Detection.new(readings, Thresholds { short: 100ms, long: 100ms, band: Band { low: :at(20.0) } })
   expect found.triggers.is_empty() and found.status(readings, 0, at(5.0)) is :out_of_band
-  expect found.hearing(readings, 0, at(2.0), at(5.0)) is :out_of_band
-  expect found.hearing(readings, 0, at(2.0), at(5.4)) is :gap
+  expect found.hearing(readings, 0, at(2.0), at(5.0)) is :deaf(:out_of_band)
+  expect found.hearing(readings, 0, at(2.0), at(5.4)) is :deaf(:gap)
   expect found.status(readings, 0, at(5.4)) is :listening(_)
 }
 

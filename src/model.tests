@@ -154,9 +154,9 @@ pub fn run_at(all: [Run], now: Moment) -> read Run? {
 }
 
 pub fn hearing(all: [Run], from: Moment, to: Moment) -> Hearing {
-  run = all.first_where(it => it.times[0] <= from and to < it.end) else return :gap
-  if run.is_out_of_band { return :out_of_band }
-  if run.means(run.count_at(from)) is none { :warming_up } else { :throughout }
+  run = all.first_where(it => it.times[0] <= from and to < it.end) else return :deaf(:gap)
+  if run.is_out_of_band { return :deaf(:out_of_band) }
+  if run.means(run.count_at(from)) is none { :deaf(:warming_up) } else { :throughout }
 }
 
 // The highest ratio at any reading from `from` through `to`.

@@ -125,12 +125,12 @@ fn describe(finding: Finding, limits: Thresholds) -> Text {
   match finding {
     :triggered(trigger) => "triggered at {times.clock(trigger.start)}"
     :still_triggered(trigger, hearing) => "still triggered from {times.clock(trigger.start)}"
-      + if hearing is :gap { ", then a GAP" } else { "" }
-    :deaf(hearing, heard) => {
-      reason = match hearing {
-        :warming_up => "warming up"
+      + if hearing is :deaf(:gap) { ", then a GAP" } else { "" }
+    :deaf(deafness, heard) => {
+      reason = match deafness {
+        :gap => "GAP in the readings"
         :out_of_band => "too few readings a second for the band"
-        else => "GAP in the readings"
+        :warming_up => "warming up"
       }
 
       if heard is some(peak) { "{reason}, else peak {ratio(peak)}" } else { Text(reason) }

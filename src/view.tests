@@ -152,7 +152,7 @@ test "every gap in an untidy station's chart is shaded, and nothing else is" (
     for cell in max(axis.cell_at(state.readings.start), 0)..=axis.cell_at(state.now) {
       (from, to) = (axis.cell_start(cell), min(axis.cell_start(cell + 1) - 1us, state.now))
       symbols = rows.map(row => row[axis.left + cell])
-      if model.hearing(runs, from, to) is not :gap {
+      if model.hearing(runs, from, to) is not :deaf(:gap) {
         expect not symbols.has('░')
       } else if runs.any(run => run.times[0] <= to and from < run.end) {
         // The curve of the part that was heard may cover some of the shading.
