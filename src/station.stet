@@ -59,6 +59,9 @@ pub fn Stretch.start(self) -> Moment {
   @samples[0].time
 }
 
+// The reading before the first sample, which only set the resting level.
+pub fn Stretch.first_reading_time(self) -> Moment { @start() - @interval }
+
 pub fn Stretch.last_time(self) -> Moment { @samples[@samples.size - 1].time }
 
 pub spec fn Stretch.is_on_during(self, from: Moment, to: Moment) -> Bool {
@@ -299,7 +302,7 @@ fn Stretch.count_forgotten(self, so_far: Size) -> Size {
 }
 
 fn Stretch.reading_time(self, index: Size) -> Moment {
-  if index == 0 { @start() - @interval } else { @samples[index - 1].time }
+  if index == 0 { @first_reading_time() } else { @samples[index - 1].time }
 }
 
 // Returns false if the sample doesn't follow on from the last stretch.

@@ -46,23 +46,22 @@ fn sign_for(readings: Recording, found: Detection, from: Moment, to: Moment) -> 
 
   if causes.event_during(found, from, to) is not none { return :event }
 
-  has_gap = readings.stations.any(source => {
-    source.stretch_at(to) is not some(stretch) or stretch.start() - stretch.interval > from
+  hearings = List.filled_by(readings.stations.size, index => {
+    found.hearing(readings, index, judged_from(readings.stations[index], from, to), to)
   })
 
-  if has_gap { return :gap }
+  if hearings.has(:deaf(:gap)) { return :gap }
+  if hearings.has(:deaf(:out_of_band)) { return :out_of_band }
+  if hearings.has(:deaf(:warming_up)) { :warming_up } else { :calm }
+}
 
-  is_out_of_band = readings.stations.any(source => {
-    source.stretch_at(to) is some(stretch) and not found.limits.band.can_be_heard(stretch.interval)
-  })
-
-  if is_out_of_band { return :out_of_band }
-
-  for index in 0..readings.stations.size {
-    if found.hearing(readings, index, from, to) is not :throughout { return :warming_up }
-  }
-
-  :calm
+// A stretch's first reading only sets the resting level, so the detector is in a gap until the
+// second. Nothing is missing then, and the row's first cell shouldn't always say that it is. So a
+// cell that begins between those two is judged from the second, when the station has yet to warm
+// up.
+fn judged_from(source: Station, from: Moment, to: Moment) -> Moment {
+  stretch = source.stretch_at(to) else return from
+  if stretch.first_reading_time() <= from < stretch.start() { stretch.start() } else { from }
 }
 
 spec fn can_hear(source: Station, limits: Thresholds, now: Moment) -> Bool {
