@@ -18,15 +18,17 @@ pub fn event_during(found: Detection, from: Moment, to: Moment) -> Size? {
   if (try found.events.get(index)).start <= to { index } else { none }
 }
 
-// How many stations could have triggered at every moment from `from` through `to`. If too few did
-// trigger, those count whatever else they missed, since the shortfall isn't theirs.
-pub fn listeners(readings: Recording, found: Detection, from: Moment, to: Moment) -> Size {
+// How many stations are said not to have heard: those that couldn't have triggered at some moment
+// from `from` through `to`. If too few did trigger, those are left out whatever else they missed,
+// since the shortfall isn't theirs.
+pub fn deaf_count(readings: Recording, found: Detection, from: Moment, to: Moment) -> Size {
   stations = List.filled_by(readings.stations.size, index => index)
   triggered =
     stations.map(index => found.triggers_during(index, from, to).any(it => it.start >= from))
   are_too_few = triggered.count(it => it) < found.limits.stations
   stations.count(index => {
-    (are_too_few and triggered[index]) or found.hearing(readings, index, from, to) is :throughout
+    is_excused = are_too_few and triggered[index]
+    not is_excused and found.hearing(readings, index, from, to) is :deaf(_)
   })
 }
 
@@ -113,7 +115,8 @@ pub fn at_station(
   it = heard else return :deaf(:gap, none)
   limits = found.limits
   if not limits.band.is_off()
-      and peak_without_band(readings.stations[index], limits, free_from, to) is some(peak) {
+      and unfiltered_peak_above_trigger(readings.stations[index], limits, free_from, to)
+        is some(peak) {
     return :filtered_out(it.peak, peak)
   }
 
@@ -147,7 +150,12 @@ fn levels(readings: Recording, found: Detection, index: Size, from: Moment, to: 
 }
 
 // The station's highest ratio with both cuts off, if that's above the trigger.
-fn peak_without_band(source: Station, limits: Thresholds, from: Moment, to: Moment) -> F64? {
+fn unfiltered_peak_above_trigger(
+  source: Station,
+  limits: Thresholds,
+  from: Moment,
+  to: Moment,
+) -> F64? {
   var peak: F64? = none
   for stretch in source.stretches_during(from, to) {
     averages.each_during(stretch, Thresholds { ..limits, band: Band {} }, from, to, (_, sums) => {

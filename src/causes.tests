@@ -119,12 +119,12 @@ test "an untidy station is called weak only if it heard everything, and was weak
     to = from + 2s + 1s * (at % 3)
     hearings = runs.map(own => model.hearing(own, from, to))
     began = Set.of(triggers.filter(it => from <= it.start <= to).map(it => it.station))
-    var heard = if began.size < post.limits.stations { copy began } else { Set<Size>() }
+    var could_hear = if began.size < post.limits.stations { copy began } else { Set<Size>() }
     for index, hearing in hearings {
-      if hearing is :throughout { heard.add(index) }
+      if hearing is :throughout { could_hear.add(index) }
     }
 
-    expect listeners(readings, found, from, to) == heard.size
+    expect deaf_count(readings, found, from, to) == hearings.size - could_hear.size
     for index, hearing in hearings {
       during = triggers.filter(it => it.station == index and it.start <= to and from < it.end)
       is_free = during.all(it => it.start < from and it.end <= from + 2s)

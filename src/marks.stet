@@ -41,6 +41,6 @@ pub fn Mark.verdict(self, readings: Recording, found: Detection) -> Verdict {
   claim (result is :caught) == (@kind is :quake and any event in found.events { @matches(event) })
 
   has_event = causes.event_during(found, @judged_from(), @end) is not none
-  listeners = causes.listeners(readings, found, @judged_from(), @end)
-  verdict_for(@kind, has_event, listeners >= found.limits.stations)
+  deaf = causes.deaf_count(readings, found, @judged_from(), @end)
+  verdict_for(@kind, has_event, readings.stations.size - deaf >= found.limits.stations)
 }

@@ -111,7 +111,7 @@ fn no_event(readings: Recording, found: Detection, from: Moment, to: Moment) -> 
     :too_few(count) => "only {count} of the {limits.stations} stations needed triggered"
   }
 
-  deaf = readings.stations.size - causes.listeners(readings, found, from, to)
+  deaf = causes.deaf_count(readings, found, from, to)
   text.add(if deaf > 0 { ", and {deaf} couldn't hear." } else { "." })
   for index in 0..readings.stations.size {
     finding = causes.at_station(readings, found, index, from, to)
