@@ -4,7 +4,7 @@ import ./changes { Change }
 import ./detection { Detection }
 import ./filtered { Filtered }
 import ./marks { Kind, Mark }
-import ./naming
+import ./naming { Named }
 import ./recording { Recording }
 import ./report { Subject }
 import ./thresholds { Direction, Knob, Thresholds }
@@ -29,15 +29,12 @@ pub table Tab | title: Str {
 // The state is copied for every key, so anything large is Frozen.
 pub type App {
   pub readonly readings: Frozen<Recording>,
-  pub readonly found: Frozen<Detection>,
-  // What the detector found with the thresholds that changes are measured from.
-  pub readonly baseline: Frozen<Detection>,
+  // The events with the present thresholds, and with those that changes are measured from.
+  pub readonly current: Named,
+  kept: Named,
   pub readonly differences: Frozen<List<Change>>,
   // In order of their starts.
   pub readonly marked: Frozen<List<Mark>>,
-  // The mark that names each of the events that were found, and each of the baseline's.
-  pub readonly names: Frozen<List<Mark?>>,
-  baseline_names: Frozen<List<Mark?>>,
   pub readonly now: Moment,
   pub readonly is_playing: Bool = false,
   zoom: Size = 1,
@@ -58,47 +55,57 @@ pub type App {
 }
   claim @readings.start <= @now <= @readings.end
   // What's shown was detected from these readings.
-  claim @found.is_from(@readings.value) and @baseline.is_from(@readings.value)
+  claim @current.detection.is_from(@readings.value) and @kept.detection.is_from(@readings.value)
   // The list of changes is never out of date.
-  claim @differences.value == changes.between(@baseline.events, @found.events)
+  claim @differences.value == changes.between(@kept.detection.events, @current.detection.events)
   // Nor are the events' names.
   claim naming.in_order(@marked.value)
-  claim @names.value == naming.of_events(@found.events, @marked.value)
-  claim @baseline_names.value == naming.of_events(@baseline.events, @marked.value)
+  claim @current.names.value == naming.of_events(@current.detection.events, @marked.value)
+  claim @kept.names.value == naming.of_events(@kept.detection.events, @marked.value)
   // Nor is the explanation.
   claim if @explained is some(subject) {
-    @explanation == report.about(subject, @readings.value, @baseline.value, @found.value)
+    @explanation
+      == report.about(subject, @readings.value, @kept.detection.value, @current.detection.value)
   }
 
   claim every pub method {
     if old (@explained
-        == item_at(@tab, @selected, @marked.value, @found.value, @differences.value)) {
-      @explained == item_at(@tab, @selected, @marked.value, @found.value, @differences.value)
+        == item_at(@tab, @selected, @marked.value, @current.detection.value, @differences.value)) {
+      @explained
+        == item_at(@tab, @selected, @marked.value, @current.detection.value, @differences.value)
     }
   }
 
+// What the detector finds with the present thresholds.
+pub fn App.found(self) -> read Detection { @current.detection.value }
+
+// What it found with the thresholds that changes are measured from.
+pub fn App.baseline(self) -> read Detection { @kept.detection.value }
+
 // The replay opens on the first mark that the detector got wrong.
 pub fn App.new(take readings: Recording, marked: [Mark], limits: Thresholds) -> App {
-  claim result.found.limits == limits and result.baseline.limits == limits
+  claim result.found().limits == limits and result.baseline().limits == limits
   claim is_permutation(result.marked.value, marked)
   claim result.explained == item_at(
-    result.tab, result.selected, result.marked.value, result.found.value, result.differences.value,
+    result.tab,
+    result.selected,
+    result.marked.value,
+    result.found(),
+    result.differences.value,
   )
 
   found = Frozen.of(Detection.new(readings, limits))
   differences = Frozen.of(changes.between(found.events, found.events))
   in_order = marked.sorted_by(mark => mark.start)
-  names = Frozen.of(naming.of_events(found.events, in_order))
+  named = Named.new(found, in_order)
   first_wrong = in_order.find_where(mark => not mark.verdict(readings, found.value).is_right)
   var state = App {
     now: readings.start,
     readings: Frozen.of(readings),
-    found,
-    baseline: found,
+    current: named,
+    kept: named,
     differences,
     marked: Frozen.of(in_order),
-    names,
-    baseline_names: names,
     tab: if marked.is_empty() { :events } else { :marks },
   }
 
@@ -116,12 +123,12 @@ pub fn App.go_to(edit self, time: Moment) {
 pub fn App.step(edit self, by: Duration) { @go_to(@now + by) }
 
 pub fn App.go_to_next_trigger(edit self) {
-  if @found.triggers.get(@found.grouping.count_at(@now)) is some(next) { @go_to(next.start) }
+  if @found().triggers.get(@found().grouping.count_at(@now)) is some(next) { @go_to(next.start) }
 }
 
 pub fn App.go_to_previous_trigger(edit self) {
-  earlier = @found.grouping.count_at(@now - 1us)
-  if @found.triggers.get(earlier - 1) is some(previous) { @go_to(previous.start) }
+  earlier = @found().grouping.count_at(@now - 1us)
+  if @found().triggers.get(earlier - 1) is some(previous) { @go_to(previous.start) }
 }
 
 pub fn App.chart_width(self) -> Duration { zooms[@zoom] }
@@ -142,15 +149,15 @@ pub fn App.play_for(edit self, elapsed: Duration) {
 
 pub fn App.turn_knob(edit self, direction: Direction) {
   // The changes go on being measured from the same events, so none drops off the list unseen.
-  claim identical(@baseline, old @baseline)
-  claim match (old @found).limits.turned(old @knob, direction) {
-    some(turned) if turned.stations <= @readings.stations.size => @found.limits == turned
-    else => identical(@found, old @found)
+  claim identical(@kept, old @kept)
+  claim match (old @current).detection.limits.turned(old @knob, direction) {
+    some(turned) if turned.stations <= @readings.stations.size => @found().limits == turned
+    else => identical(@current, old @current)
   }
 
-  limits = @found.limits.turned(@knob, direction) else {
+  limits = @found().limits.turned(@knob, direction) else {
     @notice = "That's as far as it goes."
-    if @knob is :trigger | :release and @found.limits.trigger == @found.limits.release {
+    if @knob is :trigger | :release and @found().limits.trigger == @found().limits.release {
       @notice.add(" The release can't be above the trigger.")
     }
 
@@ -163,46 +170,47 @@ pub fn App.turn_knob(edit self, direction: Direction) {
   }
 
   @tab = :changes
-  @compare(@baseline, Frozen.of(Detection.of(@readings.value, @heard_through(limits.band), limits)))
+  found = Detection.of(@readings.value, @heard_through(limits.band), limits)
+  @compare(@kept, Named.new(Frozen.of(found), @marked.value))
 }
 
 // Filtering takes seconds and as much memory as the readings, so a band that's in use is shared.
 fn App.heard_through(self, band: Band) -> Filtered {
   claim result.band == band and result.is_from(@readings.value)
 
-  if band == @found.heard.band { return @found.heard }
-  if band == @baseline.heard.band { return @baseline.heard }
+  if band == @found().heard.band { return @found().heard }
+  if band == @baseline().heard.band { return @baseline().heard }
   Filtered.new(@readings.value, band)
 }
 
-pub fn App.keep_thresholds(edit self) { @compare(@found, @found) }
+pub fn App.keep_thresholds(edit self) { @compare(@current, @current) }
 
-pub fn App.revert_thresholds(edit self) { @compare(@baseline, @baseline) }
+pub fn App.revert_thresholds(edit self) { @compare(@kept, @kept) }
 
-fn App.compare(edit self, take baseline: Frozen<Detection>, take found: Frozen<Detection>) {
-  proved require baseline.is_from(@readings.value) and found.is_from(@readings.value)
+fn App.compare(edit self, take kept: Named, take current: Named) {
+  proved require kept.detection.is_from(@readings.value)
+    and current.detection.is_from(@readings.value)
+  proved require kept.names.value == naming.of_events(kept.detection.events, @marked.value)
+  proved require current.names.value == naming.of_events(current.detection.events, @marked.value)
 
-  @differences = Frozen.of(changes.between(baseline.events, found.events))
-  @names = Frozen.of(naming.of_events(found.events, @marked.value))
-  @baseline_names = Frozen.of(naming.of_events(baseline.events, @marked.value))
-  (@baseline, @found, @explained) = (baseline, found, none)
+  @differences = Frozen.of(changes.between(kept.detection.events, current.detection.events))
+  (@kept, @current, @explained) = (kept, current, none)
   @show_tab(@tab)
 }
 
 pub fn App.count(self, tab: Tab) -> Size {
   match tab {
     :marks => @marked.value.size
-    :events => @found.events.size
+    :events => @found().events.size
     :changes => @differences.value.size
   }
 }
 
 // An event that came or went has the name that it has among the events of its own side.
 pub fn App.name_of(self, change: Change) -> Mark? {
-  declared = change.event().declared
   match change {
-    :lost(_) | :merged(_, _) => @baseline_names.value[@baseline.declared_by(declared) - 1]
-    :gained(_) | :split(_, _) => @names.value[@found.declared_by(declared) - 1]
+    :lost(event) | :merged(event, _) => @kept.name_of(event)
+    :gained(event) | :split(event, _) => @current.name_of(event)
   }
 }
 
@@ -210,7 +218,7 @@ pub fn App.name_of(self, change: Change) -> Mark? {
 fn App.time_of(self, index: Size) -> Moment {
   match @tab {
     :marks => @marked.value[index].end
-    :events => @found.events[index].declared
+    :events => @found().events[index].declared
     :changes => @differences.value[index].event().declared
   }
 }
@@ -241,9 +249,9 @@ fn item_at(tab: Tab, index: Size, marked: [Mark], found: Detection, changed: [Ch
 // Selects an item, and explains it unless it's the one that already was.
 fn App.choose(edit self, tab: Tab, index: Size) {
   (@tab, @selected) = (tab, index)
-  subject = item_at(@tab, @selected, @marked.value, @found.value, @differences.value)
+  subject = item_at(@tab, @selected, @marked.value, @found(), @differences.value)
   if @explained == subject { return }
-  @explanation = report.about(subject, @readings.value, @baseline.value, @found.value)
+  @explanation = report.about(subject, @readings.value, @baseline(), @found())
   @explained = subject
 }
 
@@ -322,8 +330,8 @@ pub fn App.set_marks(edit self, marked: [Mark]) {
 
   chosen = @marked.value.get(@selected)
   @marked = Frozen.of(marked.sorted_by(mark => mark.start))
-  @names = Frozen.of(naming.of_events(@found.events, @marked.value))
-  @baseline_names = Frozen.of(naming.of_events(@baseline.events, @marked.value))
+  @current = Named.new(@current.detection, @marked.value)
+  @kept = Named.new(@kept.detection, @marked.value)
   if @tab is not :marks { return }
   if chosen is some(mark) and @marked.value.find(mark) is some(index) {
     @choose(:marks, index)

@@ -12,19 +12,19 @@ with main
 
 fn swell(time: F64) -> F64 { wave(300.0, 0.2, time) }
 
-fn declarations(state: App) -> List<Moment> { state.found.events.map(event => event.declared) }
+fn declarations(state: App) -> List<Moment> { state.found().events.map(event => event.declared) }
 
 fn about_mark(state: App, index: Size) -> Text {
   report.about(
     :mark(state.marked.value[index]),
     state.readings.value,
-    state.baseline.value,
-    state.found.value,
+    state.baseline(),
+    state.found(),
   )
 }
 
 fn status_at(state: App, station: Size, seconds: F64) -> Status {
-  state.found.status(state.readings.value, station, at(seconds))
+  state.found().status(state.readings.value, station, at(seconds))
 }
 
 test "a low cut finds the quake under a swell, and a high cut leaves out the truck" {
@@ -40,7 +40,7 @@ test "a low cut finds the quake under a swell, and a high cut leaves out the tru
 
   // Before is explained with no band. Its ratio is 1.47 at most during the mark, but reaches 1.48
   // at 63.61 s, just before the first event ends, and a gained event is explained up to its end.
-  expect state.found.events[0].end == at(63.62) and state.explanation.count("peak 1.48×") == 3
+  expect state.found().events[0].end == at(63.62) and state.explanation.count("peak 1.48×") == 3
   state.select(1)
   expect state.explanation.count("peak 1.47×") == 3
 
@@ -141,7 +141,7 @@ test "with a band, readings before a gap change nothing after it" {
   calm = opened_with_marks(options)
   write_gapped(1000.0)
   loud = opened_with_marks(options)
-  expect loud.found.triggers == calm.found.triggers
+  expect loud.found().triggers == calm.found().triggers
   for mark in 0..2 { expect about_mark(loud, mark) == about_mark(calm, mark) }
   for second in 49..120 {
     expect status_at(loud, 0, F64(second)) == status_at(calm, 0, F64(second))

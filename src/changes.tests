@@ -145,7 +145,7 @@ test "a quake that a band removes is lost, and not merged into the next" {
   run_as_written()
   write_two_quakes(1.0, 8.0)
   var state = opened("post.csv")
-  expect state.found.events.map(event => event.start) == [at(54.32), at(60.33)]
+  expect state.found().events.map(event => event.start) == [at(54.32), at(60.33)]
   expect changes_after(edit state, "7+++++") == [("lost", at(54.32))]
   for name in ["A", "B", "C"] {
     expect state.explanation.contains("\n{name}       peak 1.08×, but 8.41× without the band")

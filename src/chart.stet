@@ -29,11 +29,12 @@ pub fn Axis.put(self, edit frame: Frame, time: Moment, row: Int, text: Str, styl
 
 pub fn draw(edit frame: Frame, axis: Axis, top: Int, rows: Size, state: App, index: Size) {
   var picture = Dots.new(axis.cells, rows)
-  stretches = state.found.heard.stretches_during(state.readings.value, index, axis.from, state.now)
+  stretches =
+    state.found().heard.stretches_during(state.readings.value, index, axis.from, state.now)
   if state.shows_motion {
     var traces = List<[Sample]>()
     for stretch in stretches {
-      if state.found.limits.band.can_be_heard(stretch.interval) {
+      if state.found().limits.band.can_be_heard(stretch.interval) {
         traces.push(stretch.during(axis.from, state.now))
       }
     }
@@ -41,14 +42,14 @@ pub fn draw(edit frame: Frame, axis: Axis, top: Int, rows: Size, state: App, ind
     draw_motion(edit picture, axis, traces)
   } else {
     curves = stretches.map(stretch => curve(axis, stretch, state, index))
-    draw_curves(edit picture, curves, state.found.limits.trigger_as_float())
+    draw_curves(edit picture, curves, state.found().limits.trigger_as_float())
   }
 
   // A blank would look like calm, so the times when the station couldn't hear are filled in.
   var gap_columns = List<Int>()
   for cell in max(axis.cell_at(state.readings.start), 0)..=axis.cell_at(state.now) {
     to = min(axis.cell_start(cell + 1) - 1us, state.now)
-    match state.found.hearing(state.readings.value, index, axis.cell_start(cell), to) {
+    match state.found().hearing(state.readings.value, index, axis.cell_start(cell), to) {
       :deaf(:gap) => gap_columns.push(axis.left + cell)
       :deaf(:out_of_band) => frame.put(axis.left + cell, top + rows - 1, "╳", palette.deaf)
       :deaf(:warming_up) => frame.put(axis.left + cell, top + rows - 1, "╌", palette.deaf)
@@ -73,7 +74,7 @@ data Point { x: Int, short: F64, long: F64, is_triggered: Bool }
 
 fn curve(axis: Axis, stretch: Stretch, state: App, index: Size) -> List<Point> {
   var peaks = List<(Int, Averages)>()
-  averages.each_during(stretch, state.found.limits, axis.from, state.now, (time, sums) => {
+  averages.each_during(stretch, state.found().limits, axis.from, state.now, (time, sums) => {
     x = axis.dot_at(time)
     if peaks.last() is some((last_x, peak)) and last_x == x {
       if sums.ratio() > peak.ratio() { peaks[peaks.size - 1] = (x, sums) }
@@ -84,7 +85,7 @@ fn curve(axis: Axis, stretch: Stretch, state: App, index: Size) -> List<Point> {
 
   peaks.map(((x, sums)) => {
     time = stretch.samples[sums.count - 1].time
-    is_triggered = not state.found.triggers_during(index, time, time).is_empty()
+    is_triggered = not state.found().triggers_during(index, time, time).is_empty()
     Point { x, short: sums.short(), long: sums.long(), is_triggered }
   })
 }

@@ -261,6 +261,13 @@ pub fn Detection.triggers_during(self, index: Size, from: Moment, to: Moment) ->
   later[..later.partition_point(trigger => trigger.start <= to)]
 }
 
+// Where one of these events is in the list of them.
+pub fn Detection.position_of(self, event: Event) -> Size {
+  claim if @events.has(event) { @events.get(result) == event }
+
+  @events.partition_point(it => it.start < event.start)
+}
+
 pub fn Detection.declared_by(self, now: Moment) -> Size {
   @events.partition_point(event => event.declared <= now)
 }

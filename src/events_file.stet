@@ -89,9 +89,9 @@ fn leads_to_same_place(one: Path, other: Path) -> Bool {
 fn format(state: App) -> Text {
   var out = csv.Writer.for_programs(',', line_ending: :lf)
   out.write_row(columns)
-  for index, event in state.found.events {
-    names = state.found.grouping.stations_in(index).map(at => state.readings.stations[at].name)
-    mark = state.names.value[index]
+  for index, event in state.found().events {
+    names = state.found().grouping.stations_in(index).map(at => state.readings.stations[at].name)
+    mark = state.current.names.value[index]
     out.write_row([
       "{index + 1}",
       times.exact(event.start),

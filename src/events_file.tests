@@ -72,7 +72,7 @@ test "untidy stations have the plain model's events, and its stations in each" (
 test "each event has the plain model's mark, and every caught quake is written as one" (seed: u64) {
   post = posts.post(seed, has_band: each(false, true))
   var state = App.new(post.recording(), [], Thresholds { ..post.limits, stations: each(1, 2) })
-  marked = posts.marks_around(seed, state.found.events)
+  marked = posts.marks_around(seed, state.found().events)
   state.set_marks(marked)
   var rows = csv.named_reader(format(state), ','), written = List<(Text, Text)>()
   while rows.next() {
@@ -80,16 +80,16 @@ test "each event has the plain model's mark, and every caught quake is written a
   }
 
   for mark in marked {
-    if mark.verdict(state.readings.value, state.found.value) is not :caught { continue }
+    if mark.verdict(state.readings.value, state.found()) is not :caught { continue }
     var kinds = List<Text>()
-    for index, event in state.found.events {
+    for index, event in state.found().events {
       if model.matches(mark, event) { kinds.push(written[index].0) }
     }
 
     expect kinds.has("quake")
   }
 
-  expect written == model.names(marked, state.found.events)
+  expect written == model.names(marked, state.found().events)
     .map(mark => (Text(mark?.kind.name else ""), Text(mark?.note else "")))
 }
 

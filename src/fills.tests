@@ -20,7 +20,7 @@ test "an outage is a gap, and not an event, once its filler is named" {
   expect opened("post.csv --marks marks.csv").explanation.starts_with("Noise counted.")
 
   state = opened("post.csv --marks marks.csv --fill {value}")
-  expect state.found.events.is_empty() and state.explanation.starts_with("Too little data:")
+  expect state.found().events.is_empty() and state.explanation.starts_with("Too little data:")
   expect state.explanation.count("GAP in the readings") == 3
 }
 
@@ -29,7 +29,7 @@ test "a station can have a fill value of its own" {
   write_outage("0")
   state =
     opened("post.csv --marks marks.csv {each("--fill A=0 --fill B=0", "--fill 0 --fill C=-1")}")
-  expect state.found.events.is_empty()
+  expect state.found().events.is_empty()
   expect state.explanation == """
     Too little data: only 1 of the 3 stations needed triggered, and 2 couldn't hear.
     A       GAP in the readings, else peak 1.00×

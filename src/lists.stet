@@ -33,7 +33,7 @@ fn heading(state: App, tab: Tab) -> Run {
 }
 
 fn change_summary(state: App) -> Text {
-  if state.found.limits == state.baseline.limits { return "" }
+  if state.found().limits == state.baseline().limits { return "" }
   if state.differences.value.is_empty() { return "no events changed" }
   ["gained", "lost", "split", "merged"]
     .filter_map(word => {
@@ -48,13 +48,13 @@ fn item(state: App, index: Size) -> (Text, Style) {
   match state.tab {
     :marks => {
       mark = state.marked.value[index]
-      verdict = mark.verdict(state.readings.value, state.found.value)
+      verdict = mark.verdict(state.readings.value, state.found())
       text = "{times.whole_seconds(mark.start)} {verdict.word.pad_end(7)} {mark.title()}"
       (text, if verdict.is_right { Style {} } else { palette.alarm })
     }
     :events => {
-      event = state.found.events[index]
-      mark = state.names.value[index]
+      event = state.found().events[index]
+      mark = state.current.names.value[index]
       text = "{times.whole_seconds(event.start)} #{index + 1} {mark?.title() else "unmarked"}"
       (text, if mark?.kind == :noise { palette.alarm } else { Style {} })
     }

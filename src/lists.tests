@@ -21,21 +21,21 @@ test "both lists give each event the plain model's name, whatever has changed si
       :lower_need => state.turn_knob(:down)
       :keep => state.keep_thresholds()
       :revert => state.revert_thresholds()
-      :mark_anew(next) => state.set_marks(posts.marks_around(next, state.baseline.events))
+      :mark_anew(next) => state.set_marks(posts.marks_around(next, state.baseline().events))
       :mark_here => state.add_mark(:quake)
     }
 
     state.show_tab(:events)
-    for index, mark in model.names(state.marked.value, state.found.events) {
+    for index, mark in model.names(state.marked.value, state.found().events) {
       expect item(state, index).0.ends_with(mark?.title() else "unmarked")
     }
 
     state.show_tab(:changes)
     for index, change in state.differences.value {
       events = if change is :lost(_) | :merged(_, _) {
-        state.baseline.events
+        state.baseline().events
       } else {
-        state.found.events
+        state.found().events
       }
 
       at = events.find(change.event()) else panic("it's one of its side's events")

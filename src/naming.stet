@@ -1,7 +1,25 @@
 // Which of the analyst's marks names each event. Where marks overlap, that's a guess.
 import ./changes
-import ./detection { Event }
+import ./detection { Detection, Event }
 import ./marks { Mark }
+
+// What the detector found, and the mark that names each of its events.
+pub type Named {
+  pub readonly detection: Frozen<Detection>,
+  pub readonly names: Frozen<List<Mark?>>,
+}
+
+pub fn Named.new(take found: Frozen<Detection>, marked: [Mark]) -> Named {
+  proved require in_order(marked)
+  claim identical(result.detection, found)
+  claim result.names.value == of_events(found.events, marked)
+
+  names = Frozen.of(of_events(found.events, marked))
+  Named { detection: found, names }
+}
+
+// The name of one of these events.
+pub fn Named.name_of(self, event: Event) -> Mark? { @names.value[@detection.position_of(event)] }
 
 pub spec fn in_order(marked: [Mark]) -> Bool {
   every a in 0..marked.size, b in a + 1..marked.size { marked[a].start <= marked[b].start }

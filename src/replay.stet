@@ -54,7 +54,7 @@ pub fn draw(edit frame: Frame, state: App) {
 }
 
 fn draw_station(edit frame: Frame, top: Int, state: App, index: Size) {
-  status = state.found.status(state.readings.value, index, state.now)
+  status = state.found().status(state.readings.value, index, state.now)
   name = tui.truncate(state.readings.stations[index].name, gauge_column - 1)
   frame.put(0, top, name, Style { bold: true, reverse: status is :triggered(_) })
   (word, style) = describe(status)
@@ -63,8 +63,8 @@ fn draw_station(edit frame: Frame, top: Int, state: App, index: Size) {
     :no_data => frame.put(gauge_column, top, "░".repeat(gauge_cells), palette.deaf)
     :out_of_band => frame.put(gauge_column, top, "╳".repeat(gauge_cells), palette.deaf)
     :warming_up(left) => frame.put(gauge_column, top, "{times.seconds(left)} to go", palette.deaf)
-    :listening(sums) => draw_averages(edit frame, top, sums, state.found.limits, palette.short)
-    :triggered(sums) => draw_averages(edit frame, top, sums, state.found.limits, palette.alarm)
+    :listening(sums) => draw_averages(edit frame, top, sums, state.found().limits, palette.short)
+    :triggered(sums) => draw_averages(edit frame, top, sums, state.found().limits, palette.alarm)
   }
 }
 
@@ -110,8 +110,8 @@ fn amount(value: F64) -> Text {
 }
 
 fn draw_agreement(edit frame: Frame, row: Int, state: App) {
-  limits = state.found.limits
-  open = state.found.agreement(state.now)
+  limits = state.found().limits
+  open = state.found().agreement(state.now)
   count = open?.stations.size else 0
   frame.put(0, row, "{count} agree, need {limits.stations}", Style {
     bold: count > 0,
@@ -133,7 +133,7 @@ fn draw_agreement(edit frame: Frame, row: Int, state: App) {
 
 // The windows of past events and the one that's open, with a mark for each trigger.
 fn draw_windows(edit frame: Frame, axis: Axis, row: Int, state: App) {
-  found = state.found
+  found = state.found()
   declared = found.events[..found.declared_by(state.now)]
   first = declared.partition_point(event => event.start + found.limits.window < axis.from)
   for event in declared[first..] {

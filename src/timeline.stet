@@ -22,7 +22,7 @@ fn draw_overview(edit frame: Frame, state: App) {
   for cell in 0..cells {
     from = readings.start + part * cell
     to = min(from + part - 1us, readings.end)
-    sign = sign_for(readings, state.found.value, from, to)
+    sign = sign_for(readings, state.found(), from, to)
     frame.put(cell, 0, sign.symbol, Style { ..sign.style, reverse: from <= state.now <= to })
   }
 }

@@ -132,8 +132,8 @@ fn width(runs: [Run]) -> Int { runs.sum(run => run.text.char_count()) }
 
 // A threshold that differs from the baseline is underlined.
 fn knob_runs(state: App, knob: Knob) -> List<Run> {
-  value = state.found.limits.text(knob)
-  is_changed = value != state.baseline.limits.text(knob)
+  value = state.found().limits.text(knob)
+  is_changed = value != state.baseline().limits.text(knob)
   style = Style { reverse: knob == state.knob, underline: is_changed, bold: is_changed }
   [
     Run { text: "{Int(knob) + 1}:", style: palette.faint },

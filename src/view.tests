@@ -288,7 +288,7 @@ test "after any run of keys, the explanation is of what's selected now" (choices
     }
 
     expect state.explanation
-      == report.about(subject, state.readings.value, state.baseline.value, state.found.value)
+      == report.about(subject, state.readings.value, state.baseline(), state.found())
   }
 }
 
@@ -341,7 +341,7 @@ test "all eight thresholds can be read at 80 by 24, even when they're long or th
   var state = App.new(made_up.recording(), made_up.analyst_marks(), limits)
   screen = type_into(edit state, each("", "2+", "7-r"))
   for knob in Knob.all {
-    expect screen.contains("{Int(knob) + 1}:{knob.title} {state.found.limits.text(knob)}")
+    expect screen.contains("{Int(knob) + 1}:{knob.title} {state.found().limits.text(knob)}")
   }
 
   expect screen.words().list().join(" ").contains(state.notice)
