@@ -5,6 +5,7 @@ import ./detection { Detection }
 import ./filtered { Filtered }
 import ./marks { Kind, Mark }
 import ./naming { Named }
+import ./notices { Notices }
 import ./recording { Recording }
 import ./report { Subject }
 import ./thresholds { Direction, Knob, Thresholds }
@@ -48,10 +49,7 @@ pub type App {
   explained: Subject? = none,
   pub dialog: Dialog? = none,
   pub draft_note: Text = "",
-  // A message that's shown until the next key.
-  pub notice: Text = "",
-  // The same for writing the events. It's kept apart, so that saving the marks can't replace it.
-  pub events_notice: Text = "",
+  pub notices: Notices = Notices.new(),
 }
   claim @readings.start <= @now <= @readings.end
   // What's shown was detected from these readings.
@@ -156,16 +154,17 @@ pub fn App.turn_knob(edit self, direction: Direction) {
   }
 
   limits = @found().limits.turned(@knob, direction) else {
-    @notice = "That's as far as it goes."
+    var notice = "That's as far as it goes."
     if @knob is :trigger | :release and @found().limits.trigger == @found().limits.release {
-      @notice.add(" The release can't be above the trigger.")
+      notice.add(" The release can't be above the trigger.")
     }
 
+    @notices.show(notice)
     return
   }
 
   if limits.stations > @readings.stations.size {
-    @notice = "There are no more stations."
+    @notices.show("There are no more stations.")
     return
   }
 
@@ -255,10 +254,6 @@ fn App.choose(edit self, tab: Tab, index: Size) {
   @explained = subject
 }
 
-pub fn App.notices(self) -> Text {
-  [@events_notice, @notice].filter(text => not text.is_empty()).join(". ")
-}
-
 pub fn App.open(edit self, dialog: Dialog) {
   (@dialog, @draft_note, @is_playing) = (dialog, "", false)
 }
@@ -275,7 +270,7 @@ pub fn App.add_mark(edit self, kind: Kind) {
 // The selected mark. If there's none, it tells the analyst.
 fn App.mark_to_edit(edit self) -> Mark? {
   if @tab is :marks and @marked.value.get(@selected) is some(mark) { return mark }
-  @notice = "Choose a mark in the list of marks first."
+  @notices.show("Choose a mark in the list of marks first.")
   none
 }
 
@@ -297,7 +292,7 @@ pub fn App.move_mark(edit self, edge: Edge) {
   mark = @mark_to_edit() else return
   (start, end) = if edge is :start { (@now, mark.end) } else { (mark.start, @now) }
   if start > end {
-    @notice = "A mark can't end before it starts."
+    @notices.show("A mark can't end before it starts.")
     return
   }
 

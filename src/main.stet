@@ -124,9 +124,9 @@ const save_interval = 250ms
 // After a failure the analyst can carry on, and the save is tried again.
 fn autosave(edit state: State, file: cli.File) {
   if state.has_unsaved_marks() and ui.every("save", save_interval) {
-    state.shown.notice.clear()
+    state.shown.notices.withdraw()
     state.save_marks(file) catch e {
-      state.shown.notice = "Marks not saved: {file.text()}: {e.message}"
+      state.shown.notices.show("Marks not saved: {file.text()}: {e.message}")
     }
   }
 }
@@ -169,9 +169,7 @@ fn run_on_screen(edit state: State, options: Options) -> ui.Ending {
   (ending, received) = terminal.full_screen(time_to_stop, screen => with ScreenIo = screen.io() {
     ui.run(edit state, (edit draft, edit provider) => with ui.View = edit provider {
       view.show(edit draft.shown)
-      if ui.is_pressed(:char('x')) {
-        draft.shown.events_notice = write_events(draft.shown, options)
-      }
+      if ui.is_pressed(:char('x')) { draft.shown.notices.pin(write_events(draft.shown, options)) }
 
       if options.marks is some(file) { autosave(edit draft, file) }
     })

@@ -12,3 +12,16 @@ test "each key's notice replaces the last one, and a key that means nothing brin
     expect seen[index].screen.lines()[23] == "7:low off 8:high off  {notice}"
   }
 }
+
+test "a pinned notice comes first, and stays when the others are replaced or withdrawn" {
+  var all = Notices.new()
+  all.show("One")
+  all.pin("Pinned")
+  all.show("Two")
+  expect all.text() == "Pinned. Two"
+  all.withdraw()
+  expect all.text() == "Pinned"
+  all.show("Three")
+  all.clear()
+  expect all.text() == ""
+}

@@ -39,8 +39,7 @@ fn list_rows(rows: Int) -> Size {
 // Returns false if the key means nothing here. x is left to main, which has the files.
 fn press(edit state: App, key: Key, mods: Mods) -> Bool {
   if mods.has_ctrl or mods.has_alt { return false }
-  state.notice.clear()
-  state.events_notice.clear()
+  state.notices.clear()
   match key {
     :left => state.step(if mods.has_shift { -1s } else { -100ms })
     :right => state.step(if mods.has_shift { 1s } else { 100ms })
@@ -119,7 +118,7 @@ fn footer(state: App, columns: Size) {
   ui.styled_text(first, wraps: false)
   if not second.is_empty() { second.push(Run { text: " " }) }
   room = max(columns - width(second), 0)
-  notice = state.notices()
+  notice = state.notices.text()
   if tui.display_width(notice) <= room {
     return ui.styled_text(second + [status(notice, room)], wraps: false)
   }

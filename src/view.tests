@@ -344,7 +344,7 @@ test "all eight thresholds can be read at 80 by 24, even when they're long or th
     expect screen.contains("{Int(knob) + 1}:{knob.title} {state.found().limits.text(knob)}")
   }
 
-  expect screen.words().list().join(" ").contains(state.notice)
+  expect screen.words().list().join(" ").contains(state.notices.text())
   expect screen.lines().any(line => line.starts_with("VILLAGE"))
 }
 
