@@ -31,6 +31,16 @@ pub fn Change.word(self) -> Str {
   }
 }
 
+// What becomes of the same event if the thresholds change the other way.
+fn Change.undone(self) -> Change {
+  match self {
+    :gained(event) => :lost(event)
+    :lost(event) => :gained(event)
+    :split(piece, whole) => :merged(piece, whole)
+    :merged(piece, whole) => :split(piece, whole)
+  }
+}
+
 spec fn overlap(a: Event, b: Event) -> Bool { a.start < b.end and b.start < a.end }
 
 spec fn is_alone(event: Event, others: [Event]) -> Bool {
@@ -224,6 +234,7 @@ pub proof fn a_piece_is_still_there(before: [Event], after: [Event], piece: Even
     }
 }
 
+// The events of `before` that are lost or merged.
 fn departures(before: [Event], after: [Event]) -> List<Change> {
   proved require are_apart(before) and are_apart(after)
   claim every it: Change { result.has(it) == (went(it) and happened(it, before, after)) }
@@ -247,6 +258,7 @@ fn departures(before: [Event], after: [Event]) -> List<Change> {
   found
 }
 
+// The events that came are those that would go if the change were undone.
 fn arrivals(before: [Event], after: [Event]) -> List<Change> {
   proved require are_apart(before) and are_apart(after)
   claim every it: Change {
@@ -255,23 +267,7 @@ fn arrivals(before: [Event], after: [Event]) -> List<Change> {
 
   claim result.size == after.count(event => not is_paired(event, after, before))
 
-  var found = List<Change>()
-  for at, event in after {
-    invariant found.size == after[..at].count(it => not is_paired(it, after, before))
-    invariant every it: Change {
-      found.has(it)
-        == (not went(it) and happened(it, before, after) and after[..at].has(it.event()))
-    }
-
-    match counterpart(event, before) {
-      none => found.push(:gained(event))
-      some(whole) if counterpart(whole, after) != event and lives_on_in(event, whole) =>
-        found.push(:split(event, whole))
-      some(other) => if not coincide(event, other) { found.push(:gained(event)) }
-    }
-  }
-
-  found
+  departures(after, before).map(change => change.undone())
 }
 
 fn in_time_order(gone: List<Change>, came: List<Change>) -> List<Change> {
