@@ -22,12 +22,15 @@ pub fn Change.event(self) -> Event {
   }
 }
 
-pub fn Change.word(self) -> Str {
+// The analyst sees these by their names, and in this order.
+pub type Kind = gained | lost | split | merged
+
+pub fn Change.kind(self) -> Kind {
   match self {
-    :gained(_) => "gained"
-    :lost(_) => "lost"
-    :split(_, _) => "split"
-    :merged(_, _) => "merged"
+    :gained(_) => :gained
+    :lost(_) => :lost
+    :split(_, _) => :split
+    :merged(_, _) => :merged
   }
 }
 

@@ -87,7 +87,7 @@ test "an event that coincides with another is merged into it, whatever their sta
 fn in_made_up(before: Thresholds, after: Thresholds) -> List<Text> {
   readings = made_up.recording()
   found = between(Detection.new(readings, before).events, Detection.new(readings, after).events)
-  found.map(change => "{change.word()} {change.event().start.seconds()}")
+  found.map(change => "{change.kind().name} {change.event().start.seconds()}")
 }
 
 test "the made-up minutes show each kind of change" {
@@ -138,7 +138,7 @@ fn write_two_quakes(first_hertz: F64, second_hertz: F64, second_at: Str = "DEF")
 
 fn changes_after(edit state: App, keys: Str) -> List<(Text, Moment)> {
   _ = type_into(edit state, keys)
-  state.differences.value.map(change => (Text(change.word()), change.event().start))
+  state.differences.value.map(change => (Text(change.kind().name), change.event().start))
 }
 
 test "a quake that a band removes is lost, and not merged into the next" {

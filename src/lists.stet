@@ -3,7 +3,7 @@
 import extra/term_ui as ui
 import extra/tui { Run, Style }
 import ./app { App, Tab }
-import ./changes { Change }
+import ./changes
 import ./palette
 import ./times
 
@@ -35,10 +35,10 @@ fn heading(state: App, tab: Tab) -> Run {
 fn change_summary(state: App) -> Text {
   if state.found().limits == state.baseline().limits { return "" }
   if state.differences.value.is_empty() { return "no events changed" }
-  ["gained", "lost", "split", "merged"]
-    .filter_map(word => {
-      count = state.differences.value.count(change => change.word() == word)
-      if count > 0 { "{count} {word}" } else { none }
+  changes.Kind.all
+    .filter_map(kind => {
+      count = state.differences.value.count(change => change.kind() == kind)
+      if count > 0 { "{count} {kind.name}" } else { none }
     })
     .join(", ")
 }
@@ -61,7 +61,10 @@ fn item(state: App, index: Size) -> (Text, Style) {
     :changes => {
       change = state.differences.value[index]
       title = state.name_of(change)?.title() else "unmarked"
-      ("{times.whole_seconds(change.event().start)} {change.word().pad_end(6)} {title}", Style {})
+      (
+        "{times.whole_seconds(change.event().start)} {change.kind().name.pad_end(6)} {title}",
+        Style {},
+      )
     }
   }
 }
