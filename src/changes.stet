@@ -5,7 +5,7 @@
 // as part of their counterpart if that still has something of them, and otherwise as lost or
 // gained.
 import ./causes { slack }
-import ./detection { Event }
+import ./detection { Event, are_apart }
 
 part proofs/changes
 
@@ -48,11 +48,6 @@ spec fn overlap(a: Event, b: Event) -> Bool { a.start < b.end and b.start < a.en
 
 spec fn is_alone(event: Event, others: [Event]) -> Bool {
   every other in others { not overlap(event, other) }
-}
-
-pub spec fn are_apart(events: [Event]) -> Bool {
-  (every event in events { event.start <= event.declared < event.end })
-    and every i in 0..events.size, j in i + 1..events.size { events[i].end <= events[j].start }
 }
 
 // Whether they were detected at about the same time. Overlap doesn't show that, since a truck can

@@ -15,6 +15,12 @@ pub data Trigger { station: Size, start: Moment, end: Moment, is_cut: Bool }
 // since the list of changes may have it many times.
 pub data Event { start: Moment, declared: Moment, end: Moment, triggers: Frozen<List<Trigger>> }
 
+// Whether these events come one after another, as a detection's do.
+pub spec fn are_apart(events: [Event]) -> Bool {
+  (every event in events { event.start <= event.declared < event.end })
+    and every i in 0..events.size, j in i + 1..events.size { events[i].end <= events[j].start }
+}
+
 // Whether the rule for the two averages starts a trigger at this time.
 pub spec fn begins_in(stretch: Stretch, limits: Thresholds, time: Moment) -> Bool {
   any i, sample in stretch.samples {
@@ -47,7 +53,7 @@ spec fn covers(triggers: [Trigger], time: Moment) -> Bool {
 }
 
 // Whether these are one station's triggers, one after another.
-spec fn are_apart(triggers: [Trigger], index: Int) -> Bool {
+spec fn are_in_turn(triggers: [Trigger], index: Int) -> Bool {
   (every trigger in triggers { trigger.station == index and trigger.start < trigger.end })
     and every a in 0..triggers.size, b in a + 1..triggers.size {
       triggers[a].end <= triggers[b].start
@@ -69,7 +75,7 @@ pub type Detection {
   claim @heard.band == @limits.band
 
   // The stations' triggers are all passed on to be grouped, once each, with the chosen thresholds.
-  claim every index, own in @by_station { are_apart(own, index) }
+  claim every index, own in @by_station { are_in_turn(own, index) }
   claim merges(@triggers, @by_station)
   claim has_onsets(@grouping, @triggers)
   claim @grouping.window == @limits.window and @grouping.needed == @limits.stations
@@ -145,7 +151,7 @@ fn triggers_at(
   limits: Thresholds,
 ) -> List<Trigger> {
   proved require station.are_through(heard, source.stretches, limits.band)
-  claim are_apart(result, index) and are_from(result, source, limits)
+  claim are_in_turn(result, index) and are_from(result, source, limits)
 
   var triggers = List<Trigger>()
   for at, stretch in source.stretches {
@@ -172,7 +178,7 @@ fn triggers_in(
   limits: Thresholds,
 ) -> List<Trigger> {
   proved require heard == stretch.heard(limits.band)
-  claim are_apart(result, index)
+  claim are_in_turn(result, index)
   claim every it in result { stretch.start() <= it.start and it.end <= stretch.end }
   claim every time: Moment {
     (any it in result { it.start == time }) == begins_in(stretch, limits, time)
@@ -203,7 +209,7 @@ fn triggers_in(
 }
 
 fn in_order(by_station: [List<Trigger>]) -> List<Trigger> {
-  proved require every index, own in by_station { are_apart(own, index) }
+  proved require every index, own in by_station { are_in_turn(own, index) }
   claim merges(result, by_station)
 
   var triggers = List<Trigger>()

@@ -1,5 +1,4 @@
 // Which of the analyst's marks names each event. Where marks overlap, that's a guess.
-import ./changes
 import ./detection { Detection, Event }
 import ./marks { Mark }
 
@@ -42,7 +41,7 @@ spec fn has_a_quake(mark: Mark, events: [Event], names: [Mark?]) -> Bool {
 // Marks that haven't named an event yet come first, then quakes that match no later event, and then
 // the one that starts first.
 pub fn of_events(events: [Event], marked: [Mark]) -> List<Mark?> {
-  proved require changes.are_apart(events) and in_order(marked)
+  proved require detection.are_apart(events) and in_order(marked)
   claim result.size == events.size
 
   // An event is named by a mark that matches it, if there's any.
