@@ -265,7 +265,12 @@ fn arrivals(before: [Event], after: [Event]) -> List<Change> {
 
   claim result.size == after.count(event => not is_paired(event, after, before))
 
-  departures(after, before).map(change => change.undone())
+  undoing = departures(after, before)
+  prove every it: Change {
+    (not went(it) and happened(it, before, after)) == undoing.has(it.undone())
+  }
+
+  undoing.map(change => change.undone())
 }
 
 fn in_time_order(gone: List<Change>, came: List<Change>) -> List<Change> {
