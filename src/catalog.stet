@@ -21,22 +21,6 @@ fn station_count(onsets: [Onset]) -> Size {
   Set.of(onsets.map(onset => onset.station)).size
 }
 
-// Each station once, in the order of their first triggers.
-fn stations_in_order(onsets: [Onset]) -> List<Size> {
-  claim result.size == stations_of(onsets).size()
-  claim every station: Size {
-    result.has(station) == any it in onsets { it.station == station }
-  }
-
-  claim every a in 0..result.size, b in a + 1..result.size, j in 0..onsets.size {
-    if onsets[j].station == result[b] {
-      any i in 0..j { onsets[i].station == result[a] }
-    }
-  }
-
-  Set.of(onsets.map(onset => onset.station)).keys()
-}
-
 pub type Catalog {
   pub readonly window: Span,
   pub readonly needed: StationCount,
@@ -143,14 +127,14 @@ pub fn Catalog.group_of(self, trigger: Size) -> Size? {
   if (try @groups.get(index)).first <= trigger { index } else { none }
 }
 
-// The stations that have a trigger in the event at this position.
-pub fn Catalog.stations_in(self, index: Size) -> List<Size> {
-  claim result == stations_in_order(@onsets[@groups[index].first..@groups[index].end])
-  claim result.size >= @needed
+// The triggers that join an event after it's declared don't leave it with fewer stations.
+pub proof fn a_group_has_enough_stations(it: Catalog, index: Size) {
+  require index < it.groups.size
 
-  group = @groups[index]
-  proof a_part_has_no_more(@onsets, group.first, group.first, group.deciding + 1, group.end)
-  stations_in_order(@onsets[group.first..group.end])
+  spec group = it.groups[index]
+  claim stations_of(it.onsets[group.first..group.end]).size() >= it.needed
+
+  a_part_has_no_more(it.onsets, group.first, group.first, group.deciding + 1, group.end)
 }
 
 // When enough stations trigger within the window, the event isn't kept waiting.

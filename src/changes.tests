@@ -13,7 +13,7 @@ with main
 fn span(from: Int, to: Int, station: Size = 0) -> Event {
   (start, end) = (Moment.from_seconds(from), Moment.from_seconds(to))
   triggers: List<Trigger> = [Trigger { station, start, end, is_cut: false }]
-  Event { start, declared: start, end, triggers: Frozen.of(triggers) }
+  Event { start, declared: start, end, triggers: Frozen.of(triggers), deciding: 0 }
 }
 
 test "an event that only moves a little hasn't changed" {

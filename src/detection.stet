@@ -10,10 +10,33 @@ import ./thresholds { Thresholds }
 // A trigger `is_cut` if the readings stopped before the ground calmed down.
 pub data Trigger { station: Size, start: Moment, end: Moment, is_cut: Bool }
 
-// An event starts with its first trigger, and is `declared` once enough stations have agreed. It
-// lasts until all of its triggers have ended, or the next event starts. Its triggers are shared,
-// since the list of changes may have it many times.
-pub data Event { start: Moment, declared: Moment, end: Moment, triggers: Frozen<List<Trigger>> }
+// An event starts with its first trigger, and is `declared` by the one at `deciding`, with which
+// enough stations have agreed. It lasts until all of its triggers have ended, or the next event
+// starts. Its triggers are shared, since the list of changes may have it many times.
+pub data Event {
+  start: Moment,
+  declared: Moment,
+  end: Moment,
+  triggers: Frozen<List<Trigger>>,
+  deciding: Size,
+}
+
+// Each station that has a trigger in the event, once, in the order of their first triggers.
+pub fn Event.stations(self) -> List<Size> {
+  spec own = @triggers.value
+  claim result.size == SpecSet.of(own.map(it => it.station)).size()
+  claim every index: Size {
+    result.has(index) == any it in own { it.station == index }
+  }
+
+  claim every a in 0..result.size, b in a + 1..result.size, j in 0..own.size {
+    if own[j].station == result[b] {
+      any i in 0..j { own[i].station == result[a] }
+    }
+  }
+
+  Set.of(@triggers.value.map(it => it.station)).keys()
+}
 
 // Whether these events come one after another, as a detection's do.
 pub spec fn are_apart(events: [Event]) -> Bool {
@@ -89,6 +112,7 @@ pub type Detection {
 
   claim every index, event in @events {
     event.triggers.value == @triggers[@grouping.groups[index].first..@grouping.groups[index].end]
+      and event.deciding == @grouping.groups[index].deciding - @grouping.groups[index].first
   }
 
   claim every event in @events { event.start <= event.declared < event.end }
@@ -250,6 +274,7 @@ fn event_at(grouping: Catalog, triggers: [Trigger], index: Size) -> Event {
     declared: triggers[group.deciding].start,
     end,
     triggers: Frozen.of(copy own),
+    deciding: group.deciding - group.first,
   }
 }
 

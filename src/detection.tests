@@ -9,7 +9,7 @@ import ./station { billionths }
 test "the made-up minutes have four events at the usual thresholds" {
   found = Detection.new(made_up.recording(), Thresholds {})
   expect found.events.map(event => event.start.seconds()) == [25, 110, 150, 156]
-  expect found.grouping.groups.map(group => group.end - group.first) == [5, 3, 4, 4]
+  expect found.events.map(event => event.triggers.value.size) == [5, 3, 4, 4]
 }
 
 test "an event starts with its first trigger, and is declared at the deciding one" {
@@ -17,7 +17,13 @@ test "an event starts with its first trigger, and is declared at the deciding on
 
   // The second station's ratio is about 100 / 62 at 7.1 s, and 70 / 70 at 7.2 s.
   expect found.events == [
-    Event { start: at(5.0), declared: at(6.0), end: at(7.2), triggers: Frozen.of(found.triggers) },
+    Event {
+      start: at(5.0),
+      declared: at(6.0),
+      end: at(7.2),
+      triggers: Frozen.of(found.triggers),
+      deciding: 1,
+    },
   ]
 }
 

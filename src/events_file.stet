@@ -90,7 +90,7 @@ fn format(state: App) -> Text {
   var out = csv.Writer.for_programs(',', line_ending: :lf)
   out.write_row(columns)
   for index, event in state.found().events {
-    names = state.found().grouping.stations_in(index).map(at => state.readings.stations[at].name)
+    names = event.stations().map(at => state.readings.stations[at].name)
     mark = state.current.names.value[index]
     out.write_row([
       "{index + 1}",

@@ -203,16 +203,23 @@ pub fn events(all: [Trigger], limits: Thresholds) -> List<Event> {
   while first < all.size {
     start = all[first].start
     inside = all[first..].filter(trigger => trigger.start <= start + limits.window)
-    var stations = List<Size>(), declared: Moment? = none, end = start
-    for trigger in inside {
+    var stations = List<Size>(), deciding: Size? = none, end = start
+    for at, trigger in inside {
       stations.push_unique(trigger.station)
-      if stations.size >= limits.stations { declared = declared else trigger.start }
+      if stations.size >= limits.stations { deciding = deciding else at }
       end = max(end, trigger.end)
     }
 
-    if declared is some(time) {
+    if deciding is some(at) {
       if found.last() is some(last) { found[found.size - 1].end = min(last.end, start) }
-      found.push(Event { start, declared: time, end, triggers: Frozen.of(copy inside) })
+      found.push(Event {
+        start,
+        declared: inside[at].start,
+        end,
+        triggers: Frozen.of(copy inside),
+        deciding: at,
+      })
+
       first += inside.size
     } else {
       first += 1

@@ -27,16 +27,15 @@ fn station_line(readings: Recording, index: Size, text: Str) -> Text {
 }
 
 fn event(readings: Recording, found: Detection, index: Size) -> Text {
-  (it, group) = (found.events[index], found.grouping.groups[index])
+  it = found.events[index]
   var text = "Event {index + 1} at {times.clock(it.declared)}: "
   text.add(agreement(found, index))
-  for at in group.first..group.end {
-    trigger = found.triggers[at]
+  for at, trigger in it.triggers.value {
     var line = "+{times.seconds(trigger.start - it.start)}, "
     line.add(if trigger.is_cut { "readings stop after " } else { "on for " })
     line.add(times.seconds(trigger.end - trigger.start))
-    if at == group.deciding { line.add(", decided it") }
-    if found.triggers[group.first..at].any(earlier => earlier.station == trigger.station) {
+    if at == it.deciding { line.add(", decided it") }
+    if it.triggers.value[..at].any(earlier => earlier.station == trigger.station) {
       line.add(", a repeat")
     }
 

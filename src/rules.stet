@@ -45,6 +45,17 @@ pub proof fn an_event_needs_enough_stations(readings: Recording, found: Detectio
   pigeonhole<Int, Int>(agreed.keys(), key => key, all.keys())
 }
 
+// Rule 1, for the stations that are named in the events file.
+pub proof fn an_event_names_enough_stations(found: Detection, index: Size) {
+  require index < found.events.size
+  claim found.events[index].stations().size >= found.limits.stations
+
+  catalog.a_group_has_enough_stations(found.grouping, index)
+  group = found.grouping.groups[index]
+  prove found.events[index].triggers.value.map(it => it.station)
+    == found.grouping.onsets[group.first..group.end].map(it => it.station)
+}
+
 // Rule 2. The first of the triggers is in the window of an event, which may have opened earlier.
 pub proof fn enough_stations_make_an_event(
   readings: Recording,
