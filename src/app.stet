@@ -121,11 +121,11 @@ pub fn App.go_to(edit self, time: Moment) {
 pub fn App.step(edit self, by: Duration) { @go_to(@now + by) }
 
 pub fn App.go_to_next_trigger(edit self) {
-  if @found().triggers.get(@found().grouping.count_at(@now)) is some(next) { @go_to(next.start) }
+  if @found().triggers.get(@found().begun_by(@now)) is some(next) { @go_to(next.start) }
 }
 
 pub fn App.go_to_previous_trigger(edit self) {
-  earlier = @found().grouping.count_at(@now - 1us)
+  earlier = @found().begun_by(@now - 1us)
   if @found().triggers.get(earlier - 1) is some(previous) { @go_to(previous.start) }
 }
 

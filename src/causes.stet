@@ -41,8 +41,8 @@ pub type Cause =
 pub fn of_no_event(found: Detection, from: Moment, to: Moment) -> Cause {
   var latest = Map<Size, Moment>(), shortest: Duration? = none
   var taken_by: Size? = none, has_free = false
-  for index in found.grouping.count_at(from - 1us)..found.grouping.count_at(to) {
-    match found.grouping.group_of(index) {
+  for index in found.begun_by(from - 1us)..found.begun_by(to) {
+    match found.event_of(index) {
       some(event) => taken_by = taken_by else event
       none => has_free = true
     }

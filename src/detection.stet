@@ -92,6 +92,7 @@ pub type Detection {
   pub readonly heard: Filtered,
   pub readonly by_station: List<List<Trigger>>,
   pub readonly triggers: List<Trigger>,
+  // How the events were made. Other modules read this only in proofs and tests.
   pub readonly grouping: Catalog,
   pub readonly events: List<Event>,
 }
@@ -291,6 +292,12 @@ pub fn Detection.triggers_during(self, index: Size, from: Moment, to: Moment) ->
   later = @by_station[index][@by_station[index].partition_point(trigger => trigger.end <= from)..]
   later[..later.partition_point(trigger => trigger.start <= to)]
 }
+
+// How many of the triggers have begun by this time.
+pub fn Detection.begun_by(self, now: Moment) -> Size { @grouping.count_at(now) }
+
+// The position of the event that has the trigger at this position, if any does.
+pub fn Detection.event_of(self, trigger: Size) -> Size? { @grouping.group_of(trigger) }
 
 // Where one of these events is in the list of them.
 pub fn Detection.position_of(self, event: Event) -> Size {

@@ -144,8 +144,8 @@ fn draw_windows(edit frame: Frame, axis: Axis, row: Int, state: App) {
     draw_window(edit frame, axis, row, open.opened, found.limits.window, "─┤", palette.short)
   }
 
-  for index in found.grouping.count_at(axis.from)..found.grouping.count_at(state.now) {
-    is_used = found.grouping.group_of(index) is some(event) and event < declared.size
+  for index in found.begun_by(axis.from)..found.begun_by(state.now) {
+    is_used = found.event_of(index) is some(event) and event < declared.size
     (symbol, style) = if is_used { ("●", palette.alarm) } else { ("○", palette.short) }
     axis.put(edit frame, found.triggers[index].start, row, symbol, style)
   }
