@@ -1,31 +1,33 @@
 // The short-term and long-term averages of a station's shaking. They're kept as exact sums, so a
 // ratio that's just at a threshold is decided the same way however long the recording is.
-import ./station { Interval, Sample, Stretch, billionths }
+import ./station { Spacing, Sample, Stretch, billionths }
 import ./thresholds { Ratio, Span, Thresholds }
 
 // How much time each average covers. A sample covers the time since the reading before it, which
-// for a stretch's first sample is `first`. Neither average may cover any of the stretch's first
-// `settling`.
+// for a stretch's first sample is `first_spacing`. Neither average may cover any of the stretch's
+// first `settling`.
 pub data Spans {
   short: Span,
   long: Span,
-  first: Interval,
+  first_spacing: Spacing,
   settling: Duration = 0s,
   // A stretch that's out of band never has averages.
   is_in_band: Bool = true,
 }
 
-pub fn Spans.new(limits: Thresholds, first: Interval) -> Spans {
-  claim result.short == limits.short and result.long == limits.long and result.first == first
+pub fn Spans.new(limits: Thresholds, first_spacing: Spacing) -> Spans {
+  claim result.short == limits.short
+    and result.long == limits.long
+    and result.first_spacing == first_spacing
   claim result.settling == limits.band.settling()
-  claim result.is_in_band == limits.band.can_be_heard(first)
+  claim result.is_in_band == limits.band.can_be_heard(first_spacing)
 
   Spans {
     short: limits.short,
     long: limits.long,
-    first,
+    first_spacing,
     settling: limits.band.settling(),
-    is_in_band: limits.band.can_be_heard(first),
+    is_in_band: limits.band.can_be_heard(first_spacing),
   }
 }
 
@@ -57,7 +59,10 @@ pub spec fn shaking(samples: [Sample]) -> Int { samples.sum(sample => sample.mot
 // The time that the samples from `from` up to `end` cover together.
 spec fn covered(heard: [Sample], spans: Spans, from: Int, end: Int) -> Duration {
   if not 0 <= from < end <= heard.size { return 0s }
-  if from == 0 { return heard[end - 1].time - heard[0].time + spans.first }
+  if from == 0 {
+    return heard[end - 1].time - heard[0].time + spans.first_spacing
+  }
+
   heard[end - 1].time - heard[from - 1].time
 }
 
@@ -109,7 +114,7 @@ fn find_start(heard: [Sample], span: Span) -> Size {
 
 // The time that a stretch's first `count` samples cover.
 fn Spans.time_in(self, samples: [Sample], count: Size) -> Duration {
-  if count == 0 { 0s } else { samples[count - 1].time - samples[0].time + @first }
+  if count == 0 { 0s } else { samples[count - 1].time - samples[0].time + @first_spacing }
 }
 
 // Whether averages that start at these samples are full, and have nothing from the settling.
@@ -129,8 +134,10 @@ pub fn Spans.are_covered_by(self, heard: [Sample]) -> Bool {
 
 // This is only for showing. It's exact if the readings are evenly spaced.
 pub fn Spans.warm_up_left(self, heard: [Sample]) -> Duration {
-  needed = @settling.round_up(@first) + @long.round_up(@first) + @short.round_up(@first)
-  max(needed - @time_in(heard, heard.size), @first)
+  needed = @settling.round_up(@first_spacing)
+    + @long.round_up(@first_spacing)
+    + @short.round_up(@first_spacing)
+  max(needed - @time_in(heard, heard.size), @first_spacing)
 }
 
 // The averages after `count` samples of a stretch. The long-term one has the samples from
@@ -232,7 +239,7 @@ pub fn each_during(
   to: Moment,
   visit: fn(Moment, Averages),
 ) {
-  spans = Spans.new(limits, stretch.interval)
+  spans = Spans.new(limits, stretch.first_spacing)
   var sums = Averages.after(stretch.samples[..stretch.count_at(from - 1us)], spans)
   for sample in stretch.during(from, to) {
     sums.advance(stretch.samples)

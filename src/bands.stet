@@ -1,5 +1,5 @@
 // The frequencies that the detector hears.
-import ./station { Interval }
+import ./station { Spacing }
 import ./thresholds { Tenths }
 
 pub type Hertz = Tenths where 0.1 <= it <= 50.0
@@ -31,16 +31,17 @@ pub fn are_in_order(low: Cut, high: Cut) -> Bool {
 pub fn Band.is_off(self) -> Bool { @low is :off and @high is :off }
 
 // Whether the cut is at least half of the rate of readings that are this far apart.
-pub fn Cut.is_too_fast_for(self, spacing: Interval) -> Bool {
+pub fn Cut.is_too_fast_for(self, spacing: Spacing) -> Bool {
   self is :at(hertz) and hertz.units * spacing.micros() >= 5_000_000
 }
 
 // Whether a stretch with this first spacing has enough readings a second to hear any of the band.
-pub fn Band.can_be_heard(self, first: Interval) -> Bool {
+pub fn Band.can_be_heard(self, first_spacing: Spacing) -> Bool {
   // Low is below half of the rate if two spacings are less than its period.
-  claim result == (@low is not :at(hertz) or 2 * first.micros() * hertz.units < 10s.micros())
+  claim result
+    == (@low is not :at(hertz) or 2 * first_spacing.micros() * hertz.units < 10s.micros())
 
-  not @low.is_too_fast_for(first)
+  not @low.is_too_fast_for(first_spacing)
 }
 
 spec fn has_two_periods(time: Duration, cut: Cut) -> Bool {

@@ -1,4 +1,4 @@
-const spans = Spans { short: 2s, long: 4s, first: 1s }
+const spans = Spans { short: 2s, long: 4s, first_spacing: 1s }
 const limits = Thresholds { trigger: 3.0, release: 1.5 }
 
 fn as_samples(motion: [Int]) -> List<Sample> {
@@ -61,7 +61,7 @@ test "an average covers its span at any rate, and at least one sample" {
 }
 
 test "with even readings, the time that's left to warm up is exact" {
-  chosen = Spans { short: 1s, long: 2s, first: 300ms }
+  chosen = Spans { short: 1s, long: 2s, first_spacing: 300ms }
   samples = List.filled_by(11, i => Sample { time: Moment.from_ms(300 * i), motion: 0 })
   count = each(1..11)
   expect chosen.are_covered_by(samples) and not chosen.are_covered_by(samples[..count])

@@ -34,7 +34,7 @@ pub fn draw(edit frame: Frame, axis: Axis, top: Int, rows: Size, state: App, ind
   if state.shows_motion {
     var traces = List<[Sample]>()
     for stretch in stretches {
-      if state.found().limits.band.can_be_heard(stretch.interval) {
+      if state.found().limits.band.can_be_heard(stretch.first_spacing) {
         traces.push(stretch.during(axis.from, state.now))
       }
     }

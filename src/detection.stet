@@ -50,7 +50,7 @@ pub spec fn begins_in(stretch: Stretch, limits: Thresholds, time: Moment) -> Boo
     sample.time == time
       and bursts.begins(
         stretch.heard(limits.band)[..i + 1],
-        Spans.new(limits, stretch.interval),
+        Spans.new(limits, stretch.first_spacing),
         limits,
       )
   }
@@ -64,7 +64,7 @@ pub spec fn begins_at(source: Station, limits: Thresholds, time: Moment) -> Bool
 spec fn is_on_in(stretch: Stretch, limits: Thresholds, time: Moment) -> Bool {
   heard = stretch.heard(limits.band)[..stretch.count_at(time)]
   stretch.is_on_during(time, time)
-    and bursts.is_triggered(heard, Spans.new(limits, stretch.interval), limits)
+    and bursts.is_triggered(heard, Spans.new(limits, stretch.first_spacing), limits)
 }
 
 spec fn is_on_at(source: Station, limits: Thresholds, time: Moment) -> Bool {
@@ -211,7 +211,7 @@ fn triggers_in(
 
   claim every time: Moment { covers(result, time) == is_on_in(stretch, limits, time) }
 
-  found = bursts.find(heard, Spans.new(limits, stretch.interval), limits)
+  found = bursts.find(heard, Spans.new(limits, stretch.first_spacing), limits)
   triggers = found.map(burst => {
     is_cut = burst.end == stretch.samples.size
     end = if is_cut { stretch.end } else { stretch.samples[burst.end].time }
@@ -323,7 +323,7 @@ pub fn Detection.status(self, readings: Recording, index: Size, now: Moment) -> 
     == every stretch in readings.stations[index].stretches { not stretch.is_on_during(now, now) }
 
   claim (result is :out_of_band) == any stretch in readings.stations[index].stretches {
-    stretch.is_on_during(now, now) and not @limits.band.can_be_heard(stretch.interval)
+    stretch.is_on_during(now, now) and not @limits.band.can_be_heard(stretch.first_spacing)
   }
 
   claim if @is_from(readings) {
@@ -335,7 +335,7 @@ pub fn Detection.status(self, readings: Recording, index: Size, now: Moment) -> 
   claim if @is_from(readings) and result is :listening(sums) | :triggered(sums) {
     any stretch in readings.stations[index].stretches {
       stretch.is_on_during(now, now)
-        and sums.spans == Spans.new(@limits, stretch.interval)
+        and sums.spans == Spans.new(@limits, stretch.first_spacing)
         and sums.count == stretch.count_at(now)
         and sums.is_ready
         and sums.describes(stretch.heard(@limits.band))
@@ -345,8 +345,8 @@ pub fn Detection.status(self, readings: Recording, index: Size, now: Moment) -> 
   (at, end) = readings.stations[index].positions_during(now, now)
   if at == end { return :no_data }
   stretch = readings.stations[index].stretches[at]
-  if not @limits.band.can_be_heard(stretch.interval) { return :out_of_band }
-  spans = Spans.new(@limits, stretch.interval)
+  if not @limits.band.can_be_heard(stretch.first_spacing) { return :out_of_band }
+  spans = Spans.new(@limits, stretch.first_spacing)
   heard = @heard.stretches(readings, index)[at].samples[..stretch.count_at(now)]
   sums = Averages.after(heard, spans)
   if not sums.is_ready { return :warming_up(spans.warm_up_left(heard)) }
@@ -380,16 +380,16 @@ pub fn Detection.hearing(
       to < stretch.end
         and can_cover_both(
           stretch.samples[..stretch.count_at(from)],
-          Spans.new(@limits, stretch.interval),
+          Spans.new(@limits, stretch.first_spacing),
         )
     }
   }
 
   stretch = readings.stations[index].stretch_at(to) else return :deaf(:gap)
   if from < stretch.start() { return :deaf(:gap) }
-  if not @limits.band.can_be_heard(stretch.interval) { return :deaf(:out_of_band) }
+  if not @limits.band.can_be_heard(stretch.first_spacing) { return :deaf(:out_of_band) }
   heard = stretch.samples[..stretch.count_at(from)]
-  if Spans.new(@limits, stretch.interval).are_covered_by(heard) {
+  if Spans.new(@limits, stretch.first_spacing).are_covered_by(heard) {
     :throughout
   } else {
     :deaf(:warming_up)

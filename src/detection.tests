@@ -249,7 +249,8 @@ test "the untidy posts have events, cut triggers, gaps and changes of rate" {
   expect found.count(it => it.limits.stations > 1 and not it.events.is_empty()) >= 5
   expect found.count(it => it.triggers.any(trigger => trigger.is_cut)) >= 5
   sources = all_posts.flat_map(post => post.recording().stations)
-  expect sources.count(it => Set.of(it.stretches.map(stretch => stretch.interval)).size > 1) >= 10
+  expect sources.count(it => Set.of(it.stretches.map(stretch => stretch.first_spacing)).size > 1)
+    >= 10
 }
 
 test "a band adds two periods of its lowest cut to each warm-up, and no gap" {

@@ -18,8 +18,8 @@ pub spec fn ends_in_filler(log: [Entry]) -> Bool {
   repeats(log) >= 10 and log[log.size - 1].time - log[log.size - repeats(log)].time >= 1s
 }
 
-pub spec fn keeps_pace(spacing: Duration, interval: Duration) -> Bool {
-  0s < spacing <= 1s and interval * 2 / 3 <= spacing <= interval * 3 / 2
+pub spec fn keeps_pace(spacing: Duration, first_spacing: Duration) -> Bool {
+  0s < spacing <= 1s and first_spacing * 2 / 3 <= spacing <= first_spacing * 3 / 2
 }
 
 // The readings since the last gap, which are called a `run`.

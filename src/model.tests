@@ -26,8 +26,8 @@ fn is_filler(log: [Entry]) -> Bool {
 
 fn can_follow(entries: [Entry], time: Moment) -> Bool {
   spacing = time - entries[entries.size - 1].time
-  interval = if entries.size == 1 { spacing } else { entries[1].time - entries[0].time }
-  spacing <= 1s and interval * 2 / 3 <= spacing <= interval * 3 / 2
+  first_spacing = if entries.size == 1 { spacing } else { entries[1].time - entries[0].time }
+  spacing <= 1s and first_spacing * 2 / 3 <= spacing <= first_spacing * 3 / 2
 }
 
 pub fn runs(log: [Entry], limits: Thresholds) -> List<Run> {
@@ -53,7 +53,7 @@ pub fn runs(log: [Entry], limits: Thresholds) -> List<Run> {
 }
 
 fn run_of(entries: [Entry], next: Moment?, limits: Thresholds) -> Run {
-  interval = entries[1].time - entries[0].time
+  first_spacing = entries[1].time - entries[0].time
 
   // The resting level is the mean of `count` readings. Each that's over a second old is taken out,
   // as if it were at that level.
@@ -71,7 +71,7 @@ fn run_of(entries: [Entry], next: Moment?, limits: Thresholds) -> Run {
 
   motions = after_cut(motions, entries, limits.band.low, keeps_slow: false)
   motions = after_cut(motions, entries, limits.band.high, keeps_slow: true)
-  overdue = entries[entries.size - 1].time + min(interval * 3 / 2, 1s) + 1us
+  overdue = entries[entries.size - 1].time + min(first_spacing * 3 / 2, 1s) + 1us
   Run {
     began: entries[0].time,
     times: entries[1..].map(entry => entry.time),

@@ -129,8 +129,8 @@ pub proof fn later_readings_change_nothing(
 // Rule 5, for triggers. A stretch's first reading is one spacing before its first sample.
 pub proof fn a_trigger_needs_a_settled_filter(stretch: Stretch, limits: Thresholds, time: Moment) {
   require detection.begins_in(stretch, limits, time)
-  claim limits.band.can_be_heard(stretch.interval)
-  claim time - stretch.start() + stretch.interval
+  claim limits.band.can_be_heard(stretch.first_spacing)
+  claim time - stretch.start() + stretch.first_spacing
     >= limits.band.settling() + limits.long + limits.short
 }
 
@@ -138,5 +138,5 @@ pub proof fn a_trigger_needs_a_settled_filter(stretch: Stretch, limits: Threshol
 pub proof fn no_band_changes_nothing(stretch: Stretch, limits: Thresholds) {
   require limits.band.low is :off, limits.band.high is :off
   claim stretch.heard(limits.band) == stretch.samples
-  claim limits.band.settling() == 0s and limits.band.can_be_heard(stretch.interval)
+  claim limits.band.settling() == 0s and limits.band.can_be_heard(stretch.first_spacing)
 }

@@ -22,8 +22,8 @@ pub type Motion = Int where -max_motion <= it <= max_motion
 pub const max_motion = 2 * max_reading * billionths
 
 // Readings that are further apart than this can't show shaking, so they have a gap between them.
-const max_interval = 1s
-pub type Interval = Duration where 0s < it <= max_interval
+const max_spacing = 1s
+pub type Spacing = Duration where 0s < it <= max_spacing
 
 // The resting level follows the readings over about this long, which removes offset and drift.
 const resting_level_memory = 1s
@@ -37,13 +37,14 @@ pub data Sample { time: Moment, motion: Motion }
 // Readings that arrived at a steady rate, with none missing. `end` is the first moment at which
 // it's known to be over: its next reading is overdue, or one has come that doesn't continue it.
 pub type Stretch {
-  pub readonly interval: Interval,
+  // The time between its first two readings. Later spacings may differ from it.
+  pub readonly first_spacing: Spacing,
   pub readonly samples: List<Sample>,
   pub readonly end: Moment,
 }
   claim @samples.size > 0
   claim every i in 1..@samples.size {
-    0s < @samples[i].time - @samples[i - 1].time <= min(@interval * 3 / 2, 1s)
+    0s < @samples[i].time - @samples[i - 1].time <= min(@first_spacing * 3 / 2, 1s)
   }
 
   claim every i in 0..@samples.size, j in i + 1..@samples.size {
@@ -51,7 +52,7 @@ pub type Stretch {
   }
   claim @samples[@samples.size - 1].time
     < @end
-    <= @samples[@samples.size - 1].time + min(@interval * 3 / 2, 1s) + 1us
+    <= @samples[@samples.size - 1].time + min(@first_spacing * 3 / 2, 1s) + 1us
 
 pub fn Stretch.start(self) -> Moment {
   claim @samples.any(it => it.time == result) and @samples.all(it => result <= it.time)
@@ -60,7 +61,7 @@ pub fn Stretch.start(self) -> Moment {
 }
 
 // The reading before the first sample, which only set the resting level.
-pub fn Stretch.first_reading_time(self) -> Moment { @start() - @interval }
+pub fn Stretch.first_reading_time(self) -> Moment { @start() - @first_spacing }
 
 pub fn Stretch.last_time(self) -> Moment { @samples[@samples.size - 1].time }
 
@@ -83,10 +84,14 @@ pub fn Stretch.during(self, from: Moment, to: Moment) -> [Sample] {
 }
 
 // What the detector is given of this stretch. Nothing from before its gap has any part in that.
-pub spec fn Stretch.heard(self, band: Band) -> [Sample] { filter.output(@samples, @interval, band) }
+pub spec fn Stretch.heard(self, band: Band) -> [Sample] {
+  filter.output(@samples, @first_spacing, band)
+}
 
 pub spec fn Stretch.is_through(self, recorded: Stretch, band: Band) -> Bool {
-  @samples == recorded.heard(band) and @interval == recorded.interval and @end == recorded.end
+  @samples == recorded.heard(band)
+    and @first_spacing == recorded.first_spacing
+    and @end == recorded.end
 }
 
 pub spec fn are_through(heard: [Stretch], recorded: [Stretch], band: Band) -> Bool {
@@ -97,13 +102,17 @@ pub spec fn are_through(heard: [Stretch], recorded: [Stretch], band: Band) -> Bo
 pub fn Stretch.through(self, band: Band) -> Stretch {
   claim band.is_off() or result.is_through(self, band)
 
-  Stretch { interval: @interval, samples: filter.apply(@samples, @interval, band), end: @end }
+  Stretch {
+    first_spacing: @first_spacing,
+    samples: filter.apply(@samples, @first_spacing, band),
+    end: @end,
+  }
 }
 
 // When the reading after one at `time` is known to be missing. This allows for times that were
 // rounded, but not for a reading that was skipped.
-fn overdue(time: Moment, interval: Interval) -> Moment {
-  time + min(interval * 3 / 2, max_interval) + 1us
+fn overdue(time: Moment, first_spacing: Spacing) -> Moment {
+  time + min(first_spacing * 3 / 2, max_spacing) + 1us
 }
 
 // What the next reading can continue. The first reading after a gap only sets the resting level.
@@ -155,8 +164,8 @@ pub type Station {
 // Each reading but the first is a sample, measured from the resting level of those before it.
 spec fn is_made_from(stretch: Stretch, run: [Entry]) -> Bool {
   stretch.samples.size == run.size - 1
-    and stretch.interval == run[1].time - run[0].time
-    and stretch.end == run[run.size - 1].time + min(stretch.interval * 3 / 2, 1s) + 1us
+    and stretch.first_spacing == run[1].time - run[0].time
+    and stretch.end == run[run.size - 1].time + min(stretch.first_spacing * 3 / 2, 1s) + 1us
     and every i, sample in stretch.samples {
       sample.time == run[i + 1].time
         and sample.motion == run[i + 1].value - gaps.rest(run[..i + 1]).level
@@ -189,7 +198,7 @@ spec fn only_adds(before: [Stretch], after: [Stretch], time: Moment) -> Bool {
 
   after.size == before.size
     and after[..last] == before[..last]
-    and after[last].interval == before[last].interval
+    and after[last].first_spacing == before[last].first_spacing
     and if samples == before[last].samples {
       after[last].end == time and time < before[last].end
     } else {
@@ -208,7 +217,7 @@ spec fn is_kept_in(mine: [Stretch], theirs: [Stretch], now: Moment) -> Bool {
     every i, sample in stretch.samples {
       if sample.time <= now {
         at < theirs.size
-          and theirs[at].interval == stretch.interval
+          and theirs[at].first_spacing == stretch.first_spacing
           and i < theirs[at].samples.size
           and theirs[at].samples[..i + 1] == stretch.samples[..i + 1]
       }
@@ -266,8 +275,8 @@ pub fn Station.add(edit self, time: Moment, value: Reading) {
   }
 
   sample = Sample { time, motion: value - @resting_level }
-  if @link is :first_reading and Interval.of(spacing) is some(interval) {
-    @stretches.push(Stretch { interval, samples: [sample], end: overdue(time, interval) })
+  if @link is :first_reading and Spacing.of(spacing) is some(first_spacing) {
+    @stretches.push(Stretch { first_spacing, samples: [sample], end: overdue(time, first_spacing) })
   } else if not (@link is :last_stretch and extend_last(edit @stretches, sample, spacing)) {
     end_last(edit @stretches, time)
     @link = :first_reading
@@ -312,9 +321,9 @@ fn extend_last(edit stretches: List<Stretch>, sample: Sample, spacing: Duration)
   proved require spacing > 0s
 
   edit stretch = stretches[stretches.size - 1]
-  if spacing < stretch.interval * 2 / 3 or sample.time >= stretch.end { return false }
+  if spacing < stretch.first_spacing * 2 / 3 or sample.time >= stretch.end { return false }
   stretch.samples.push(sample)
-  stretch.end = overdue(sample.time, stretch.interval)
+  stretch.end = overdue(sample.time, stretch.first_spacing)
   true
 }
 

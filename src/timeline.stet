@@ -69,7 +69,7 @@ spec fn can_hear(source: Station, limits: Thresholds, now: Moment) -> Bool {
     stretch.is_on_during(now, now)
       and can_cover_both(
         stretch.samples[..stretch.count_at(now)],
-        Spans.new(limits, stretch.interval),
+        Spans.new(limits, stretch.first_spacing),
       )
   }
 }

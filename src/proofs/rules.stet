@@ -30,9 +30,10 @@ proof fn is_triggering(
 
 proof fn hears_only_the_past(source: Station, limits: Thresholds) {
   claim every it in source.stretches, i in 0..it.samples.size {
-    it.heard(limits.band)[..i + 1] == filter.output(it.samples[..i + 1], it.interval, limits.band)
+    it.heard(limits.band)[..i + 1]
+      == filter.output(it.samples[..i + 1], it.first_spacing, limits.band)
   } by {
-    filter.later_samples_change_nothing(it.samples, it.interval, limits.band, i + 1)
+    filter.later_samples_change_nothing(it.samples, it.first_spacing, limits.band, i + 1)
   }
 }
 
