@@ -169,16 +169,16 @@ pub fn App.turn_knob(edit self, direction: Direction) {
   }
 
   @tab = :changes
-  found = Detection.of(@readings.value, @heard_through(limits.band), limits)
+  found = Detection.of(@readings.value, @filtered_through(limits.band), limits)
   @compare(@kept, Named.new(Frozen.of(found), @marked.value))
 }
 
 // Filtering takes seconds and as much memory as the readings, so a band that's in use is shared.
-fn App.heard_through(self, band: Band) -> Filtered {
+fn App.filtered_through(self, band: Band) -> Filtered {
   claim result.band == band and result.is_from(@readings.value)
 
-  if band == @found().heard.band { return @found().heard }
-  if band == @baseline().heard.band { return @baseline().heard }
+  if band == @found().filtered.band { return @found().filtered }
+  if band == @baseline().filtered.band { return @baseline().filtered }
   Filtered.new(@readings.value, band)
 }
 

@@ -108,11 +108,11 @@ pub fn at_station(
   if earlier is some(it) and min(from + slack, to) < it.end { return :still_triggered(it, hearing) }
 
   free_from = earlier?.end else from
-  heard = levels(readings, found, index, free_from, to)
-  if hearing is :deaf(reason) { return :deaf(reason, heard?.peak) }
+  measured = levels(readings, found, index, free_from, to)
+  if hearing is :deaf(reason) { return :deaf(reason, measured?.peak) }
 
   // A time that's short enough falls between two readings.
-  it = heard else return :deaf(:gap, none)
+  it = measured else return :deaf(:gap, none)
   limits = found.limits
   if not limits.band.is_off()
       and unfiltered_peak_above_trigger(readings.stations[index], limits, free_from, to)
@@ -135,7 +135,7 @@ data Levels { peak: F64, first_long: F64, loudest: F64, long_at_loudest: F64 }
 
 fn levels(readings: Recording, found: Detection, index: Size, from: Moment, to: Moment) -> Levels? {
   var result: Levels? = none
-  for stretch in found.heard.stretches_during(readings, index, from, to) {
+  for stretch in found.filtered.stretches_during(readings, index, from, to) {
     averages.each_during(stretch, found.limits, from, to, (_, sums) => {
       (short, long) = (sums.short(), sums.long())
       var it = result

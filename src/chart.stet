@@ -30,7 +30,7 @@ pub fn Axis.put(self, edit frame: Frame, time: Moment, row: Int, text: Str, styl
 pub fn draw(edit frame: Frame, axis: Axis, top: Int, rows: Size, state: App, index: Size) {
   var picture = Dots.new(axis.cells, rows)
   stretches =
-    state.found().heard.stretches_during(state.readings.value, index, axis.from, state.now)
+    state.found().filtered.stretches_during(state.readings.value, index, axis.from, state.now)
   if state.shows_motion {
     var traces = List<[Sample]>()
     for stretch in stretches {

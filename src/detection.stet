@@ -89,14 +89,14 @@ spec fn precedes(a: Trigger, b: Trigger) -> Bool {
 
 pub type Detection {
   pub readonly limits: Thresholds,
-  pub readonly heard: Filtered,
+  pub readonly filtered: Filtered,
   pub readonly by_station: List<List<Trigger>>,
   pub readonly triggers: List<Trigger>,
   // How the events were made. Other modules read this only in proofs and tests.
   pub readonly grouping: Catalog,
   pub readonly events: List<Event>,
 }
-  claim @heard.band == @limits.band
+  claim @filtered.band == @limits.band
 
   // The stations' triggers are all passed on to be grouped, once each, with the chosen thresholds.
   claim every index, own in @by_station { are_in_turn(own, index) }
@@ -142,7 +142,7 @@ spec fn are_from(triggers: [Trigger], source: Station, limits: Thresholds) -> Bo
 }
 
 pub spec fn Detection.is_from(self, readings: Recording) -> Bool {
-  @heard.is_from(readings)
+  @filtered.is_from(readings)
     and @by_station.size == readings.stations.size
     and every index, source in readings.stations { are_from(@by_station[index], source, @limits) }
 }
@@ -154,28 +154,28 @@ pub fn Detection.new(readings: Recording, limits: Thresholds) -> Detection {
 }
 
 // The same, for readings that have already been filtered.
-pub fn Detection.of(readings: Recording, take heard: Filtered, limits: Thresholds) -> Detection {
-  proved require heard.band == limits.band and heard.is_from(readings)
+pub fn Detection.of(readings: Recording, take filtered: Filtered, limits: Thresholds) -> Detection {
+  proved require filtered.band == limits.band and filtered.is_from(readings)
   claim result.limits == limits and result.is_from(readings)
 
   var by_station = List<List<Trigger>>()
   for index, source in readings.stations {
-    by_station.push(triggers_at(source, heard.stretches(readings, index), index, limits))
+    by_station.push(triggers_at(source, filtered.stretches(readings, index), index, limits))
   }
 
   triggers = in_order(by_station)
   grouping = grouped(triggers, limits)
   events = List.filled_by(grouping.groups.size, index => event_at(grouping, triggers, index))
-  Detection { limits, heard, by_station, triggers, grouping, events }
+  Detection { limits, filtered, by_station, triggers, grouping, events }
 }
 
 fn triggers_at(
   source: Station,
-  heard: [Stretch],
+  filtered: [Stretch],
   index: Size,
   limits: Thresholds,
 ) -> List<Trigger> {
-  proved require station.are_through(heard, source.stretches, limits.band)
+  proved require station.are_through(filtered, source.stretches, limits.band)
   claim are_in_turn(result, index) and are_from(result, source, limits)
 
   var triggers = List<Trigger>()
@@ -190,7 +190,7 @@ fn triggers_at(
       covers(triggers, time) == any done in source.stretches[..at] { is_on_in(done, limits, time) }
     }
 
-    triggers.extend(triggers_in(stretch, heard[at].samples, index, limits))
+    triggers.extend(triggers_in(stretch, filtered[at].samples, index, limits))
   }
 
   triggers
@@ -347,7 +347,7 @@ pub fn Detection.status(self, readings: Recording, index: Size, now: Moment) -> 
   stretch = readings.stations[index].stretches[at]
   if not @limits.band.can_be_heard(stretch.first_spacing) { return :out_of_band }
   spans = Spans.new(@limits, stretch.first_spacing)
-  heard = @heard.stretches(readings, index)[at].samples[..stretch.count_at(now)]
+  heard = @filtered.stretches(readings, index)[at].samples[..stretch.count_at(now)]
   sums = Averages.after(heard, spans)
   if not sums.is_ready { return :warming_up(spans.warm_up_left(heard)) }
 

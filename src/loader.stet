@@ -10,7 +10,7 @@ import ./times
 pub data BadReadings { message: Text }
 
 // A station that's being loaded.
-type Channel { heard: Station, fill: Fill?, readings: Size = 0, too_small: Size = 0 }
+type Channel { station: Station, fill: Fill?, readings: Size = 0, too_small: Size = 0 }
 
 pub type Loader {
   filler: Fills,
@@ -62,10 +62,10 @@ fn Loader.add_header(edit self, cells: [Text]) -> List<Size> {
   for cell in cells[1..] {
     name = cell.trim()
     if name.is_empty() { fail BadReadings { message: "a station has no name" } }
-    index = @channels.find_where(known => known.heard.name == name) else @channels.size
+    index = @channels.find_where(known => known.station.name == name) else @channels.size
     if columns.has(index) { fail BadReadings { message: "{name} has two columns" } }
     if index == @channels.size {
-      @channels.push(Channel { heard: Station.new(name), fill: @filler.of(name) })
+      @channels.push(Channel { station: Station.new(name), fill: @filler.of(name) })
     }
 
     columns.push(index)
@@ -84,7 +84,7 @@ fn Loader.add_row(edit self, columns: [Size], cells: [Text]) {
     cell = cells[column + 1].trim()
     edit channel = @channels[index]
     if is_missing(cell) or (channel.fill is some(fill) and fill.matches(cell)) { continue }
-    edit target = channel.heard
+    edit target = channel.station
     value = parse_reading(cell)
       else fail BadReadings { message: "{target.name} has '{cell}', which {not_a_reading}" }
 
@@ -121,12 +121,12 @@ pub fn Loader.finish(take self, title: Str) -> Recording {
   for channel in take @channels {
     if channel.too_small * 2 > channel.readings {
       fail BadReadings {
-        message: "{channel.heard.name} has more than half of its readings smaller than 0.000000001, "
+        message: "{channel.station.name} has more than half of its readings smaller than 0.000000001, "
           + "where digits are lost. Use a smaller unit, such as nm/s",
       }
     }
 
-    stations.push(take channel.heard)
+    stations.push(take channel.station)
   }
 
   (start, end) = @extent else fail BadReadings { message: "there are no readings" }

@@ -125,14 +125,14 @@ fn describe(finding: Finding, limits: Thresholds) -> Text {
     :triggered(trigger) => "triggered at {times.clock(trigger.start)}"
     :still_triggered(trigger, hearing) => "still triggered from {times.clock(trigger.start)}"
       + if hearing is :deaf(:gap) { ", then a GAP" } else { "" }
-    :deaf(deafness, heard) => {
+    :deaf(deafness, peak_if_any) => {
       reason = match deafness {
         :gap => "GAP in the readings"
         :out_of_band => "too few readings a second for the band"
         :warming_up => "warming up"
       }
 
-      if heard is some(peak) { "{reason}, else peak {ratio(peak)}" } else { Text(reason) }
+      if peak_if_any is some(peak) { "{reason}, else peak {ratio(peak)}" } else { Text(reason) }
     }
     :filtered_out(peak, whole) => "peak {ratio(peak)}, but {ratio(whole)} without the band"
     :too_slow(peak) => "peak {ratio(peak)}, long average rose with it"

@@ -94,9 +94,9 @@ pub spec fn Stretch.is_through(self, recorded: Stretch, band: Band) -> Bool {
     and @end == recorded.end
 }
 
-pub spec fn are_through(heard: [Stretch], recorded: [Stretch], band: Band) -> Bool {
-  heard.size == recorded.size
-    and every at in 0..heard.size { heard[at].is_through(recorded[at], band) }
+pub spec fn are_through(filtered: [Stretch], recorded: [Stretch], band: Band) -> Bool {
+  filtered.size == recorded.size
+    and every at in 0..filtered.size { filtered[at].is_through(recorded[at], band) }
 }
 
 pub fn Stretch.through(self, band: Band) -> Stretch {

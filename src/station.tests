@@ -3,7 +3,7 @@ import ./posts
 fn at(ms: Int) -> Moment { Moment.from_ms(ms) }
 
 // A station whose readings at these times keep changing.
-fn heard_at(times_ms: [Int]) -> Station {
+fn recorded_at(times_ms: [Int]) -> Station {
   var station = Station.new("A")
   for index, ms in times_ms { station.add(at(ms), index % 2) }
   station
@@ -14,33 +14,33 @@ fn times(station: Station) -> List<List<Int>> {
 }
 
 test "one missing reading is a gap" {
-  station = heard_at([0, 10, 20, 30, 50, 60, 70])
+  station = recorded_at([0, 10, 20, 30, 50, 60, 70])
   expect times(station) == [[10, 20, 30], [60, 70]]
   expect station.stretch_at(at(45)) is not none and station.stretch_at(at(46)) is none
   expect station.stretch_at(at(9)) is none and station.stretch_at(at(60)) is not none
 }
 
 test "rounded times aren't gaps" {
-  expect times(heard_at([0, 3, 5, 8, 10, 13])) == [[3, 5, 8, 10, 13]]
-  expect times(heard_at([0, 2, 5, 7, 10, 12])) == [[2, 5, 7, 10, 12]]
+  expect times(recorded_at([0, 3, 5, 8, 10, 13])) == [[3, 5, 8, 10, 13]]
+  expect times(recorded_at([0, 2, 5, 7, 10, 12])) == [[2, 5, 7, 10, 12]]
 }
 
 test "a gap straight after the first reading doesn't set the rate" {
-  expect times(heard_at([0, 900, 910, 920, 930, 1500])) == [[900], [920, 930]]
+  expect times(recorded_at([0, 900, 910, 920, 930, 1500])) == [[900], [920, 930]]
 }
 
 test "lone readings with long gaps between them aren't a stretch" {
-  expect times(heard_at([0, 30_000, 60_000, 90_000])).is_empty()
+  expect times(recorded_at([0, 30_000, 60_000, 90_000])).is_empty()
 }
 
 test "readings over a second apart have a gap between them, even at a slow rate" {
-  station = heard_at([0, 1000, 2000, 3001, 4001])
+  station = recorded_at([0, 1000, 2000, 3001, 4001])
   expect times(station) == [[1000, 2000], [4001]]
   expect station.stretch_at(at(3000)) is not none and station.stretch_at(at(3001)) is none
 }
 
 test "a reading that isn't later than the last one is refused" {
-  expect heard_at([0, 10, each(10, 5)]) fails OutOfOrder {}
+  expect recorded_at([0, 10, each(10, 5)]) fails OutOfOrder {}
 }
 
 test "filler is a gap once it has lasted a second" {
