@@ -149,7 +149,7 @@ pub fn App.turn_knob(edit self, direction: Direction) {
   // The changes go on being measured from the same events, so none drops off the list unseen.
   claim identical(@kept, old @kept)
   claim match (old @current).detection.limits.turned(old @knob, direction) {
-    some(turned) if turned.stations <= @readings.stations.size => @found().limits == turned
+    some(turned) if turned.needed <= @readings.stations.size => @found().limits == turned
     else => identical(@current, old @current)
   }
 
@@ -163,7 +163,7 @@ pub fn App.turn_knob(edit self, direction: Direction) {
     return
   }
 
-  if limits.stations > @readings.stations.size {
+  if limits.needed > @readings.stations.size {
     @notices.show("There are no more stations.")
     return
   }

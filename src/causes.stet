@@ -25,7 +25,7 @@ pub fn deaf_count(readings: Recording, found: Detection, from: Moment, to: Momen
   stations = List.filled_by(readings.stations.size, index => index)
   triggered =
     stations.map(index => found.triggers_during(index, from, to).any(it => it.start >= from))
-  are_too_few = triggered.count(it => it) < found.limits.stations
+  are_too_few = triggered.count(it => it) < found.limits.needed
   stations.count(index => {
     is_excused = are_too_few and triggered[index]
     not is_excused and found.hearing(readings, index, from, to) is :deaf(_)
@@ -35,7 +35,7 @@ pub fn deaf_count(readings: Recording, found: Detection, from: Moment, to: Momen
 pub type Cause =
   | joined(event: Size)      // Triggers went to an event that had already been declared.
   | too_far_apart(Duration)  // The shortest time in which enough stations triggered.
-  | too_few(stations: Size)
+  | too_few(triggered: Size)
 
 // Why the triggers that began from `from` through `to` didn't make an event of their own.
 pub fn of_no_event(found: Detection, from: Moment, to: Moment) -> Cause {
@@ -49,7 +49,7 @@ pub fn of_no_event(found: Detection, from: Moment, to: Moment) -> Cause {
 
     trigger = found.triggers[index]
     latest[trigger.station] = trigger.start
-    if latest.values().sorted().get(latest.size - found.limits.stations) is some(earliest) {
+    if latest.values().sorted().get(latest.size - found.limits.needed) is some(earliest) {
       shortest = min(shortest else forever, trigger.start - earliest)
     }
   }

@@ -29,7 +29,7 @@ test "a trigger that an earlier event took is put down to that event" {
 // s.
 test "a straggler from an earlier event isn't blamed when too few stations triggered anyway" {
   readings = scene(["....4...6...", "....4.......", "....4.......", "......4....."])
-  found = Detection.new(readings, Thresholds { ..quick, stations: 3 })
+  found = Detection.new(readings, Thresholds { ..quick, needed: 3 })
   expect of_no_event(found, at(6.0), at(10.0)) == :too_few(2)
 }
 
@@ -61,7 +61,7 @@ test "the reason given for no event is true" (
   match of_no_event(found, from, to) {
     :joined(event) => expect found.events[event].declared < from
     :too_far_apart(spread) => expect spread > quick.window
-    :too_few(stations) => expect stations < quick.stations
+    :too_few(count) => expect count < quick.needed
   }
 
   for index, row in rows {
@@ -89,7 +89,7 @@ test "an earlier event is blamed only if it took every trigger, or enough to cos
       .join("")
   })
 
-  limits = Thresholds { ..quick, long: 1s, stations: 3 }
+  limits = Thresholds { ..quick, long: 1s, needed: 3 }
   found = Detection.new(scene(rows.map(row => row[..])), limits)
   for second in 3..13 {
     (from, to) = (at(F64(second)), at(F64(second + 4)))
@@ -104,8 +104,8 @@ test "an earlier event is blamed only if it took every trigger, or enough to cos
       :joined(event) =>
         expect is_to_blame and taken[0].start - found.events[event].start <= limits.window
       :too_far_apart(spread) => expect not is_to_blame and spread > limits.window
-      :too_few(stations) => expect not is_to_blame
-        and stations == Set.of(here.map(it => it.station)).size < limits.stations
+      :too_few(count) =>
+        expect not is_to_blame and count == Set.of(here.map(it => it.station)).size < limits.needed
     }
   }
 }
@@ -119,7 +119,7 @@ test "an untidy station is called weak only if it heard everything, and was weak
     to = from + 2s + 1s * (at % 3)
     hearings = runs.map(own => model.hearing(own, from, to))
     began = Set.of(triggers.filter(it => from <= it.start <= to).map(it => it.station))
-    var could_hear = if began.size < post.limits.stations { copy began } else { Set<Size>() }
+    var could_hear = if began.size < post.limits.needed { copy began } else { Set<Size>() }
     for index, hearing in hearings {
       if hearing is :throughout { could_hear.add(index) }
     }

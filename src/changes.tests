@@ -105,8 +105,8 @@ test "the changes account for every event that came or went" (
   other: (Small, Small),
 ) {
   readings = scene(generated_rows(seconds))
-  events = [one, other].map(((window, stations)) => {
-    limits = Thresholds { short: 500ms, long: 1s, window: 1s * window * window, stations }
+  events = [one, other].map(((window, needed)) => {
+    limits = Thresholds { short: 500ms, long: 1s, window: 1s * window * window, needed }
     Detection.new(readings, limits).events
   })
 

@@ -102,7 +102,7 @@ pub type Detection {
   claim every index, own in @by_station { are_in_turn(own, index) }
   claim merges(@triggers, @by_station)
   claim has_onsets(@grouping, @triggers)
-  claim @grouping.window == @limits.window and @grouping.needed == @limits.stations
+  claim @grouping.window == @limits.window and @grouping.needed == @limits.needed
 
   // Each group is an event.
   claim @events.size == @grouping.groups.size
@@ -254,9 +254,9 @@ fn in_order(by_station: [List<Trigger>]) -> List<Trigger> {
 
 fn grouped(triggers: [Trigger], limits: Thresholds) -> Catalog {
   claim has_onsets(result, triggers)
-  claim result.window == limits.window and result.needed == limits.stations
+  claim result.window == limits.window and result.needed == limits.needed
 
-  var grouping = Catalog.new(limits.window, limits.stations)
+  var grouping = Catalog.new(limits.window, limits.needed)
   for trigger in triggers {
     grouping.add(Onset { time: trigger.start, station: trigger.station })
   }

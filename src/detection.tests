@@ -196,7 +196,7 @@ test "the open window has an event exactly when it has enough stations" (
   found = Detection.new(scene(generated_rows(seconds)), quick)
   for trigger in found.triggers {
     open = found.agreement(trigger.start) else panic("a trigger opens a window")
-    expect (open.event is not none) == (open.stations.size >= quick.stations)
+    expect (open.event is not none) == (open.stations.size >= quick.needed)
   }
 }
 
@@ -246,7 +246,7 @@ test "an untidy station's status and hearing are the plain model's" (seed: u64) 
 test "the untidy posts have events, cut triggers, gaps and changes of rate" {
   all_posts = List.filled_by(20, seed => posts.post(u64(seed)))
   found = all_posts.map(post => Detection.new(post.recording(), post.limits))
-  expect found.count(it => it.limits.stations > 1 and not it.events.is_empty()) >= 5
+  expect found.count(it => it.limits.needed > 1 and not it.events.is_empty()) >= 5
   expect found.count(it => it.triggers.any(trigger => trigger.is_cut)) >= 5
   sources = all_posts.flat_map(post => post.recording().stations)
   expect sources.count(it => Set.of(it.stretches.map(stretch => stretch.first_spacing)).size > 1)

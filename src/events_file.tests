@@ -71,7 +71,7 @@ test "untidy stations have the plain model's events, and its stations in each" (
 
 test "each event has the plain model's mark, and every caught quake is written as one" (seed: u64) {
   post = posts.post(seed, has_band: each(false, true))
-  var state = App.new(post.recording(), [], Thresholds { ..post.limits, stations: each(1, 2) })
+  var state = App.new(post.recording(), [], Thresholds { ..post.limits, needed: each(1, 2) })
   marked = posts.marks_around(seed, state.found().events)
   state.set_marks(marked)
   var rows = csv.named_reader(format(state), ','), written = List<(Text, Text)>()

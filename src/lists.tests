@@ -9,12 +9,10 @@ test "both lists give each event the plain model's name, whatever has changed si
   actions: [Action; 5],
 ) {
   post = posts.post(seed)
-  var state = App.new(post.recording(), posts.marks_around(seed, []), Thresholds {
-    ..post.limits,
-    stations: 1,
-  })
+  var state =
+    App.new(post.recording(), posts.marks_around(seed, []), Thresholds { ..post.limits, needed: 1 })
 
-  state.knob = :stations
+  state.knob = :needed
   for action in actions {
     match action {
       :raise_need => state.turn_knob(:up)

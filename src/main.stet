@@ -32,7 +32,7 @@ data Options {
   short: Span = usual.short,       // how long the short-term average is
   long: Span = usual.long,         // how long the long-term average is
   window: Span = usual.window,     // the time within which stations must agree
-  need: StationCount?,             // how many must agree: 3, or all of them if there are fewer
+  needed: StationCount?,           // how many must agree: 3, or all of them if there are fewer
   low: Cut = :off,                 // cut motion that's slower than this: 0.1 to 50.0, or off
   high: Cut = :off,                // cut motion that's faster than this
 }
@@ -43,6 +43,7 @@ Options is cli.Cli {
   files as "FILE",
   events as "--events PATH",
   fill as "--fill [NAME=]VALUE",
+  needed as "--need",
   low as "--low HERTZ",
   high as "--high HERTZ"
 }
@@ -99,14 +100,14 @@ fn start(options: Options) -> App {
     fail Failure { message: "--fill: there's no station named '{name}'" }
   }
 
-  stations = options.need else min(usual.stations, readings.stations.size)
-  if stations > readings.stations.size {
+  needed = options.needed else min(usual.needed, readings.stations.size)
+  if needed > readings.stations.size {
     fail Failure { message: "--need is above the number of stations, {readings.stations.size}" }
   }
 
   Options { trigger, release, short, long, window, low, high, .. } = options
   band = Band { low, high }
-  App.new(readings, marked, Thresholds { trigger, release, short, long, window, stations, band })
+  App.new(readings, marked, Thresholds { trigger, release, short, long, window, needed, band })
 }
 
 // `saved` is the marks as they were when they were last loaded or saved.

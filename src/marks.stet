@@ -42,5 +42,5 @@ pub fn Mark.verdict(self, readings: Recording, found: Detection) -> Verdict {
 
   has_event = causes.event_during(found, @judged_from(), @end) is not none
   deaf = causes.deaf_count(readings, found, @judged_from(), @end)
-  verdict_for(@kind, has_event, readings.stations.size - deaf >= found.limits.stations)
+  verdict_for(@kind, has_event, readings.stations.size - deaf >= found.limits.needed)
 }

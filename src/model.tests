@@ -206,7 +206,7 @@ pub fn events(all: [Trigger], limits: Thresholds) -> List<Event> {
     var stations = List<Size>(), deciding: Size? = none, end = start
     for at, trigger in inside {
       stations.push_unique(trigger.station)
-      if stations.size >= limits.stations { deciding = deciding else at }
+      if stations.size >= limits.needed { deciding = deciding else at }
       end = max(end, trigger.end)
     }
 

@@ -62,7 +62,7 @@ pub fn post(seed: u64, has_band: Bool = false) -> Post {
     short: pick(edit rng, [100ms, 300ms, 500ms]),
     long: pick(edit rng, [200ms, 1s, 2s]),
     window: pick(edit rng, [500ms, 1s, 3s]),
-    stations: 1 + rng.below(min(logs.size, 3)),
+    needed: 1 + rng.below(min(logs.size, 3)),
     band: if has_band { any_band(edit rng) } else { Band {} },
   }
 

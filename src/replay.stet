@@ -113,7 +113,7 @@ fn draw_agreement(edit frame: Frame, row: Int, state: App) {
   limits = state.found().limits
   open = state.found().agreement(state.now)
   count = open?.stations.size else 0
-  frame.put(0, row, "{count} agree, need {limits.stations}", Style {
+  frame.put(0, row, "{count} agree, need {limits.needed}", Style {
     bold: count > 0,
     dim: count == 0,
   })

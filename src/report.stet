@@ -47,8 +47,8 @@ fn event(readings: Recording, found: Detection, index: Size) -> Text {
 
 fn agreement(found: Detection, index: Size) -> Text {
   it = found.events[index]
-  if found.limits.stations == 1 { return "one station is enough." }
-  "{found.limits.stations} stations triggered in {times.seconds(it.declared - it.start)}, "
+  if found.limits.needed == 1 { return "one station is enough." }
+  "{found.limits.needed} stations triggered in {times.seconds(it.declared - it.start)}, "
     + "inside the {found.limits.text(:window)} window."
 }
 
@@ -104,10 +104,10 @@ fn no_event(readings: Recording, found: Detection, from: Moment, to: Moment) -> 
   limits = found.limits
   var text = match causes.of_no_event(found, from, to) {
     :joined(index) => "triggers here joined the event at {times.clock(found.events[index].start)}"
-    :too_far_apart(spread) => "{limits.stations} stations took {times.seconds(spread)} to trigger, "
+    :too_far_apart(spread) => "{limits.needed} stations took {times.seconds(spread)} to trigger, "
       + "over the {limits.text(:window)} window"
     :too_few(0) => "no station triggered"
-    :too_few(count) => "only {count} of the {limits.stations} stations needed triggered"
+    :too_few(count) => "only {count} of the {limits.needed} stations needed triggered"
   }
 
   deaf = causes.deaf_count(readings, found, from, to)

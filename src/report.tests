@@ -62,7 +62,7 @@ test "when too few triggered, just the stations whose lines say so couldn't hear
   post = posts.post(seed, has_band: each(false, true))
   (readings, count) = (post.recording(), post.logs.size)
   for needed in 2..=count {
-    found = Detection.new(readings, Thresholds { ..post.limits, stations: needed })
+    found = Detection.new(readings, Thresholds { ..post.limits, needed })
     for step, start in post.moments(seed, 12) {
       it = Mark { start, end: start + 1s * (step % 4), kind: :quake, note: "" }
       text = mark(readings, found, it)

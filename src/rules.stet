@@ -30,7 +30,7 @@ pub proof fn an_event_needs_enough_stations(readings: Recording, found: Detectio
   spec event = found.events[index]
   claim event.declared - event.start <= found.limits.window
   claim triggering(readings, found.limits, event.start, event.declared).size()
-    >= found.limits.stations
+    >= found.limits.needed
 
   onsets_are_the_stations_own(readings, found)
   group = found.grouping.groups[index]
@@ -48,7 +48,7 @@ pub proof fn an_event_needs_enough_stations(readings: Recording, found: Detectio
 // Rule 1, for the stations that are named in the events file.
 pub proof fn an_event_names_enough_stations(found: Detection, index: Size) {
   require index < found.events.size
-  claim found.events[index].stations().size >= found.limits.stations
+  claim found.events[index].stations().size >= found.limits.needed
 
   catalog.a_group_has_enough_stations(found.grouping, index)
   group = found.grouping.groups[index]
@@ -64,7 +64,7 @@ pub proof fn enough_stations_make_an_event(
   to: Moment,
 ) {
   require found.is_from(readings), to - from <= found.limits.window
-  require triggering(readings, found.limits, from, to).size() >= found.limits.stations
+  require triggering(readings, found.limits, from, to).size() >= found.limits.needed
   claim any event in found.events {
     from - event.start <= found.limits.window and event.declared <= to
   }

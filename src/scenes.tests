@@ -3,7 +3,7 @@ import ./recording { Recording }
 import ./station { Station, billionths }
 import ./thresholds { Thresholds }
 
-pub const quick = Thresholds { short: 500ms, long: 2s, window: 2s, stations: 2 }
+pub const quick = Thresholds { short: 500ms, long: 2s, window: 2s, needed: 2 }
 
 pub fn at(seconds: F64) -> Moment {
   Moment.from_ms((seconds * 1000.0).round().to_int() else panic("the time is finite"))

@@ -17,7 +17,7 @@ pub data Thresholds {
   long: Span = 10s,
   // An event needs this many different stations to trigger within `window`.
   window: Span = 5s,
-  stations: StationCount = 3,
+  needed: StationCount = 3,
   band: Band = Band {},
 } where release <= trigger, "the release ratio can't be above the trigger ratio"
 
@@ -30,7 +30,7 @@ pub table Knob | title: Str {
   short        | "short"
   long         | "long"
   window       | "window"
-  stations     | "need"
+  needed       | "need"
   low          | "low"
   high         | "high"
 }
@@ -42,7 +42,7 @@ pub fn Thresholds.text(self, knob: Knob) -> Text {
     :short => "{@short.float_seconds()}s"
     :long => "{@long.float_seconds()}s"
     :window => "{@window.float_seconds()}s"
-    :stations => "{@stations}"
+    :needed => "{@needed}"
     :low => with_unit(@band.low)
     :high => with_unit(@band.high)
   }
@@ -71,7 +71,7 @@ fn stepped(cut: Cut, direction: Direction, to_off: Direction) -> Cut? {
 pub fn Thresholds.turned(self, knob: Knob, direction: Direction) -> Thresholds? {
   sign = if direction is :up { 1 } else { -1 }
   tenth: Tenths = 0.1
-  var Thresholds { trigger, release, short, long, window, stations, .. } = self
+  var Thresholds { trigger, release, short, long, window, needed, .. } = self
   var Band { low, high } = @band
   match knob {
     :trigger => trigger = try Ratio.of(trigger + tenth * sign)
@@ -79,13 +79,13 @@ pub fn Thresholds.turned(self, knob: Knob, direction: Direction) -> Thresholds? 
     :short => short = try Span.of(short + 100ms * sign)
     :long => long = try Span.of(long + 1s * sign)
     :window => window = try Span.of(window + 500ms * sign)
-    :stations => stations = try StationCount.of(stations + sign)
+    :needed => needed = try StationCount.of(needed + sign)
     :low => low = try stepped(low, direction, to_off: :down)
     :high => high = try stepped(high, direction, to_off: :up)
   }
 
   if release > trigger or not bands.are_in_order(low, high) { return none }
-  Thresholds { trigger, release, short, long, window, stations, band: Band { low, high } }
+  Thresholds { trigger, release, short, long, window, needed, band: Band { low, high } }
 }
 
 test "each knob turns its own threshold, and turns back" {
@@ -96,7 +96,7 @@ test "each knob turns its own threshold, and turns back" {
 }
 
 expect Thresholds { trigger: 1.5 }.turned(:trigger, :down) is none
-expect Thresholds { stations: 1 }.turned(:stations, :down) is none
+expect Thresholds { needed: 1 }.turned(:needed, :down) is none
 expect Thresholds { short: 150ms }.text(:short) == "0.15s"
 
 // What a knob shows at each turn, until it goes no further.
