@@ -57,7 +57,7 @@ pub type App {
   // The list of changes is never out of date.
   claim @differences.value == changes.between(@kept.detection.events, @current.detection.events)
   // Nor are the events' names.
-  claim naming.in_order(@marked.value)
+  claim naming.are_in_order(@marked.value)
   claim @current.names.value == naming.of_events(@current.detection.events, @marked.value)
   claim @kept.names.value == naming.of_events(@kept.detection.events, @marked.value)
   // Nor is the explanation.
@@ -94,16 +94,16 @@ pub fn App.new(take readings: Recording, marked: [Mark], limits: Thresholds) -> 
 
   found = Frozen.of(Detection.new(readings, limits))
   differences = Frozen.of(changes.between(found.events, found.events))
-  in_order = marked.sorted_by(mark => mark.start)
-  named = Named.new(found, in_order)
-  first_wrong = in_order.find_where(mark => not mark.verdict(readings, found.value).is_right)
+  sorted = marked.sorted_by(mark => mark.start)
+  named = Named.new(found, sorted)
+  first_wrong = sorted.find_where(mark => not mark.verdict(readings, found.value).is_right)
   var state = App {
     now: readings.start,
     readings: Frozen.of(readings),
     current: named,
     kept: named,
     differences,
-    marked: Frozen.of(in_order),
+    marked: Frozen.of(sorted),
     tab: if marked.is_empty() { :events } else { :marks },
   }
 

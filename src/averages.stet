@@ -31,7 +31,7 @@ pub fn Spans.new(limits: Thresholds, first_spacing: Spacing) -> Spans {
   }
 }
 
-pub spec fn in_order(samples: [Sample]) -> Bool {
+pub spec fn are_in_order(samples: [Sample]) -> Bool {
   every i in 0..samples.size, j in i + 1..samples.size { samples[i].time < samples[j].time }
 }
 
@@ -75,7 +75,7 @@ pub spec fn can_cover_both(heard: [Sample], spans: Spans) -> Bool {
 
 // Rule 9, in its own words. `heard` has nothing from before a gap.
 pub proof fn each_average_covers_its_span(heard: [Sample], spans: Spans) {
-  require in_order(heard)
+  require are_in_order(heard)
 
   spec split = heard.size - short_part(heard, spans).size
   spec first = split - long_part(heard, spans).size
@@ -106,7 +106,7 @@ pub proof fn each_average_covers_its_span(heard: [Sample], spans: Spans) {
 }
 
 fn find_start(heard: [Sample], span: Span) -> Size {
-  proved require in_order(heard)
+  proved require are_in_order(heard)
   claim result == start_of(heard, span)
 
   heard.partition_point(sample => heard[heard.size - 1].time - sample.time >= span)
@@ -125,7 +125,7 @@ fn Spans.allow(self, samples: [Sample], long_start: Size, short_start: Size) -> 
 }
 
 pub fn Spans.are_covered_by(self, heard: [Sample]) -> Bool {
-  proved require in_order(heard)
+  proved require are_in_order(heard)
   claim result == can_cover_both(heard, self)
 
   short_start = find_start(heard, @short)
@@ -163,7 +163,7 @@ pub spec fn Averages.describes(self, samples: [Sample]) -> Bool {
 }
 
 pub fn Averages.after(heard: [Sample], spans: Spans) -> Averages {
-  proved require in_order(heard)
+  proved require are_in_order(heard)
   claim result.spans == spans and result.count == heard.size and result.describes(heard)
 
   short_start = find_start(heard, spans.short)
@@ -191,7 +191,7 @@ fn total(samples: [Sample]) -> i128 {
 // microseconds is quicker than subtracting Moments.
 pub inline fn Averages.advance(edit self, samples: [Sample]) {
   require @count < samples.size
-  proved require in_order(samples) and @describes(samples)
+  proved require are_in_order(samples) and @describes(samples)
   claim @spans == old @spans and @count == old @count + 1 and @describes(samples)
 
   short_edge = samples[@count].time.micros() - @spans.short.micros()

@@ -1,5 +1,5 @@
 // When a station is triggered, within one stretch of its readings.
-import ./averages { Averages, Spans, can_cover_both, in_order, long_part, shaking, short_part }
+import ./averages { Averages, Spans, can_cover_both, are_in_order, long_part, shaking, short_part }
 import ./station { Sample }
 import ./thresholds { Thresholds }
 
@@ -31,7 +31,7 @@ spec fn are_apart(found: [Burst], size: Int) -> Bool {
 }
 
 pub fn find(samples: [Sample], spans: Spans, limits: Thresholds) -> List<Burst> {
-  proved require in_order(samples)
+  proved require are_in_order(samples)
   claim every i in 0..samples.size {
     covers(result, i) == is_triggered(samples[..i + 1], spans, limits)
   }
@@ -80,7 +80,7 @@ pub proof fn later_readings_change_nothing(
   spans: Spans,
   limits: Thresholds,
 ) {
-  require in_order(one), in_order(other)
+  require are_in_order(one), are_in_order(other)
   require index < one.size, index < other.size, one[..index + 1] == other[..index + 1]
   claim covers(find(one, spans, limits), index) == covers(find(other, spans, limits), index)
 }

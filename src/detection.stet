@@ -163,7 +163,7 @@ pub fn Detection.of(readings: Recording, take filtered: Filtered, limits: Thresh
     by_station.push(triggers_at(source, filtered.stretches(readings, index), index, limits))
   }
 
-  triggers = in_order(by_station)
+  triggers = sorted_together(by_station)
   grouping = grouped(triggers, limits)
   events = List.filled_by(grouping.groups.size, index => event_at(grouping, triggers, index))
   Detection { limits, filtered, by_station, triggers, grouping, events }
@@ -233,7 +233,7 @@ fn triggers_in(
   triggers
 }
 
-fn in_order(by_station: [List<Trigger>]) -> List<Trigger> {
+fn sorted_together(by_station: [List<Trigger>]) -> List<Trigger> {
   proved require every index, own in by_station { are_in_turn(own, index) }
   claim merges(result, by_station)
 

@@ -9,7 +9,7 @@ pub type Named {
 }
 
 pub fn Named.new(take found: Frozen<Detection>, marked: [Mark]) -> Named {
-  proved require in_order(marked)
+  proved require are_in_order(marked)
   claim identical(result.detection, found)
   claim result.names.value == of_events(found.events, marked)
 
@@ -20,7 +20,7 @@ pub fn Named.new(take found: Frozen<Detection>, marked: [Mark]) -> Named {
 // The name of one of these events.
 pub fn Named.name_of(self, event: Event) -> Mark? { @names.value[@detection.position_of(event)] }
 
-pub spec fn in_order(marked: [Mark]) -> Bool {
+pub spec fn are_in_order(marked: [Mark]) -> Bool {
   every a in 0..marked.size, b in a + 1..marked.size { marked[a].start <= marked[b].start }
 }
 
@@ -41,7 +41,7 @@ spec fn has_a_quake(mark: Mark, events: [Event], names: [Mark?]) -> Bool {
 // Marks that haven't named an event yet come first, then quakes that match no later event, and then
 // the one that starts first.
 pub fn of_events(events: [Event], marked: [Mark]) -> List<Mark?> {
-  proved require detection.are_apart(events) and in_order(marked)
+  proved require detection.are_apart(events) and are_in_order(marked)
   claim result.size == events.size
 
   // An event is named by a mark that matches it, if there's any.
