@@ -80,6 +80,8 @@ pub fn of_events(events: [Event], marked: [Mark]) -> List<Mark?> {
     }
 
     matching.retain(index => event.start <= marked[index].end)
+
+    // So `matching` now has just the marks that match this event.
     prove every index, mark in marked { matching.has(index) == mark.matches(event) }
     winner = matching.min_by(index => {
       can_wait = marked[index].kind is :noise

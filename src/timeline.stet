@@ -56,9 +56,8 @@ fn sign_for(readings: Recording, found: Detection, from: Moment, to: Moment) -> 
 }
 
 // A stretch's first reading only sets the resting level, so the detector is in a gap until the
-// second. Nothing is missing then, and the row's first cell shouldn't always say that it is. So a
-// cell that begins between those two is judged from the second, when the station has yet to warm
-// up.
+// second. No reading is missing then, and calling it a gap here would put one in every first cell.
+// So a cell that begins between the two is judged from the second, where the warm-up begins.
 fn judged_from(source: Station, from: Moment, to: Moment) -> Moment {
   stretch = source.stretch_at(to) else return from
   if stretch.first_reading_time() <= from < stretch.start() { stretch.start() } else { from }
