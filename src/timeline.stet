@@ -3,7 +3,7 @@ import extra/tui { Frame, Style }
 import ./app { App }
 import ./averages { Spans, can_cover_both }
 import ./causes
-import ./detection { Detection }
+import ./detection { Detection, Hearing }
 import ./palette
 import ./recording { Recording }
 import ./replay
@@ -46,21 +46,37 @@ fn sign_for(readings: Recording, found: Detection, from: Moment, to: Moment) -> 
 
   if causes.event_during(found, from, to) is not none { return :event }
 
-  hearings = List.filled_by(readings.stations.size, index => {
-    found.hearing(readings, index, judged_from(readings.stations[index], from, to), to)
-  })
+  var sign = Sign.calm
+  for index in 0..readings.stations.size {
+    match hearing_in_cell(readings, found, index, from, to) {
+      :deaf(:gap) => return :gap
+      :deaf(:out_of_band) => sign = :out_of_band
+      :deaf(:warming_up) => if sign is :calm { sign = :warming_up }
+      :throughout => {}
+    }
+  }
 
-  if hearings.has(:deaf(:gap)) { return :gap }
-  if hearings.has(:deaf(:out_of_band)) { return :out_of_band }
-  if hearings.has(:deaf(:warming_up)) { :warming_up } else { :calm }
+  sign
 }
 
 // A stretch's first reading only sets the resting level, so the detector is in a gap until the
 // second. No reading is missing then, and calling it a gap here would put one in every first cell.
 // So a cell that begins between the two is judged from the second, where the warm-up begins.
-fn judged_from(source: Station, from: Moment, to: Moment) -> Moment {
-  stretch = source.stretch_at(to) else return from
-  if stretch.first_reading_time() <= from < stretch.start() { stretch.start() } else { from }
+fn hearing_in_cell(
+  readings: Recording,
+  found: Detection,
+  index: Size,
+  from: Moment,
+  to: Moment,
+) -> Hearing {
+  hearing = found.hearing(readings, index, from, to)
+  if hearing is :deaf(:gap)
+      and readings.stations[index].stretch_at(to) is some(stretch)
+      and stretch.first_reading_time() <= from {
+    return found.hearing(readings, index, stretch.start(), to)
+  }
+
+  hearing
 }
 
 spec fn can_hear(source: Station, limits: Thresholds, now: Moment) -> Bool {
