@@ -2,7 +2,7 @@ import ./main { opened }
 import ./model
 import ./posts
 import ./screens { sample_app, screen_after, type_into }
-import ./sheets { Sheet, quake }
+import ./sheets { Sheet, quake, wave }
 
 with main
 
@@ -49,6 +49,36 @@ test "the top row shows how long a short gap leaves any station deaf" {
 
   var state = opened("post.csv {options}")
   expect type_into(edit state, "").lines()[1] == row
+}
+
+test "the top row shows the last station's gap, though the others are warming up or out of band" {
+  run_as_written()
+  (from, to, options, row) = each(
+    (6.0, 8.0, "", "╌░╌╌─────────────────────"),
+    (50.0, 60.0, "--low 25", "╳╳╳╳╳╳╳╳╳╳░░░╳╳╳╳╳╳╳╳╳╳╳╳"),
+  )
+
+  Sheet { names: "S1,S2,S3", rate: 50 }.write_each((name, time) => {
+    if name == "S3" and from <= time < to { none } else { wave(10.0, 4.0, time) }
+  })
+
+  var state = opened("post.csv {options}")
+  expect type_into(edit state, "").lines()[1] == row
+}
+
+test "the top row follows a change of threshold, and keeping it or going back" {
+  run_as_written()
+  (keys, row) = each(
+    ("", "╌╌╌─────────●────────────"),
+    ("7+", "╌╌╌╌────────●────────────"),
+    ("7+k", "╌╌╌╌────────●────────────"),
+    ("7+r", "╌╌╌─────────●────────────"),
+    ("7+k-r", "╌╌╌╌────────●────────────"),
+  )
+
+  Sheet {}.write(quake)
+  var state = opened("post.csv")
+  expect type_into(edit state, keys).lines()[1] == row
 }
 
 test "the top row doesn't call a recording's first reading a gap, but does a station's late start" {
