@@ -15,9 +15,9 @@ def without_spacing(output):
 
 
 class Screen:
-    def __init__(self, *arguments):
+    def __init__(self, *arguments, columns=120, rows=40):
         self.keyboard, terminal = pty.openpty()
-        fcntl.ioctl(terminal, termios.TIOCSWINSZ, struct.pack("4H", 40, 120, 0, 0))
+        fcntl.ioctl(terminal, termios.TIOCSWINSZ, struct.pack("4H", rows, columns, 0, 0))
         command = [os.environ["PROGRAM"], *arguments]
         self.program = subprocess.Popen(command, stdin=terminal, stdout=terminal)
         os.close(terminal)
