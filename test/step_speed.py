@@ -1,8 +1,10 @@
 #!/usr/bin/env python3
-"""Times stepping in $PROGRAM with many stations, dead ones and long warm-ups."""
+"""Times stepping and playing in $PROGRAM with many stations, dead ones and long warm-ups."""
 import glob
 import math
 import os
+import random
+import re
 import sys
 
 from screen import Screen
@@ -57,6 +59,14 @@ def ms_to_step(replay):
     return (replay.processor_ms() - began) / 40
 
 
+def ms_to_play(replay):
+    replay.expect_after(END + b",,", replay.clock(2 * RATE))
+    began = replay.processor_ms()
+    os.write(replay.keyboard, b" ")
+    replay.wait_until(lambda output: re.search(rb"laying.*aused", output, re.S), "the end")
+    return replay.processor_ms() - began
+
+
 def compare(what, measure, replay, usual):
     """Times differ between machines, and on a busy one, so the two take turns up to three times."""
     for _ in range(3):
@@ -79,5 +89,26 @@ with Replay(300, blanks=dead(1), top_row="░" * 25) as first_is_dead:
     }.items():
         with Replay(**recording) as replay:
             compare(what, ms_to_step, replay, first_is_dead)
+
+
+def any_blank(draw, stations):
+    """A station dies, starts late, or has an outage."""
+    time = draw.randint(1, 110)
+    start, end = draw.choice([(time, math.inf), (0, time), (time, time + draw.choice([0.1, 10]))])
+    return draw.randint(1, stations), start, end
+
+
+# Stations that are off the screen cost nothing, whichever of them can't hear, and whenever or why.
+ON_SCREEN = 6
+draw = random.Random(1)
+for _ in range(8):
+    stations = draw.randint(100, 400)
+    blanks = [any_blank(draw, stations) for _ in range(draw.randint(0, 6))]
+    options = f"--long {draw.randint(1, 120)}s --low {draw.choice(['off', 'off', '0.1', '2', '25'])}"
+    on_screen = [blank for blank in blanks if blank[0] <= ON_SCREEN]
+    with Replay(stations, blanks=blanks, options=options) as many:
+        with Replay(ON_SCREEN, blanks=on_screen, options=options) as few:
+            for measure in [ms_to_step, ms_to_play]:
+                compare(f"{stations} stations, {options}, {blanks}", measure, many, few)
 
 assert not failures, "\n".join(failures)
