@@ -9,4 +9,6 @@ limits src/main.stet
   // An explanation can take hours of readings to work out, so drawing the screen mustn't ask for one.
   only src/app may use src/report.stet
   only src/report may use src/causes.at_station
+  // Nor may it work out the top row, which takes longer the more stations there are.
+  only src/app may use src/overview.of
   may run nothing

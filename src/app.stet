@@ -6,6 +6,7 @@ import ./filtered { Filtered }
 import ./marks { Kind, Mark }
 import ./naming { Named }
 import ./notices { Notices }
+import ./overview { Cell }
 import ./recording { Recording }
 import ./report { Subject }
 import ./thresholds { Direction, Knob, Thresholds }
@@ -34,6 +35,8 @@ pub type App {
   pub readonly current: Named,
   kept: Named,
   pub readonly differences: Frozen<List<Change>>,
+  // The top row. It's kept, since working it out asks every station about every cell.
+  pub readonly overview: List<Cell>,
   // In order of their starts.
   pub readonly marked: Frozen<List<Mark>>,
   pub readonly now: Moment,
@@ -56,6 +59,8 @@ pub type App {
   claim @current.detection.is_from(@readings.value) and @kept.detection.is_from(@readings.value)
   // The list of changes is never out of date.
   claim @differences.value == changes.between(@kept.detection.events, @current.detection.events)
+  // Nor is the top row.
+  claim @overview == overview.of(@readings.value, @current.detection.value)
   // Nor are the events' names.
   claim naming.are_in_order(@marked.value)
   claim @current.names.value == naming.of_events(@current.detection.events, @marked.value)
@@ -99,6 +104,7 @@ pub fn App.new(take readings: Recording, marked: [Mark], limits: Thresholds) -> 
   first_wrong = sorted.find_where(mark => not mark.verdict(readings, found.value).is_right)
   var state = App {
     now: readings.start,
+    overview: overview.of(readings, found.value),
     readings: Frozen.of(readings),
     current: named,
     kept: named,
@@ -193,6 +199,7 @@ fn App.compare(edit self, take kept: Named, take current: Named) {
   proved require current.names.value == naming.of_events(current.detection.events, @marked.value)
 
   @differences = Frozen.of(changes.between(kept.detection.events, current.detection.events))
+  @overview = overview.of(@readings.value, current.detection.value)
   (@kept, @current, @explained) = (kept, current, none)
   @show_tab(@tab)
 }
